@@ -3,6 +3,13 @@
 
 pub module
 
+import ./parts/costs
 import ./parts/recipes
 
+pub type Limit = costs.Limit
+
 pub type Recipe<Token: Owned + Copy + Key> = recipes.Recipe<Token>
+pub type Cap = costs.Cap
+pub type Cost = costs.Cost
+pub type Meter = costs.Meter
+pub type CapReached = costs.CapReached
