@@ -5,6 +5,7 @@ pub module
 
 import ./parts/costs
 import ./parts/recipes
+import ./parts/series
 
 pub type Limit = costs.Limit
 
@@ -13,3 +14,4 @@ pub type Cap = costs.Cap
 pub type Cost = costs.Cost
 pub type Meter = costs.Meter
 pub type CapReached = costs.CapReached
+pub type Measurement = series.Measurement

@@ -1,0 +1,163 @@
+// Measures one recipe at several sizes. This is the only module that calls the user's function, and
+// the only one that can record a run.
+
+import ./costs { Cap, Cost, Limit }
+import ./recipes { Recipe }
+
+// Shorter inputs say little about growth, so a series starts at about this many tokens.
+pub const starting_length = 8
+
+// A series closes in on the cap until what's untested is at most a sixteenth of the repeats.
+const closeness = 16
+
+// One run of the input `recipe.expand(repeats)`, which has `length` tokens.
+pub data Measurement {
+  repeats: Size,
+  length: Size,
+  work: Size,
+  depth: Size,
+  is_lower_bound: Bool,  // The run hit the cap, so a whole run would cost at least this much.
+}
+
+// The cap and the trials that all of a search's series share.
+pub type Budget { pub readonly cap: Cap, pub readonly trials_left: Size }
+
+pub fn Budget.new(cap: Cap, trials: Size) -> Budget { Budget { cap, trials_left: trials } }
+
+// Each new run falls between the largest that finished and the smallest that hit the cap. So the
+// finished runs are in rising order, and the capped ones in falling order.
+pub type Series<Token: Owned + Copy + Key> {
+  pub readonly recipe: Recipe<Token>,
+  pub readonly max_length: Limit,
+  pub readonly finished: List<Measurement>,
+  pub readonly capped: List<Measurement>,
+}
+  claim @recipe.opener.size > 0
+  claim every run in @finished {
+    not run.is_lower_bound and run.length == @recipe.input(run.repeats).size
+  }
+  claim every run in @capped {
+    run.is_lower_bound and run.length == @recipe.input(run.repeats).size
+  }
+  claim every run in @finished { run.repeats <= @finished[@finished.size - 1].repeats }
+  claim every run in @capped { run.repeats >= @capped[@capped.size - 1].repeats }
+  claim every run in @capped { run.length <= @max_length }
+
+pub fn Series.new(take recipe: Recipe<Token>, max_length: Limit) -> Series<Token> {
+  require recipe.opener.size > 0
+
+  Series { recipe, max_length, finished: [], capped: [] }
+}
+
+// Every run, from the smallest to the largest.
+pub fn Series.measurements(self) -> List<Measurement> { @finished + @capped.reversed() }
+
+pub fn Series.largest_within_budget(self) -> Measurement? {
+  claim (result is none) == @finished.is_empty()
+  claim if result is some(largest) {
+    @finished.has(largest)
+      and not largest.is_lower_bound
+      and every run in @finished { run.repeats <= largest.repeats }
+  }
+
+  @finished.last()
+}
+
+// Whether there's no size left that's worth a run.
+pub fn Series.is_complete(self) -> Bool { @next_repeats() is none }
+
+// Doubles the input's length until a run hits the cap, and then closes in on the cap from both
+// sides.
+fn Series.next_repeats(self) -> Size? {
+  reached = @finished.last()?.repeats else 0
+  if @capped.last() is some(smallest) {
+    gap = smallest.repeats - reached
+    return if gap > max(1, reached / closeness) { reached + gap / 2 } else { none }
+  }
+
+  wanted = if @finished.last() is some(last) {
+    2 * last.length
+  } else {
+    max(starting_length, @recipe.length(1))
+  }
+
+  repeats = (min(wanted, @max_length) - @recipe.frame_length()) / @recipe.fragment_length()
+  if repeats > reached { repeats } else { none }
+}
+
+// Measures the next size. Returns false if the series is complete, or there are no trials left.
+pub fn Series.advance<Token: Owned + Copy + Key, E>(
+  edit self,
+  edit budget: Budget,
+  measure: fn([Token], Cap) -> Cost fails E,
+) -> Bool fails E {
+  // A run that hit the cap is never repeated or enlarged.
+  claim before run<Token>(input, _, _) {
+    every earlier in old @capped { input.size < earlier.length }
+  }
+
+  claim before run<Token>(input, cap, _) { input.size <= old @max_length and cap == old budget.cap }
+
+  claim run.calls.size == old budget.trials_left - budget.trials_left
+  claim if succeeds {
+    run.calls.size == if result { 1 } else { 0 }
+  }
+
+  claim if succeeds {
+    result == (old budget.trials_left > 0 and not (old self).is_complete())
+  }
+
+  // What's recorded is the one run that was made, and no earlier record changes.
+  claim @recipe == old @recipe
+  claim if succeeds and result {
+    every run<Token>(input, cap, _) returned cost {
+      if cost.was_stopped or cost.work >= cap.work or cost.depth >= cap.depth {
+        @finished == old @finished and @adds_record(old @capped, @capped, input, cost)
+      } else {
+        @capped == old @capped and @adds_record(old @finished, @finished, input, cost)
+      }
+    }
+  } else {
+    self == old self
+  }
+
+  repeats = @next_repeats() else return false
+  if budget.trials_left == 0 { return false }
+  input = @recipe.expand(repeats)
+  budget.trials_left -= 1
+  cost = run(input, budget.cap, measure)
+  measurement = Measurement {
+    repeats,
+    length: input.size,
+    work: cost.work,
+    depth: cost.depth,
+    is_lower_bound: cost.hits(budget.cap),
+  }
+
+  if measurement.is_lower_bound { @capped.push(measurement) } else { @finished.push(measurement) }
+  true
+}
+
+// Every call of the user's function goes through here, so that claims can speak of those calls.
+fn run<Token: Owned + Copy + Key, E>(
+  input: [Token],
+  cap: Cap,
+  measure: fn([Token], Cap) -> Cost fails E,
+) -> Cost fails E {
+  measure(input, cap)
+}
+
+// Whether `after` is `before` with one more record, which is of this input and this cost.
+spec fn Series.adds_record(
+  self,
+  before: [Measurement],
+  after: [Measurement],
+  input: [Token],
+  cost: Cost,
+) -> Bool {
+  added = after.last() else return false
+  after == before + [added]
+    and @recipe.input(added.repeats) == input
+    and added.work == cost.work
+    and added.depth == cost.depth
+}
