@@ -4,6 +4,7 @@
 pub module
 
 import ./parts/costs
+import ./parts/growth
 import ./parts/recipes
 import ./parts/series
 
@@ -15,3 +16,5 @@ pub type Cost = costs.Cost
 pub type Meter = costs.Meter
 pub type CapReached = costs.CapReached
 pub type Measurement = series.Measurement
+pub type Metric = growth.Metric
+pub type Growth = growth.Growth
