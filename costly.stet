@@ -4,17 +4,42 @@
 pub module
 
 import ./parts/costs
+import ./parts/findings
 import ./parts/growth
 import ./parts/recipes
+import ./parts/searching
 import ./parts/series
 
-pub type Limit = costs.Limit
-
-pub type Recipe<Token: Owned + Copy + Key> = recipes.Recipe<Token>
+// What the routine under test is given, and what it reports.
 pub type Cap = costs.Cap
+pub type Limit = costs.Limit
 pub type Cost = costs.Cost
 pub type Meter = costs.Meter
 pub type CapReached = costs.CapReached
+
+// What a search is given.
+pub type Options = searching.Options
+pub type MaxLength = searching.MaxLength
+pub type SampleError = searching.SampleError
+
+// What a search returns.
+pub type Report<Token: Owned + Copy + Key> = searching.Report<Token>
+pub type Finding<Token: Owned + Copy + Key> = findings.Finding<Token>
+pub type Recipe<Token: Owned + Copy + Key> = recipes.Recipe<Token>
 pub type Measurement = series.Measurement
 pub type Metric = growth.Metric
 pub type Growth = growth.Growth
+
+// Repeats and nests slices of the samples, changes their endings, and reports the recipes whose
+// cost is out of proportion to their length. Endings only use tokens from the samples, so include
+// one that the routine rejects.
+//
+// `measure` runs the routine on one input, and has to stop it at the cap, as a Meter does. If it
+// fails, the search stops and passes the failure on.
+pub fn search<Token: Owned + Copy + Key, E>(
+  samples: [List<Token>],
+  measure: fn([Token], Cap) -> Cost fails E,
+  options: Options = Options {},
+) -> Report<Token> fails SampleError | E {
+  searching.search(samples, measure, options)
+}

@@ -33,7 +33,7 @@ pub type Candidates<Token: Owned + Copy + Key> {
   samples: List<List<Token>>,
   alphabet: List<Token>,
   families: List<Family>,
-  remaining: Int,
+  pub readonly remaining: Int,
   round: Int,
   turn: Size,
 }
@@ -67,11 +67,9 @@ pub fn Candidates.new(samples: [List<Token>], max_fragment: Size) -> Candidates<
   Candidates { samples: copy samples, alphabet, families, remaining, round: 1, turn: 0 }
 }
 
-pub fn Candidates.is_empty(self) -> Bool { @remaining == 0 }
-
 // Returns the next recipe as it was cut, which may make the same inputs as an earlier one.
 pub fn Candidates.next(edit self) -> Recipe<Token>? {
-  if @is_empty() { return none }
+  if @remaining == 0 { return none }
   loop {
     if @turn == @families.size {
       @families.retain(family => family.visited < family.size)

@@ -49,6 +49,8 @@ pub fn Series.new(take recipe: Recipe<Token>, max_length: Limit) -> Series<Token
   Series { recipe, max_length, finished: [], capped: [] }
 }
 
+pub fn Series.run_count(self) -> Int { @finished.size + @capped.size }
+
 // Every run, from the smallest to the largest.
 pub fn Series.measurements(self) -> List<Measurement> { @finished + @capped.reversed() }
 

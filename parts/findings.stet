@@ -1,0 +1,75 @@
+// Decides whether a series shows harm, and turns it into what the user is told.
+
+import ./costs { Cap }
+import ./growth { Growth, Metric }
+import ./recipes { Recipe }
+import ./series { Measurement, Series }
+
+// A recipe whose cost is out of proportion to its input's length.
+pub data Finding<Token: Owned + Copy + Key> {
+  recipe: Recipe<Token>,
+  metric: Metric,  // The cost that grows.
+  growth: Growth,
+  measurements: List<Measurement>,  // Every run of this recipe, from the smallest to the largest.
+  largest_within_budget: Measurement?,  // This is none if even one repeat hit the cap.
+}
+
+// Returns none if the cost is in proportion. It's also none for a series that was cut short, since
+// growth at small sizes often levels off.
+pub fn judge<Token: Owned + Copy + Key>(
+  series: Series<Token>,
+  metric: Metric,
+  cap: Cap,
+) -> Finding<Token>? {
+  claim if result is some(finding) {
+    finding.recipe == series.recipe
+      and finding.measurements == series.finished + series.capped.reversed()
+      and finding.largest_within_budget == series.finished.last()
+  }
+
+  if not series.is_complete() or not says_something_of(series, metric, cap) { return none }
+  measurements = series.measurements()
+  estimate = growth.estimate(measurements, metric)
+  if estimate.steepness() < metric.harmful_degree { return none }
+  Finding {
+    recipe: series.recipe,
+    metric,
+    growth: estimate,
+    measurements,
+    largest_within_budget: series.largest_within_budget(),
+  }
+}
+
+// The degree that a series seems to be heading for.
+pub fn promise<Token: Owned + Copy + Key>(series: Series<Token>, metric: Metric, cap: Cap) -> F64 {
+  if says_something_of(series, metric, cap) {
+    growth.promise(series.measurements(), metric)
+  } else {
+    0.0
+  }
+}
+
+// Until some run has finished, all that's known is which limit stopped the runs.
+fn says_something_of<Token: Owned + Copy + Key>(
+  series: Series<Token>,
+  metric: Metric,
+  cap: Cap,
+) -> Bool {
+  if not series.finished.is_empty() { return true }
+  smallest = series.capped.last() else return false
+  metric == if smallest.depth >= cap.depth { :depth } else { :work }
+}
+
+pub fn Finding.cost_per_token(self) -> F64 { growth.cost_per_token(@measurements, @metric) }
+
+// Puts work before depth, then the steepest first to the nearest half degree, and then the one that
+// costs the most for its length.
+pub fn rank<Token: Owned + Copy + Key>(edit findings: List<Finding<Token>>) {
+  findings.sort_by(
+    finding => (
+      Int(finding.metric),
+      -(2.0 * finding.growth.steepness()).round(),
+      -finding.cost_per_token(),
+    )
+  )
+}

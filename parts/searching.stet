@@ -1,0 +1,157 @@
+// The search gives every candidate a few small runs, and then follows up the steepest at full size.
+
+import ./candidates { Candidates }
+import ./costs { Cap, Cost, Limit }
+import ./findings { Finding }
+import ./growth { Metric }
+import ./recipes { Recipe }
+import ./series { Budget, Series }
+import ./tidying { tidy }
+
+// It takes three runs to see a curve bend. They have 1, 2 and 4 times the first one's length.
+const screening_runs = 3
+const screening_stretch = 4
+
+pub type MaxLength = Size where it >= screening_stretch * series.starting_length
+
+pub data Options {
+  cap: Cap = Cap {},
+  max_length: MaxLength = 4096,  // The most tokens in any input.
+  max_fragment: Limit = 8,  // The most tokens in a repeated slice, or in a pair of them together.
+  max_trials: Limit = 50_000,  // The most calls of the user's function.
+  // For each metric, the search ends once this many follow-ups have turned out to be harmless.
+  max_misses: Limit = 200,
+}
+
+pub data Report<Token: Owned + Copy + Key> {
+  findings: List<Finding<Token>>,  // The worst comes first.
+  trials: Int,
+  candidates_left: Int,     // The cuts of the samples that there was no room to try.
+  ran_out_of_trials: Bool,  // If so, follow-ups may have been cut short, and findings lost.
+}
+
+pub type SampleError = no_tokens | too_long(index: Int, needed_length: Int)
+
+SampleError is Shown {
+  fn text(self) -> Text {
+    match self {
+      :no_tokens => "the samples have no tokens to repeat"
+      :too_long(index, needed) =>
+        "sample {index} needs a max_length of {needed} to have room to grow"
+    }
+  }
+}
+
+// A recipe keeps one series for the whole search, so that a run that hit the cap isn't forgotten.
+type Search<Token: Owned + Copy + Key> {
+  options: Options,
+  budget: Budget,
+  all_series: List<Series<Token>> = [],
+  ids: Map<Recipe<Token>, Size> = Map(),
+  findings: List<Finding<Token>> = [],
+}
+
+// The series that may be followed up for one metric, with the most promising last.
+type Queue { metric: Metric, ids: List<Size>, misses: Int = 0 }
+
+pub fn search<Token: Owned + Copy + Key, E>(
+  samples: [List<Token>],
+  measure: fn([Token], Cap) -> Cost fails E,
+  options: Options,
+) -> Report<Token> fails SampleError | E {
+  check_samples(samples, options.max_length)
+  var search = Search<Token> { options, budget: Budget.new(options.cap, options.max_trials) }
+  var candidates = Candidates.new(samples, options.max_fragment)
+  search.screen(edit candidates, measure)
+  search.follow_up_steepest(measure)
+
+  findings.rank(edit search.findings)
+  Report {
+    findings: search.findings,
+    trials: options.max_trials - search.budget.trials_left,
+    candidates_left: candidates.remaining,
+    ran_out_of_trials: search.budget.trials_left == 0,
+  }
+}
+
+// Either mistake would otherwise give an empty report, which looks like good news.
+fn check_samples<Token: Owned + Copy + Key>(samples: [List<Token>], max_length: Size) {
+  if samples.all(sample => sample.is_empty()) { fail SampleError.no_tokens }
+  for index, sample in samples {
+    needed_length = screening_stretch * (sample.size + 1)  // A changed ending may add a token.
+    if needed_length > max_length { fail SampleError.too_long(index, needed_length) }
+  }
+}
+
+// Returns the id of the recipe's series, which it starts if there's none yet.
+fn Search.series_id(edit self, take recipe: Recipe<Token>) -> Size {
+  if @ids.get(recipe) is some(id) { return id }
+  id = @all_series.size
+  @ids[recipe] = id
+  @all_series.push(Series.new(recipe, @options.max_length))
+  id
+}
+
+fn Search.advance<Token: Owned + Copy + Key, E>(
+  edit self,
+  id: Size,
+  measure: fn([Token], Cap) -> Cost fails E,
+) -> Bool fails E {
+  @all_series[id].advance(edit @budget, measure)
+}
+
+// Spends up to half of the trials on small runs.
+fn Search.screen<Token: Owned + Copy + Key, E>(
+  edit self,
+  edit candidates: Candidates<Token>,
+  measure: fn([Token], Cap) -> Cost fails E,
+) fails E {
+  // A candidate that repeats an earlier one costs no trial, but a long run of one token has
+  // millions.
+  for _ in 0..@options.max_trials {
+    if @budget.trials_left <= @options.max_trials / 2 { return }
+    candidate = candidates.next() else return
+    id = @series_id(tidy(candidate) else panic("every candidate has a fragment"))
+    for _ in @all_series[id].run_count()..screening_runs { _ = @advance(id, measure) }
+  }
+}
+
+// The metrics take turns, so that one can't use up the other's trials.
+fn Search.follow_up_steepest<Token: Owned + Copy + Key, E>(
+  edit self,
+  measure: fn([Token], Cap) -> Cost fails E,
+) fails E {
+  var queues = Metric.all.map(metric => @queue(metric))
+  for _ in 0..@all_series.size {
+    for edit queue in queues {
+      if queue.misses >= @options.max_misses { continue }
+      id = queue.ids.pop() else panic("each queue starts with every series")
+      if not @follow_up(id, queue.metric, measure) { queue.misses += 1 }
+    }
+  }
+}
+
+fn Search.queue(self, metric: Metric) -> Queue {
+  keys = @all_series.map(
+    series => (
+      findings.promise(series, metric, @options.cap),
+      growth.cost_per_token(series.measurements(), metric),
+    )
+  )
+
+  // Of those that are equal, the one that was screened first has its turn first.
+  Queue { metric, ids: keys.sorted_indexes((a, b) => a > b).reversed().map(id => Size(id)) }
+}
+
+// Measures a series in full, and records what it shows. Returns false if that's no harm.
+fn Search.follow_up<Token: Owned + Copy + Key, E>(
+  edit self,
+  id: Size,
+  metric: Metric,
+  measure: fn([Token], Cap) -> Cost fails E,
+) -> Bool fails E {
+  while @advance(id, measure) {}
+  finding = findings.judge(@all_series[id], metric, @options.cap) else return false
+  @findings.push(finding)
+  true
+}

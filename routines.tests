@@ -1,0 +1,62 @@
+// Routines with known costs, for the tests to search.
+
+import ./costly { Cap, Cost, Meter }
+
+// The number of times that a token or a phrase appears in a row, at its longest.
+pub fn longest_run(input: [u8], phrase: [u8]) -> Int {
+  var runs = List.filled(input.size + 1, 0)
+  for end in phrase.size..=input.size {
+    if input[..end].ends_with(phrase) { runs[end] = runs[end - phrase.size] + 1 }
+  }
+
+  runs.max() else 0
+}
+
+pub fn linear(input: [u8], _cap: Cap) -> Cost { Cost { work: 40 + 3 * input.size, depth: 1 } }
+
+// As a search for `\s+$` does, this rescans a run of spaces that doesn't end the input.
+pub fn trailing_spaces(input: [u8], cap: Cap) -> Cost {
+  spaces = longest_run(input.trim_end(), " ")
+  Cost { work: min(input.size + spaces * spaces / 2, cap.work) }
+}
+
+// Matches `(a+)+$` by backtracking.
+pub fn nested_plus(input: [u8], cap: Cap) -> Cost {
+  var meter = Meter.new(cap)
+  _ = matches_groups(input, edit meter) catch _ {}
+  meter.cost
+}
+
+fn matches_groups(input: [u8], edit meter: Meter) -> Bool {
+  for end in reverse 1..=input.skip(0, "a") {
+    meter.step()
+    if end == input.size or matches_groups(input[end..], edit meter) { return true }
+  }
+
+  false
+}
+
+// This is only slow on brackets that are balanced around an x, so no repeat alone will show it.
+pub fn balanced_only(input: [u8], cap: Cap) -> Cost {
+  at = input.find('x') else return Cost { work: input.size }
+  var pairs = 0
+  while input.get(at - pairs - 1) == '(' and input.get(at + pairs + 1) == ')' { pairs += 1 }
+  Cost { work: min(input.size + pairs * pairs, cap.work) }
+}
+
+// Takes linear time, and goes a level deeper at each open bracket.
+pub fn recursive(input: [u8], cap: Cap) -> Cost {
+  var meter = Meter.new(cap), open = 0
+  for byte in input {
+    meter.step() catch _ { break }
+    if byte == '[' {
+      meter.enter() catch _ { break }
+      open += 1
+    } else if byte == ']' and open > 0 {
+      meter.leave()
+      open -= 1
+    }
+  }
+
+  meter.cost
+}
