@@ -7,30 +7,50 @@ test "a linear routine has no findings" {
   expect report.findings.is_empty() and not report.ran_out_of_trials
 }
 
-test "a repeated slice is found" {
-  worst = search(["to be"], routines.trailing_spaces, quick).findings[0]
-  expect worst.recipe.opener == " "
+fn recipes_in(report: Report<u8>) -> List<Recipe<u8>> { report.findings.map(found => found.recipe) }
 
-  // The four letters add length but no work, which makes the curve a little steeper.
-  expect worst.metric == :work and worst.growth == :about(2.1)
+test "a repeated slice is found, and reported once without the rest of its sample" {
+  report = search(["to be"], routines.trailing_spaces, quick)
+  expect recipes_in(report) == [Recipe<u8> { opener: " ", ending: "e" }]
+  expect report.findings[0].metric == :work and report.findings[0].growth == :about(2.0)
 }
 
 test "a changed ending is found" {
   expect search(["aa"], routines.nested_plus, quick).findings.is_empty()
-  worst = search(["aa", "!"], routines.nested_plus, quick).findings[0]
-  expect worst.recipe == Recipe<u8> { opener: "a", ending: "!" }
-  expect worst.largest_within_budget?.repeats == 14
+  report = search(["aa", "!"], routines.nested_plus, quick)
+  expect recipes_in(report) == [Recipe<u8> { opener: "a", ending: "!" }]
+  expect report.findings[0].largest_within_budget?.repeats == 14
 }
 
 test "a nested pair is found" {
-  worst = search(["f(x);"], routines.balanced_only, quick).findings[0]
-  expect worst.recipe.opener == "(" and worst.recipe.closer == ")"
+  report = search(["f(x);"], routines.balanced_only, quick)
+  expect recipes_in(report) == [Recipe<u8> { opener: "(", middle: "x", closer: ")" }]
 }
 
 test "depth that grows is found, though the work is linear" {
-  findings = search(["[1]"], routines.recursive, quick).findings
-  expect findings.all(finding => finding.metric == :depth)
-  expect findings[0].recipe.opener == "[" and findings[0].growth == :about(1.0)
+  report = search(["[1]"], routines.recursive, quick)
+  expect recipes_in(report) == [Recipe<u8> { opener: "[" }]
+  expect report.findings[0].metric == :depth and report.findings[0].growth == :about(1.0)
+}
+
+test "one fault doesn't hide a milder one, and the steeper comes first" {
+  report = search<u8>(["aa b", "!"], (input, cap) => {
+    work = routines.nested_plus(input, cap).work + routines.trailing_spaces(input, cap).work
+    Cost { work: min(work, cap.work) }
+  }, quick)
+
+  expect recipes_in(report).map(recipe => recipe.opener) == ["a", " "]
+}
+
+test "recipes that measure the same share a finding" {
+  report = search<u8>(
+    ["(1)", "[1]"],
+    (input, cap) => routines.recursive(input.replace("(", "["), cap),
+    quick,
+  )
+  expect report.findings.size == 1
+  found = report.findings[0]
+  expect (found.alike + [found.recipe]).map(recipe => recipe.opener).sorted() == ["(", "["]
 }
 
 test "samples that can't be grown are refused" {

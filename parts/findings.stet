@@ -12,6 +12,7 @@ pub data Finding<Token: Owned + Copy + Key> {
   growth: Growth,
   measurements: List<Measurement>,  // Every run of this recipe, from the smallest to the largest.
   largest_within_budget: Measurement?,  // This is none if even one repeat hit the cap.
+  alike: List<Recipe<Token>> = [],  // Other recipes whose measurements were exactly the same.
 }
 
 // Returns none if the cost is in proportion. It's also none for a series that was cut short, since
@@ -61,6 +62,30 @@ fn says_something_of<Token: Owned + Copy + Key>(
 }
 
 pub fn Finding.cost_per_token(self) -> F64 { growth.cost_per_token(@measurements, @metric) }
+
+// Whether a recipe that's heading for this degree is likely to be the same fault again: it has all
+// of this finding's tokens, repeats those that this one repeats, and is hardly any steeper.
+pub fn Finding.explains(self, other: Recipe<Token>, degree: F64) -> Bool {
+  degree <= @growth.steepness() + 0.5
+    and (@alike + [@recipe]).any(known => has_tokens_of(other, known))
+}
+
+fn has_tokens_of<Token: Owned + Copy + Key>(other: Recipe<Token>, known: Recipe<Token>) -> Bool {
+  (known.opener + known.closer).all(token => other.opener.has(token) or other.closer.has(token))
+    and Set.of(other.expand(1)).has_all(Set.of(known.expand(1)))
+}
+
+// Adds a finding, or lists its recipe under an earlier one that measured the same.
+pub fn record<Token: Owned + Copy + Key>(
+  edit findings: List<Finding<Token>>,
+  take new: Finding<Token>,
+) {
+  edit twin = findings.first_where(known => {
+    known.metric == new.metric and known.measurements == new.measurements
+  }) else return findings.push(new)
+
+  if twin.recipe != new.recipe { twin.alike.push_unique(new.recipe) }
+}
 
 // Puts work before depth, then the steepest first to the nearest half degree, and then the one that
 // costs the most for its length.

@@ -1,4 +1,5 @@
-// The search gives every candidate a few small runs, and then follows up the steepest at full size.
+// The search gives every candidate a few small runs, and then follows up the steepest at full size,
+// and shortens those that prove harmful.
 
 import ./candidates { Candidates }
 import ./costs { Cap, Cost, Limit }
@@ -6,6 +7,7 @@ import ./findings { Finding }
 import ./growth { Metric }
 import ./recipes { Recipe }
 import ./series { Budget, Series }
+import ./shortening { shorter_recipes }
 import ./tidying { tidy }
 
 // It takes three runs to see a curve bend. They have 1, 2 and 4 times the first one's length.
@@ -143,15 +145,55 @@ fn Search.queue(self, metric: Metric) -> Queue {
   Queue { metric, ids: keys.sorted_indexes((a, b) => a > b).reversed().map(id => Size(id)) }
 }
 
-// Measures a series in full, and records what it shows. Returns false if that's no harm.
+// Measures a series in full, and records the harm that it shows. Returns false if there's none.
 fn Search.follow_up<Token: Owned + Copy + Key, E>(
   edit self,
   id: Size,
   metric: Metric,
   measure: fn([Token], Cap) -> Cost fails E,
 ) -> Bool fails E {
-  while @advance(id, measure) {}
-  finding = findings.judge(@all_series[id], metric, @options.cap) else return false
-  @findings.push(finding)
+  // One fault tends to show in hundreds of candidates, and their runs are the most expensive ones.
+  loop {
+    if @is_explained(id, metric) { return true }
+    if not @advance(id, measure) { break }
+  }
+
+  found = findings.judge(@all_series[id], metric, @options.cap) else return false
+  findings.record(edit @findings, @shorten(found, measure))
   true
+}
+
+fn Search.is_explained(self, id: Size, metric: Metric) -> Bool {
+  series = @all_series[id]
+  degree = findings.promise(series, metric, @options.cap)
+  @findings.any(finding => finding.metric == metric and finding.explains(series.recipe, degree))
+}
+
+// Leaves out all that it can while the recipe stays harmful, and at least half as costly for its
+// length. A shorter recipe has runs of its own, and never inherits the longer one's.
+fn Search.shorten<Token: Owned + Copy + Key, E>(
+  edit self,
+  take found: Finding<Token>,
+  measure: fn([Token], Cap) -> Cost fails E,
+) -> Finding<Token> fails E {
+  least_cost = found.cost_per_token() / 2.0
+  var shortest = take found
+  while @first_shorter(shortest, least_cost, measure) is some(shorter) { shortest = shorter }
+  shortest
+}
+
+fn Search.first_shorter<Token: Owned + Copy + Key, E>(
+  edit self,
+  finding: Finding<Token>,
+  least_cost: F64,
+  measure: fn([Token], Cap) -> Cost fails E,
+) -> Finding<Token>? fails E {
+  for recipe in shorter_recipes(finding.recipe) {
+    id = @series_id(recipe)
+    while @advance(id, measure) {}
+    shorter = findings.judge(@all_series[id], finding.metric, @options.cap) else continue
+    if shorter.cost_per_token() >= least_cost { return shorter }
+  }
+
+  none
 }
