@@ -80,3 +80,142 @@ test "a search that leaves something out says so" {
   partial = search(["a b"], routines.linear, Options { ..quick, max_trials: 20 })
   expect partial.candidates_left > 0 and partial.ran_out_of_trials and partial.trials == 20
 }
+
+test "a longer fragment gains no advantage" {
+  // At the same number of repeats, "bcde" costs four times as much as "a". At the same length, it
+  // costs a quarter as much.
+  report = search<u8>(
+    ["bcde", "a"],
+    (input, cap) => {
+      short = routines.longest_run(input, "a")
+      long = routines.longest_run(input, "bcde")
+      Cost { work: min(input.size + short * short + 4 * long * long, cap.work) }
+    },
+    Options { ..quick, max_trials: 10_000 },
+  )
+
+  expect report.findings[0].recipe == Recipe<u8> { opener: "a" }
+  expect report.findings[1].recipe.fragment_length() == 4
+  expect report.findings.all(finding => finding.growth.steepness() <= 2.0)
+}
+
+test "linear work isn't blamed for hitting the cap, even behind a long prefix that's free" {
+  rate = each(1, 90, 1500)
+  report = search<u8>(["# a comment that's skipped\nx"], (input, cap) => {
+    Cost { work: min(rate * input.count(byte => byte == 'x'), cap.work) }
+  }, quick)
+
+  expect report.findings.is_empty()
+}
+
+test "a routine that never finishes has no size within budget" {
+  report = search<u8>(["a=1;", "?"], (input, cap) => {
+    Cost { work: if input.has('?') { cap.work } else { input.size } }
+  }, quick)
+
+  worst = report.findings[0]
+  expect worst.recipe == Recipe<u8> { opener: "?" }
+  expect worst.growth == :unknown and worst.largest_within_budget is none
+  expect report.findings.all(finding => finding.metric == :work)
+}
+
+test "a sudden jump to the cap is reported as a lower bound" {
+  report = search<u8>(["a"], (input, cap) => {
+    Cost { work: if input.size > 255 { cap.work } else { input.size } }
+  }, quick)
+
+  expect report.findings[0].growth == :at_least(7.3)
+  expect report.findings[0].largest_within_budget?.length == 248
+}
+
+test "nothing longer is run once an input has hit the cap" {
+  var calls = List<(Int, Bool)>()
+  _ = search<u8>(["aaaa"], (input, cap) => {
+    work = min(input.size.pow(3), cap.work)
+    calls.push((input.size, work == cap.work))
+    Cost { work }
+  }, quick)
+
+  expect calls.any(call => call.1)
+  for index, (length, was_capped) in calls {
+    if was_capped { expect calls[index + 1..].all(later => later.0 < length) }
+  }
+}
+
+test "the steepest candidate is the first to be run at full length, and flat ones soon aren't" {
+  var full_length = List<Text>()
+  _ = search<u8>(
+    ["abc"],
+    (input, cap) => {
+      run = routines.longest_run(input, "b")
+      if input.size > 500 { full_length.push(input[..6].utf8_lossy()) }
+      Cost { work: min(input.size + run * run / 50, cap.work) }
+    },
+    Options { ..quick, max_misses: 1 },
+  )
+
+  // The second is the first one shortened, and the third is the one miss that was allowed.
+  expect full_length == ["abbbbb", "bbbbbb", "abcccc"]
+}
+
+type Word = open | close | name
+type Sample = List<Word> where it.size <= 6
+
+// A routine whose work is a polynomial in the counts of its words, with some noise, and which may
+// give up on long inputs.
+data Behavior { rate: u8, square: u8, noise: u8, patience: u8 }
+
+fn Behavior.cost(self, input: [Word]) -> Cost {
+  opens = input.count(word => word == :open)
+  closes = input.count(word => word == :close)
+  Cost {
+    work: @rate * input.size + @square * opens * closes + input.size * 7919 % (Int(@noise) + 1),
+    depth: max(opens - closes, 0),
+    was_stopped: @patience > 0 and input.size > @patience,
+  }
+}
+
+fn written_out(recipe: Recipe<Word>, repeats: Int) -> List<Word> {
+  recipe.prefix
+    + recipe.opener.repeat(repeats)
+    + recipe.middle
+    + recipe.closer.repeat(repeats)
+    + recipe.ending
+}
+
+test "a report matches the calls that were made" (
+  sample: Sample,
+  behavior: Behavior,
+  limits: (u16, u8, u8, u8),
+) {
+  options = Options {
+    cap: Cap { work: Int(limits.0) + 1, depth: Int(limits.1) + 1 },
+    max_length: Int(limits.2) + 32,
+    max_trials: Int(limits.3) * 4 + 1,
+  }
+
+  var calls = List<List<Word>>()
+  report = search<Word>([sample, [:open, :close]], (input, cap) => {
+    expect cap == options.cap and input.size <= options.max_length
+    calls.push(copy input)
+    behavior.cost(input)
+  }, options)
+
+  expect report.trials == calls.size and calls.size <= options.max_trials
+  for finding in report.findings {
+    for run in finding.measurements {
+      for recipe in finding.alike + [finding.recipe] {
+        input = written_out(recipe, run.repeats)
+        expect calls.has(input) and recipe.expand(run.repeats) == input and run.length == input.size
+        cost = behavior.cost(input)
+        expect run.work == cost.work and run.depth == cost.depth
+        expect run.is_lower_bound
+          == (cost.was_stopped or cost.work >= options.cap.work or cost.depth >= options.cap.depth)
+      }
+    }
+
+    expect finding.measurements.is_sorted_by(run => run.repeats)
+    expect finding.largest_within_budget
+      == finding.measurements.filter(run => not run.is_lower_bound).max_by(run => run.length)
+  }
+}
