@@ -4,6 +4,7 @@
 pub module
 
 import ./parts/costs
+import ./parts/describing
 import ./parts/findings
 import ./parts/growth
 import ./parts/recipes
@@ -43,3 +44,15 @@ pub fn search<Token: Owned + Copy + Key, E>(
 ) -> Report<Token> fails SampleError | E {
   searching.search(samples, measure, options)
 }
+
+// Writes a finding's recipe, its growth and a table of its runs. `show` writes one part of the
+// recipe, and for bytes it can be `quote`.
+pub fn describe<Token: Owned + Copy + Key>(
+  finding: Finding<Token>,
+  show: fn([Token]) -> Text,
+) -> Text {
+  describing.finding_text(finding, show)
+}
+
+// Writes bytes as a Stet literal: a string if they're plain ASCII, and otherwise a list of numbers.
+pub fn quote(bytes: [u8]) -> Text { describing.quote(bytes) }

@@ -1,0 +1,72 @@
+// Writes recipes and findings for people to read, and to paste into regression tests.
+
+import ./findings { Finding }
+import ./growth { Growth }
+import ./recipes { Recipe }
+import ./series { Measurement }
+
+// Writes bytes as a Stet literal: a string if they're plain ASCII, and otherwise a list of numbers.
+pub fn quote(bytes: [u8]) -> Text {
+  var quoted = "\""
+  for byte in bytes {
+    match byte {
+      '"' | '\\' | '{' => quoted.add("\\{Char(byte)}")
+      '\n' => quoted.add(`\n`)
+      '\r' => quoted.add(`\r`)
+      '\t' => quoted.add(`\t`)
+      ' '..='~' => quoted.push(byte)
+      else => return "[{bytes.map(each => "{Int(each)}").join(", ")}]"
+    }
+  }
+
+  quoted + "\""
+}
+
+pub fn recipe_text<Token: Owned + Copy + Key>(
+  recipe: Recipe<Token>,
+  show: fn([Token]) -> Text,
+) -> Text {
+  var fields = List<Text>()
+  if not recipe.prefix.is_empty() { fields.push("prefix: {show(recipe.prefix)}") }
+  fields.push("opener: {show(recipe.opener)}")
+  if not recipe.middle.is_empty() { fields.push("middle: {show(recipe.middle)}") }
+  if not recipe.closer.is_empty() { fields.push("closer: {show(recipe.closer)}") }
+  if not recipe.ending.is_empty() { fields.push("ending: {show(recipe.ending)}") }
+  "Recipe \{ {fields.join(", ")} }"
+}
+
+pub fn finding_text<Token: Owned + Copy + Key>(
+  finding: Finding<Token>,
+  show: fn([Token]) -> Text,
+) -> Text {
+  var lines: List<Text> = [recipe_text(finding.recipe, show)]
+  for recipe in finding.alike { lines.push("or {recipe_text(recipe, show)}") }
+  lines.push("  {finding.metric.name} {growth_text(finding.growth)}")
+  lines.push(row(["repeats", "length", "work", "depth"]))
+  for run in finding.measurements {
+    note = if run == finding.largest_within_budget { "  largest within budget" } else { "" }
+    lines.push(row(cells(run)) + note)
+  }
+
+  lines.join("\n")
+}
+
+fn growth_text(growth: Growth) -> Text {
+  match growth {
+    :about(degree) => "grows like length^{degree.to_fixed(1)}"
+    :at_least(degree) => "grows at least like length^{degree.to_fixed(1)}"
+    :unknown => "hits the cap with a single repeat"
+  }
+}
+
+fn cells(run: Measurement) -> List<Text> {
+  bound = if run.is_lower_bound { ">= " } else { "" }
+  [
+    run.repeats.with_commas(),
+    run.length.with_commas(),
+    "{bound}{run.work.with_commas()}",
+    "{bound}{run.depth.with_commas()}",
+  ]
+}
+
+fn row(cells: [Text]) -> Text { cells.map(cell => " " + cell.pad_start(12)).join("") }
