@@ -42,6 +42,18 @@ test "one fault doesn't hide a milder one, and the steeper comes first" {
   expect recipes_in(report).map(recipe => recipe.opener) == ["a", " "]
 }
 
+test "a recipe that's both slow and deep is reported once, and doesn't hide one that's only deep" {
+  report = search<u8>(["f[1]"], (input, cap) => {
+    run = routines.longest_run(input, "[")
+    cost = routines.recursive(input, cap)
+    Cost { ..cost, work: min(cost.work + run * run, cap.work) }
+  }, quick)
+
+  // Either letter keeps the brackets from forming a run.
+  expect report.findings.map(finding => finding.metric) == [:work, :depth, :depth]
+  expect recipes_in(report).map(recipe => recipe.opener.sorted()).sorted() == ["1[", "[", "[f"]
+}
+
 test "recipes that measure the same share a finding" {
   report = search<u8>(
     ["(1)", "[1]"],

@@ -28,17 +28,24 @@ pub fn judge<Token: Owned + Copy + Key>(
       and finding.largest_within_budget == series.finished.last()
   }
 
-  if not series.is_complete() or not says_something_of(series, metric, cap) { return none }
+  if not series.is_complete() or not shows_harm(series, metric, cap) { return none }
+
+  // A recipe with harmful work is reported for that alone. As a finding about depth too, it would
+  // pass for the cause of every other deep recipe that has its tokens.
+  if metric == :depth and shows_harm(series, :work, cap) { return none }
   measurements = series.measurements()
-  estimate = growth.estimate(measurements, metric)
-  if estimate.steepness() < metric.harmful_degree { return none }
   Finding {
     recipe: series.recipe,
     metric,
-    growth: estimate,
+    growth: growth.estimate(measurements, metric),
     measurements,
     largest_within_budget: series.largest_within_budget(),
   }
+}
+
+fn shows_harm<Token: Owned + Copy + Key>(series: Series<Token>, metric: Metric, cap: Cap) -> Bool {
+  says_something_of(series, metric, cap)
+    and growth.estimate(series.measurements(), metric).steepness() >= metric.harmful_degree
 }
 
 // The degree that a series seems to be heading for.

@@ -163,10 +163,16 @@ fn Search.follow_up<Token: Owned + Copy + Key, E>(
   true
 }
 
+// A finding about work also accounts for a recipe's depth, if that recipe's work looks harmful.
 fn Search.is_explained(self, id: Size, metric: Metric) -> Bool {
   series = @all_series[id]
-  degree = findings.promise(series, metric, @options.cap)
-  @findings.any(finding => finding.metric == metric and finding.explains(series.recipe, degree))
+  @findings.any(finding => {
+    degree = findings.promise(series, finding.metric, @options.cap)
+    is_relevant =
+      finding.metric == metric or (finding.metric == :work and degree >= Metric.work.harmful_degree)
+
+    is_relevant and finding.explains(series.recipe, degree)
+  })
 }
 
 // Leaves out all that it can while the recipe stays harmful, and at least half as costly for its
