@@ -166,8 +166,9 @@ test "the steepest candidate is the first to be run at full length, and flat one
     Options { ..quick, max_misses: 1 },
   )
 
-  // The second is the first one shortened, and the third is the one miss that was allowed.
-  expect full_length == ["abbbbb", "bbbbbb", "abcccc"]
+  // The second is the first one shortened, and then each metric has the one miss that it was
+  // allowed.
+  expect full_length == ["abbbbb", "bbbbbb", "abcabc", "abcccc"]
 }
 
 type Word = open | close | name

@@ -26,6 +26,7 @@ type Family {
   stride: Int,
   next_number: Int,
   visited: Int = 0,
+  rounds_to_wait: Int = 0,
 }
 
 // The families take turns in rounds, and one of rarity r has a turn in every rth round.
@@ -34,7 +35,6 @@ pub type Candidates<Token: Owned + Copy + Key> {
   alphabet: List<Token>,
   families: List<Family>,
   pub readonly remaining: Int,
-  round: Int,
   turn: Size,
 }
 
@@ -42,7 +42,7 @@ pub type Candidates<Token: Owned + Copy + Key> {
 pub fn Candidates.new(samples: [List<Token>], max_fragment: Size) -> Candidates<Token> {
   alphabet = Set.of(samples.flatten()).keys()
   var families = List<Family>()
-  var starts = random.new(0)  // The seed is fixed, so that a search can be repeated.
+  var rng = random.new(0)  // The seed is fixed, so that a search can be repeated.
   for index, sample in samples {
     for length in 1..=min(max_fragment, sample.size) {
       for closer_length in 0..length {
@@ -56,15 +56,19 @@ pub fn Candidates.new(samples: [List<Token>], max_fragment: Size) -> Candidates<
             ending,
             size,
             stride: scattering_stride(size),
-            next_number: starts.below(size),
+            next_number: rng.below(size),
           })
         }
       }
     }
   }
 
+  // With many samples the trials run out in the first round, so even that has to be a fair mix.
+  rng.shuffle(edit families)
+  for edit family in families { family.rounds_to_wait = rng.below(family.rarity()) }
+
   remaining = families.sum(family => family.size)
-  Candidates { samples: copy samples, alphabet, families, remaining, round: 1, turn: 0 }
+  Candidates { samples: copy samples, alphabet, families, remaining, turn: 0 }
 }
 
 // Returns the next recipe as it was cut, which may make the same inputs as an earlier one.
@@ -73,13 +77,17 @@ pub fn Candidates.next(edit self) -> Recipe<Token>? {
   loop {
     if @turn == @families.size {
       @families.retain(family => family.visited < family.size)
-      @round += 1
       @turn = 0
     }
 
     edit family = @families[@turn]
     @turn += 1
-    if @round % family.rarity() != 0 { continue }
+    if family.rounds_to_wait > 0 {
+      family.rounds_to_wait -= 1
+      continue
+    }
+
+    family.rounds_to_wait = family.rarity() - 1
     number = family.next_number
     family.next_number = (number + family.stride) % family.size
     family.visited += 1

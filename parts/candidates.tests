@@ -59,3 +59,10 @@ test "early candidates come from all over a sample" {
   tenth = each(0..10)
   expect recipes.any(recipe => recipe.prefix.size / 25 == tenth)
 }
+
+test "with more samples than turns, late samples and long fragments still get some" {
+  samples = List.filled_by(250, i => List.filled(6, u8(i)))
+  recipes = first_candidates(samples, 8, 200)
+  expect recipes.any(recipe => recipe.opener[0] >= 225)
+  expect recipes.any(recipe => recipe.opener.size >= 4)
+}
