@@ -1,8 +1,7 @@
 // Generic code is proved for the types and functions that it's given, so this file gives it some.
 // It has no "pub module" line, so the package's users can't import it.
 
-import ./parts/costs { Cap, Cost }
-import ./parts/series { Budget, Series }
+import ./costly { Cap, Cost, Options, Report }
 
 // Stands for any routine at all: it may report any cost for any input, or fail.
 pub port Routine {
@@ -11,6 +10,6 @@ pub port Routine {
 
 pub data Crashed {}
 
-pub fn advance(edit series: Series<u8>, edit budget: Budget) -> Bool {
-  series.advance(edit budget, (input, cap) => Routine.measure(input, cap))
+pub fn search(samples: [List<u8>], options: Options) -> Report<u8> {
+  costly.search(samples, (input, cap) => Routine.measure(input, cap), options)
 }

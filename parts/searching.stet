@@ -52,6 +52,9 @@ type Search<Token: Owned + Copy + Key> {
   ids: Map<Recipe<Token>, Size> = Map(),
   findings: List<Finding<Token>> = [],
 }
+  claim @budget.cap == @options.cap
+  claim every each in @all_series { each.max_length == @options.max_length }
+  claim every method { @options == old @options }
 
 // The series that may be followed up for one metric, with the most promising last.
 type Queue { metric: Metric, ids: List<Size>, misses: Int = 0 }
@@ -61,6 +64,11 @@ pub fn search<Token: Owned + Copy + Key, E>(
   measure: fn([Token], Cap) -> Cost fails E,
   options: Options,
 ) -> Report<Token> fails SampleError | E {
+  claim if succeeds { result.trials == series.run.calls.size <= options.max_trials }
+  claim before series.run<Token>(input, cap, _) {
+    input.size <= options.max_length and cap == options.cap
+  }
+
   check_samples(samples, options.max_length)
   var search = Search<Token> { options, budget: Budget.new(options.cap, options.max_trials) }
   var candidates = Candidates.new(samples, options.max_fragment)
@@ -99,6 +107,8 @@ fn Search.advance<Token: Owned + Copy + Key, E>(
   id: Size,
   measure: fn([Token], Cap) -> Cost fails E,
 ) -> Bool fails E {
+  claim series.run.calls.size == old @budget.trials_left - @budget.trials_left
+
   @all_series[id].advance(edit @budget, measure)
 }
 
@@ -108,6 +118,8 @@ fn Search.screen<Token: Owned + Copy + Key, E>(
   edit candidates: Candidates<Token>,
   measure: fn([Token], Cap) -> Cost fails E,
 ) fails E {
+  claim series.run.calls.size == old @budget.trials_left - @budget.trials_left
+
   // A candidate that repeats an earlier one costs no trial, but a long run of one token has
   // millions.
   for _ in 0..@options.max_trials {
@@ -123,6 +135,8 @@ fn Search.follow_up_steepest<Token: Owned + Copy + Key, E>(
   edit self,
   measure: fn([Token], Cap) -> Cost fails E,
 ) fails E {
+  claim series.run.calls.size == old @budget.trials_left - @budget.trials_left
+
   var queues = Metric.all.map(metric => @queue(metric))
   for _ in 0..@all_series.size {
     for edit queue in queues {
@@ -152,6 +166,8 @@ fn Search.follow_up<Token: Owned + Copy + Key, E>(
   metric: Metric,
   measure: fn([Token], Cap) -> Cost fails E,
 ) -> Bool fails E {
+  claim series.run.calls.size == old @budget.trials_left - @budget.trials_left
+
   // One fault tends to show in hundreds of candidates, and their runs are the most expensive ones.
   loop {
     if @is_explained(id, metric) { return true }
@@ -182,6 +198,8 @@ fn Search.shorten<Token: Owned + Copy + Key, E>(
   take found: Finding<Token>,
   measure: fn([Token], Cap) -> Cost fails E,
 ) -> Finding<Token> fails E {
+  claim series.run.calls.size == old @budget.trials_left - @budget.trials_left
+
   least_cost = found.cost_per_token() / 2.0
   var shortest = take found
   while @first_shorter(shortest, least_cost, measure) is some(shorter) { shortest = shorter }
@@ -194,6 +212,8 @@ fn Search.first_shorter<Token: Owned + Copy + Key, E>(
   least_cost: F64,
   measure: fn([Token], Cap) -> Cost fails E,
 ) -> Finding<Token>? fails E {
+  claim series.run.calls.size == old @budget.trials_left - @budget.trials_left
+
   for recipe in shorter_recipes(finding.recipe) {
     id = @series_id(recipe)
     while @advance(id, measure) {}

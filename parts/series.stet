@@ -110,7 +110,7 @@ pub fn Series.advance<Token: Owned + Copy + Key, E>(
   }
 
   // What's recorded is the one run that was made, and no earlier record changes.
-  claim @recipe == old @recipe
+  claim @recipe == old @recipe and @max_length == old @max_length and budget.cap == old budget.cap
   claim if succeeds and result {
     every run<Token>(input, cap, _) returned cost {
       if cost.was_stopped or cost.work >= cap.work or cost.depth >= cap.depth {
@@ -141,7 +141,8 @@ pub fn Series.advance<Token: Owned + Copy + Key, E>(
 }
 
 // Every call of the user's function goes through here, so that claims can speak of those calls.
-fn run<Token: Owned + Copy + Key, E>(
+// It's only public for the search's claims, and only `advance` may call it.
+pub fn run<Token: Owned + Copy + Key, E>(
   input: [Token],
   cap: Cap,
   measure: fn([Token], Cap) -> Cost fails E,
