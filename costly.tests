@@ -88,7 +88,10 @@ test "the routine's own failure is passed on" {
 
 test "a search that leaves something out says so" {
   whole = search(["a b"], routines.linear, quick)
-  expect whole.candidates_left == 0 and not whole.ran_out_of_trials
+  expect whole.candidates_left == 0 and whole.recipes_left_small == 0
+  expect not whole.ran_out_of_trials
+  impatient = search(["a b"], routines.linear, Options { ..quick, max_misses: 1 })
+  expect impatient.candidates_left == 0 and impatient.recipes_left_small > 0
   partial = search(["a b"], routines.linear, Options { ..quick, max_trials: 20 })
   expect partial.candidates_left > 0 and partial.ran_out_of_trials and partial.trials == 20
 }

@@ -29,6 +29,7 @@ pub data Report<Token: Owned + Copy + Key> {
   findings: List<Finding<Token>>,  // The worst comes first.
   trials: Int,
   candidates_left: Int,     // The cuts of the samples that there was no room to try.
+  recipes_left_small: Int,  // Those that had small runs, but weren't followed up to the end.
   ran_out_of_trials: Bool,  // If so, follow-ups may have been cut short, and findings lost.
 }
 
@@ -80,6 +81,7 @@ pub fn search<Token: Owned + Copy + Key, E>(
     findings: search.findings,
     trials: options.max_trials - search.budget.trials_left,
     candidates_left: candidates.remaining,
+    recipes_left_small: search.all_series.count(each => not each.is_complete()),
     ran_out_of_trials: search.budget.trials_left == 0,
   }
 }
