@@ -12,3 +12,18 @@
 4. The size that I'm told is within budget was really run, finished under the cap, and is the largest that did.
 5. The search never calls my function more often, or with a longer input, than I allowed.
 6. If the search had to leave something out, it tells me.
+
+## Other rules
+- A changed ending is the rest of the sample dropped, less its last token, replaced by one token, or with one token added.
+- Screening gives each candidate three small runs, and uses at most about half of the trials.
+- After a run hits the cap, smaller sizes are tried until the untested gap is one repeat or a sixteenth of the repeats. So a finding can list several lower bounds.
+- Rule 2 is about one recipe. Another recipe with the same fragment has its own runs, which start small.
+- A recipe that hits the cap while its work is linear and its depth is bounded isn't a finding.
+- A recipe that hits the cap with a single repeat is a finding, with unknown growth and no size within budget.
+- A recipe whose work and depth are both harmful is reported once, for its work.
+- A recipe is only reported if it was followed up to the cap or to `max_length`.
+- A shorter recipe replaces a longer one if it's still harmful, and at least half as costly for each token. It's measured afresh.
+- Findings about work come before those about depth. Then the steepest come first, to the nearest half degree and up to degree 4, and then the costliest for each token.
+- Recipes with identical measurements share a finding, which lists the others as `alike`.
+- A candidate isn't followed up if it has all of a finding's tokens, repeats those that the finding repeats, and is at most half a degree steeper.
+- Samples with no tokens at all are refused, since an empty report would look like good news.
