@@ -68,11 +68,11 @@ fn says_something_of<Token: Owned + Copy + Key>(
   metric == if smallest.depth >= cap.depth { :depth } else { :work }
 }
 
-pub fn Finding.cost_per_token(self) -> F64 { growth.cost_per_token(@measurements, @metric) }
+internal fn Finding.cost_per_token(self) -> F64 { growth.cost_per_token(@measurements, @metric) }
 
 // Whether a recipe that's heading for this degree is likely to be the same fault again: it has all
 // of this finding's tokens, repeats those that this one repeats, and is hardly any steeper.
-pub fn Finding.explains(self, other: Recipe<Token>, degree: F64) -> Bool {
+internal fn Finding.explains(self, other: Recipe<Token>, degree: F64) -> Bool {
   degree <= @growth.steepness() + 0.5
     and (@alike + [@recipe]).any(known => has_tokens_of(other, known))
 }

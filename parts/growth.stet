@@ -27,7 +27,7 @@ pub fn Growth.steepness(self) -> F64 {
   }
 }
 
-pub fn Metric.of(self, run: Measurement) -> Size {
+internal fn Metric.of(self, run: Measurement) -> Size {
   match self {
     :work => run.work
     :depth => run.depth
