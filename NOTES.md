@@ -1,9 +1,7 @@
 # Notes
 
 ## Open questions
-- **Which budget does "the largest tested size within budget" mean?** It's taken to be the cap: the largest run that finished under both the work cap and the depth cap.
-- **What is an input's length?** It's taken to be its number of tokens. Someone who cares about bytes should use bytes as tokens.
-- **When is depth disproportionate?** It's taken to be when it keeps growing with the input, even in step with it, since that's what overflows a stack. Work has to grow faster than the input.
+None.
 
 ## Rules that must always hold
 1. A recipe gives me exactly the input that was measured, at each size that's listed, and the numbers are the ones that my function reported.
@@ -14,6 +12,7 @@
 6. If the search had to leave something out, it tells me.
 
 ## Other rules
+- Depth that keeps rising is harmful even when it only keeps step with the input, since that's what overflows a stack.
 - A changed ending is the rest of the sample dropped, less its last token, replaced by one token, or with one token added.
 - Screening gives each candidate three small runs, and uses at most about half of the trials.
 - After a run hits the cap, smaller sizes are tried until the untested gap is one repeat or a sixteenth of the repeats. So a finding can list several lower bounds.
