@@ -123,6 +123,46 @@ test "linear work isn't blamed for hitting the cap, even behind a long prefix th
   expect report.findings.is_empty()
 }
 
+test "a buffer that doubles isn't blamed" {
+  expect [1000, 1001, 2001, 4001].map(n => n + routines.copying(n, 1000))
+    == [1000, 2001, 5001, 11_001]
+  expect 4095 + routines.copying(4095, 100) == 10_395
+  expect [4095, 4096].map(n => n + routines.copying(n + 1, 16)) == [8175, 12_272]
+
+  (room, end_marks) = each((1000, 0), (100, 0), (16, 1))
+  report = search<u8>(["a b"], (input, cap) => {
+    Cost { work: min(input.size + routines.copying(input.size + end_marks, room), cap.work) }
+  })
+
+  expect report.findings.is_empty()
+}
+
+test "quadratic work is found beside a buffer that doubles, and nothing else is" {
+  report = search<u8>(["a b"], (input, cap) => {
+    count = input.count(byte => byte == 'b')
+    work = input.size + routines.copying(input.size, 1000) + count * count / 100
+    Cost { work: min(work, cap.work) }
+  })
+
+  worst = report.findings[0]
+  expect worst.metric == :work and worst.recipe == Recipe<u8> { opener: "b" }
+  expect 1.7 <= worst.growth.steepness() <= 2.3
+  expect worst.largest_within_budget?.length == 4096
+  expect worst.largest_within_budget?.work == 178_868
+  for finding in report.findings {
+    for recipe in finding.alike + [finding.recipe] {
+      expect (recipe.opener + recipe.closer).has('b')
+    }
+  }
+}
+
+test "work that grows like length^1.5 is found" {
+  report =
+    search<u8>(["a b"], (input, cap) => { Cost { work: min(input.size.pow(3).isqrt(), cap.work) } })
+
+  expect report.findings[0].metric == :work and report.findings[0].growth == :about(1.5)
+}
+
 test "a routine that never finishes has no size within budget" {
   report = search<u8>(["a=1;", "?"], (input, cap) => {
     Cost { work: if input.has('?') { cap.work } else { input.size } }

@@ -60,3 +60,14 @@ pub fn recursive(input: [u8], cap: Cap) -> Cost {
 
   meter.cost
 }
+
+// The steps that it takes to store this many tokens in a buffer that doubles when one doesn't fit.
+pub fn copying(tokens: Int, first_room: Int) -> Int {
+  var room = first_room, steps = 0
+  while room < tokens {
+    steps += room
+    room *= 2
+  }
+
+  steps
+}
