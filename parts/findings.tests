@@ -1,0 +1,93 @@
+import /routines
+import ./costs { Cost, Limit }
+import ./series { Budget }
+
+type Room = Int where 1 <= it <= 5000
+type FragmentLength = Int where 1 <= it <= 8
+type FrameLength = Int where 0 <= it <= 20
+type InputLimit = Int where 256 <= it <= 5000
+
+fn shaped(frame: Int, fragment: Int) -> Recipe<u8> {
+  Recipe { prefix: List.filled(frame, 'p'), opener: List.filled(fragment, 'o') }
+}
+
+// Measures a recipe in full, on a routine whose cost depends only on the input's length.
+fn finding_for(
+  recipe: Recipe<u8>,
+  metric: Metric,
+  max_length: Limit,
+  cap: Cap,
+  cost_at: fn(Int) -> Cost,
+) -> Finding<u8>? {
+  var series = Series.new(recipe, max_length), budget = Budget.new(cap, 100)
+  while series.advance(edit budget, (input, _) => {
+    cost = cost_at(input.size)
+    Cost { work: min(cost.work, cap.work), depth: min(cost.depth, cap.depth) }
+  }) {}
+
+  expect series.is_complete()
+  judge(series, metric, cap)
+}
+
+test "work that's in proportion isn't blamed, wherever its lumps fall" (
+  room: Room,
+  frame: FrameLength,
+  max_length: InputLimit,
+  fixed_cost: u16,
+  is_frame_free: Bool,
+  has_end_mark: Bool,
+) {
+  for fragment in 1..=8 {
+    // The smaller caps stop the runs early, and often in the middle of a lump.
+    for allowance in [1000, 3 * room + 1000, 1_000_000] {
+      cap = Cap { work: fixed_cost + allowance }
+      found = finding_for(shaped(frame, fragment), :work, max_length, cap, length => {
+        read = if is_frame_free { length - frame } else { length }
+        stored = if has_end_mark { read + 1 } else { read }
+        Cost { work: fixed_cost + read + routines.copying(stored, room) }
+      })
+
+      expect found is none
+    }
+  }
+}
+
+type Fault =
+  | squared
+  | faintly_squared   // This stays under 3 steps a token.
+  | steeply_squared   // This hits the cap within a few runs.
+  | squared_late      // Short inputs take a fast path.
+  | squared_in_lumps  // A buffer grows by 100 tokens at a time.
+  | root
+  | root_in_lumps
+  | jump
+
+fn Fault.work(self, length: Int) -> Int {
+  match self {
+    :squared => length * length
+    :faintly_squared => length + length * length / 3000
+    :steeply_squared => 100 * length * length
+    :squared_late => if length <= 1100 { length } else { length * length / 100 }
+    :squared_in_lumps => length + 50 * (length / 100) * (length / 100 + 1)
+    :root => length.pow(3).isqrt()
+    :root_in_lumps => length * length.isqrt()
+    :jump => if length <= 3000 { 50 * length } else { 1_000_000 }
+  }
+}
+
+test "work that really grows is blamed" (frame: FrameLength, fragment: FragmentLength) {
+  for fault in Fault.all {
+    found = finding_for(shaped(frame, fragment), :work, 4096, Cap {}, length => {
+      Cost { work: fault.work(length) }
+    })
+
+    expect found is not none
+  }
+}
+
+test "growth is blamed even if the cap leaves it only a few runs" {
+  recipe = shaped(0, 1)
+  expect finding_for(recipe, :work, 4096, Cap {}, n => Cost { work: 5000 * n * n }) is not none
+  expect finding_for(recipe, :work, 4096, Cap { work: 1000 }, n => Cost { work: 1 << n })
+    is not none
+}
