@@ -6,10 +6,11 @@ None.
 ## Rules that must always hold
 1. A recipe gives me exactly the input that was measured, at each size that's listed, and the numbers are the ones that my function reported.
 2. A run that hit the cap is shown as a lower bound, and its recipe is never run at that size or a larger one again.
-3. Growth is judged against the whole input's length, so a longer fragment gains nothing, and work that's in proportion to the input isn't blamed.
+3. Growth is judged against the whole input's length, so a longer fragment gains nothing, and work that's in proportion to the input isn't blamed, even when some of it comes in occasional lumps, as a doubling buffer's does.
 4. The size that I'm told is within budget was really run, finished under the cap, and is the largest that did.
 5. The search never calls my function more often, or with a longer input, than I allowed.
 6. If the search had to leave something out, it tells me.
+7. Real growth is found: work that's quadratic or worse, work that grows like length^1.5, a sudden jump to the cap, and depth with no limit.
 
 ## Other rules
 - Depth that keeps rising is harmful even when it only keeps step with the input, since that's what overflows a stack.

@@ -67,9 +67,17 @@ demo/main.stet searches a recursive parser, and counts its depth with `meter.ent
 ## What you get
 With n repeats, a recipe's input is its `prefix`, n `opener`s, its `middle`, n `closer`s and its `ending`.
 
-A finding is a recipe whose work grows at least like length^1.3, or whose depth grows at least like length^0.5. It has its `measurements`, and the `largest_within_budget`, which is the largest run that finished under the cap. Its `growth` is an estimate from the largest runs, and an exponential shows as a high power.
+A finding is a recipe whose work grows at least like length^1.3, or whose depth grows at least like length^0.5, unless a rule in the next section clears it. It has its `measurements`, and the `largest_within_budget`, which is the largest run that finished under the cap. Its `growth` is an estimate from the largest runs, and an exponential shows as a high power.
 
 The search is the same every time, but it isn't exhaustive. The report's `candidates_left`, `recipes_left_small` and `ran_out_of_trials` say what was left out. One fault can also hide another that uses the same tokens, so search again after each fix.
+
+## What isn't blamed
+Runs of limited length can't settle every case, so these rules can be wrong.
+
+**Work that comes in lumps.** Work is only blamed if the cost of an added token rises steadily or far. It rises steadily if it goes up three times in a row over the last five runs that finished. It rises far if, counted from the first run, it gets to over four times what it was at about a thirty-second of the largest length. A buffer that doubles does neither.
+- It can blame a healthy routine whose lumps are heavier, so that they add over three times its other work, as when a copy takes several steps for each token.
+- It can blame any lump if fewer than five runs finished, or if the cap was hit before the input had grown eightfold. Raise the cap and search again.
+- It can miss growth that's uneven or starts late, and hasn't yet made a token four times as dear. So it misses a jump to the cap from work that was already about a quarter of the cap or more. A higher cap or `max_length` shows these.
 
 ## What's proved
 These are proved for tokens that are bytes, whatever costs your function reports.
@@ -83,4 +91,4 @@ These are proved for tokens that are bytes, whatever costs your function reports
 ## What's only tested
 - That a recipe keeps one series for the whole search, and that the series reaches the report unchanged. Generated searches are compared with a log of their calls.
 - That every slice, pair and ending is a candidate, and that tidying a recipe keeps its inputs.
-- The estimates of growth, the ranking, that a longer fragment gains nothing, shortening, and that known faults are found.
+- The estimates of growth, the rules on what isn't blamed, the ranking, that a longer fragment gains nothing, shortening, and that known faults are found.

@@ -44,8 +44,10 @@ pub fn judge<Token: Owned + Copy + Key>(
 }
 
 fn shows_harm<Token: Owned + Copy + Key>(series: Series<Token>, metric: Metric, cap: Cap) -> Bool {
+  runs = series.measurements()
   says_something_of(series, metric, cap)
-    and growth.estimate(series.measurements(), metric).steepness() >= metric.harmful_degree
+    and growth.estimate(runs, metric).steepness() >= metric.harmful_degree
+    and not (metric == :work and growth.may_be_lumps(runs))
 }
 
 // The degree that a series seems to be heading for.

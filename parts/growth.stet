@@ -14,6 +14,16 @@ pub table Metric | harmful_degree: F64 {
 // An exponential's degree only says where it was measured, so degrees aren't told apart past this.
 const steepest_degree = 4.0
 
+// A buffer that doubles takes up to three times the work of one that never fills, and one that
+// grows by half takes up to four times.
+const most_from_lumps = 4.0
+
+// A doubling buffer can make a token dearer twice in a row, but not three times.
+const steady_rises = 3
+
+// The early runs are those that the largest is this many times as long as.
+const early_stretch = 32
+
 pub type Growth =
   | about(F64)
   | at_least(F64)  // The degree relies on a run that hit the cap.
@@ -49,6 +59,34 @@ pub fn estimate(runs: [Measurement], metric: Metric) -> Growth {
   }
 
   :at_least(in_tenths(overall))
+}
+
+// Whether occasional lumps could account for the work, however steep they make its estimate. They
+// can unless the work for each added token rose steadily, or rose further than lumps would take it.
+pub fn may_be_lumps(runs: [Measurement]) -> Bool {
+  usable = up_to_the_cap(runs)
+  not rises_steadily(usable.filter(run => not run.is_lower_bound)) and not rises_far(usable)
+}
+
+// If there are too few runs to show all of the rises, those that they can show are enough.
+fn rises_steadily(finished: [Measurement]) -> Bool {
+  latest = finished.last_items(steady_rises + 2)
+  for index in 2..latest.size {
+    before = marginal_cost(latest[index - 2], latest[index - 1], :work)
+    if marginal_cost(latest[index - 1], latest[index], :work) <= before { return false }
+  }
+
+  true
+}
+
+// This counts from the first run, so that neither a fixed cost nor a free prefix sways it.
+fn rises_far(runs: [Measurement]) -> Bool {
+  require runs.size >= 2
+
+  longest = runs[runs.size - 1].length
+  early = max(runs.count(run => early_stretch * run.length <= longest) - 1, 1)
+  limit = most_from_lumps * marginal_cost(runs[0], runs[early], :work)
+  runs[early + 1..].any(run => marginal_cost(runs[0], run, :work) > limit)
 }
 
 // Says how much a few small runs deserve larger ones. This is bolder than `estimate`, since it
