@@ -137,6 +137,16 @@ test "a buffer that doubles isn't blamed" {
   expect report.findings.is_empty()
 }
 
+test "a buffer that doubles isn't blamed when a long sample leaves little room to grow" {
+  report = search<u8>(
+    [List.filled(600, 'a') + ['b']],
+    (input, cap) => Cost { work: min(input.size + routines.copying(input.size, 2000), cap.work) },
+    Options { max_trials: 2000 },
+  )
+
+  expect report.findings.is_empty()
+}
+
 test "quadratic work is found beside a buffer that doubles, and nothing else is" {
   report = search<u8>(["a b"], (input, cap) => {
     count = input.count(byte => byte == 'b')

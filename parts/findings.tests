@@ -5,6 +5,7 @@ import ./series { Budget }
 type Room = Int where 1 <= it <= 5000
 type FragmentLength = Int where 1 <= it <= 8
 type FrameLength = Int where 0 <= it <= 20
+type LongFrameLength = Int where 21 <= it <= 1023
 type InputLimit = Int where 256 <= it <= 5000
 
 fn shaped(frame: Int, fragment: Int) -> Recipe<u8> {
@@ -52,6 +53,18 @@ test "work that's in proportion isn't blamed, wherever its lumps fall" (
   }
 }
 
+test "lumps aren't blamed behind the longest frames either" (room: Room, frame: LongFrameLength) {
+  for fragment in 1..=8 {
+    for free in [0, Int(frame)] {
+      found = finding_for(shaped(frame, fragment), :work, 4096, Cap {}, length => {
+        Cost { work: length - free + routines.copying(length - free, room) }
+      })
+
+      expect found is none
+    }
+  }
+}
+
 type Fault =
   | squared
   | faintly_squared   // This stays under 3 steps a token.
@@ -90,4 +103,15 @@ test "growth is blamed even if the cap leaves it only a few runs" {
   expect finding_for(recipe, :work, 4096, Cap {}, n => Cost { work: 5000 * n * n }) is not none
   expect finding_for(recipe, :work, 4096, Cap { work: 1000 }, n => Cost { work: 1 << n })
     is not none
+}
+
+test "growth is blamed even if the longest input leaves it little room" {
+  (frame, max_length) = each((0, 32), (0, 36), (0, 64), (600, 4096), (1022, 4096), (1023, 4096))
+  for fault in [Fault.squared, :root] {
+    found = finding_for(shaped(frame, 1), :work, max_length, Cap { work: 100_000_000 }, length => {
+      Cost { work: fault.work(length) }
+    })
+
+    expect found is not none
+  }
 }
