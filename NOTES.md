@@ -16,6 +16,7 @@ None.
 - Depth that keeps rising is harmful even when it only keeps step with the input, since that's what overflows a stack.
 - A changed ending is the rest of the sample dropped, less its last token, replaced by one token, or with one token added.
 - Screening gives each candidate three small runs, and uses at most about half of the trials.
+- A recipe's runs double in length. If that would give it fewer than five within `max_length`, they rise in four equal steps instead.
 - After a run hits the cap, smaller sizes are tried until the untested gap is one repeat or a sixteenth of the repeats. So a finding can list several lower bounds.
 - Rule 2 is about one recipe. Another recipe with the same fragment has its own runs, which start small.
 - A recipe that hits the cap while its work is linear and its depth is bounded isn't a finding.

@@ -18,9 +18,6 @@ const steepest_degree = 4.0
 // grows by half takes up to four times.
 const most_from_lumps = 4.0
 
-// A doubling buffer can make a token dearer twice in a row, but not three times.
-const steady_rises = 3
-
 // The early runs are those that the largest is this many times as long as.
 const early_stretch = 32
 
@@ -68,9 +65,10 @@ pub fn may_be_lumps(runs: [Measurement]) -> Bool {
   not rises_steadily(usable.filter(run => not run.is_lower_bound)) and not rises_far(usable)
 }
 
-// If there are too few runs to show all of the rises, those that they can show are enough.
+// A doubling buffer can make a token dearer twice in a row, but not the three times that four steps
+// can show. If the cap left fewer steps, a rise at each of those is enough.
 fn rises_steadily(finished: [Measurement]) -> Bool {
-  latest = finished.last_items(steady_rises + 2)
+  latest = finished.last_items(series.fewest_steps + 1)
   for index in 2..latest.size {
     before = marginal_cost(latest[index - 2], latest[index - 1], :work)
     if marginal_cost(latest[index - 1], latest[index], :work) <= before { return false }

@@ -10,7 +10,8 @@ import ./series { Budget, Series }
 import ./shortening { shorter_recipes }
 import ./tidying { tidy }
 
-// It takes three runs to see a curve bend. They have 1, 2 and 4 times the first one's length.
+// It takes three runs to see a curve bend. Given room, they have 1, 2 and 4 times the first one's
+// length.
 const screening_runs = 3
 const screening_stretch = 4
 

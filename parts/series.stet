@@ -10,6 +10,9 @@ pub const starting_length = 8
 // A series closes in on the cap until what's untested is at most a sixteenth of the repeats.
 const closeness = 16
 
+// It takes five runs to tell growth from lumps of work, and so four steps between them.
+pub const fewest_steps = 4
+
 // One run of the input `recipe.expand(repeats)`, which has `length` tokens.
 pub data Measurement {
   repeats: Size,
@@ -69,7 +72,7 @@ pub fn Series.largest_within_budget(self) -> Measurement? {
 pub fn Series.is_complete(self) -> Bool { @next_repeats() is none }
 
 // Doubles the input's length until a run hits the cap, and then closes in on the cap from both
-// sides.
+// sides. If there's too little room to double for `fewest_steps`, it takes equal steps instead.
 fn Series.next_repeats(self) -> Size? {
   reached = @finished.last()?.repeats else 0
   if @capped.last() is some(smallest) {
@@ -83,8 +86,23 @@ fn Series.next_repeats(self) -> Size? {
     max(starting_length, @recipe.length(1))
   }
 
-  repeats = (min(wanted, @max_length) - @recipe.frame_length()) / @recipe.fragment_length()
+  repeats = if @finished.first() is some(first) and not @has_room_to_double(first) {
+    most = @repeats_within(@max_length)
+    min(reached + (most - first.repeats).ceil_div(fewest_steps), most)
+  } else {
+    @repeats_within(min(wanted, @max_length))
+  }
+
   if repeats > reached { repeats } else { none }
+}
+
+// Every step but the last is a whole doubling, and the last adds at least one repeat.
+fn Series.has_room_to_double(self, first: Measurement) -> Bool {
+  first.length * (1 << (fewest_steps - 1)) + @recipe.fragment_length() <= @max_length
+}
+
+fn Series.repeats_within(self, length: Int) -> Int {
+  (length - @recipe.frame_length()) / @recipe.fragment_length()
 }
 
 // Measures the next size. Returns false if the series is complete, or there are no trials left.

@@ -13,6 +13,11 @@ test "the whole input's length doubles, up to the longest that's allowed" {
   expect series.largest_within_budget()?.repeats == 45
 }
 
+test "a series with little room to double takes four equal steps" {
+  series = completed(Recipe { prefix: "0123456789", opener: "ab" }, Cap {}, 96)
+  expect series.measurements().map(run => run.length) == [12, 34, 56, 78, 96]
+}
+
 test "after a run hits the cap, only smaller sizes are tried" {
   series = completed(Recipe { opener: "a" }, Cap { work: 19 * 19 }, 4096)
   expect series.finished.map(run => run.repeats) == [8, 16, 18]
