@@ -173,6 +173,29 @@ test "work that grows like length^1.5 is found" {
   expect report.findings[0].metric == :work and report.findings[0].growth == :about(1.5)
 }
 
+test "depth isn't blamed by runs that show its limit" {
+  report = search<u8>(["begin x end"], (input, cap) => routines.blocks(input, cap, 512))
+  for finding in report.findings {
+    expect finding.measurements.last_items(2).any(run => run.depth != 512)
+  }
+}
+
+test "a nesting limit gets no findings once the inputs may be long enough" {
+  report = search<u8>(["begin x end"], (input, cap) => routines.blocks(input, cap, 512), Options {
+    max_length: 16_384,
+  })
+
+  expect report.findings.is_empty()
+}
+
+test "nesting with no limit is found" {
+  report = search<u8>(["begin x end"], (input, cap) => routines.blocks(input, cap, input.size))
+  found = report.findings.first_where(finding => finding.recipe == Recipe<u8> { opener: "begin " })
+  expect found?.metric == :depth and found?.growth == :about(1.0)
+  expect found?.largest_within_budget
+    == Measurement { repeats: 682, length: 4092, work: 4092, depth: 682, is_lower_bound: false }
+}
+
 test "a routine that never finishes has no size within budget" {
   report = search<u8>(["a=1;", "?"], (input, cap) => {
     Cost { work: if input.has('?') { cap.work } else { input.size } }

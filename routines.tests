@@ -71,3 +71,9 @@ pub fn copying(tokens: Int, first_room: Int) -> Int {
 
   steps
 }
+
+// Takes linear time, and goes a level deeper at each "begin ", up to the limit.
+pub fn blocks(input: [u8], cap: Cap, limit: Int) -> Cost {
+  depth = min(input.utf8_lossy().count("begin "), limit)
+  Cost { work: min(input.size, cap.work), depth: min(depth, cap.depth) }
+}
