@@ -6,6 +6,7 @@ type Room = Int where 1 <= it <= 5000
 type FragmentLength = Int where 1 <= it <= 8
 type FrameLength = Int where 0 <= it <= 20
 type LongFrameLength = Int where 21 <= it <= 1023
+type NestingLimit = Int where 1 <= it <= 999
 type InputLimit = Int where 256 <= it <= 5000
 
 fn shaped(frame: Int, fragment: Int) -> Recipe<u8> {
@@ -114,4 +115,53 @@ test "growth is blamed even if the longest input leaves it little room" {
 
     expect found is not none
   }
+}
+
+test "depth isn't blamed once two runs have met its limit, and twice their length is enough" (
+  limit: NestingLimit,
+  frame: FrameLength,
+  fragment: FragmentLength,
+  extra_repeats: u8,
+) {
+  recipe = shaped(frame, fragment)
+  enough = max(2 * recipe.length(limit), 128)
+  for max_length in [4096, max(recipe.length(limit + extra_repeats), 128), enough] {
+    // The smaller cap stops the runs for their work, soon after they meet the limit.
+    for cap in [Cap {}, Cap { work: recipe.length(limit + extra_repeats) }] {
+      found = finding_for(recipe, :depth, max_length, cap, length => {
+        Cost { work: length, depth: min((length - frame) / fragment, limit) }
+      }) else continue
+
+      expect found.measurements.count(run => not run.is_lower_bound and run.depth == limit) < 2
+      expect max_length < enough or found.measurements.any(run => run.is_lower_bound)
+    }
+  }
+}
+
+test "depth with no limit is blamed, even if the last runs are less than a level apart" {
+  (max_length, cap) =
+    each((4096, Cap {}), (4097, Cap {}), (4099, Cap {}), (4096, Cap { work: 1060 }))
+  for tokens_a_level in [1, 3, 10, 100] {
+    found = finding_for(shaped(0, 1), :depth, max_length, cap, length => {
+      Cost { work: length, depth: length / tokens_a_level }
+    })
+
+    expect found is not none
+  }
+}
+
+test "a run that hit the cap can show that depth rose, but not that it stopped" {
+  recipe = shaped(0, 1)
+  jump = finding_for(recipe, :depth, 4096, Cap {}, length => {
+    Cost { work: length, depth: if length > 3000 { 1000 } else { min(length, 20) } }
+  })
+
+  expect jump is not none
+
+  // This one uses up its work in a first pass, before it has gone any deeper.
+  cut_short = finding_for(recipe, :depth, 4096, Cap { work: 500 }, length => {
+    Cost { work: length, depth: if length >= 500 { 0 } else { length } }
+  })
+
+  expect cut_short is not none
 }
