@@ -10,7 +10,8 @@ None.
 4. The size that I'm told is within budget was really run, finished under the cap, and is the largest that did.
 5. The search never calls my function more often, or with a longer input, than I allowed.
 6. If the search had to leave something out, it tells me.
-7. Real growth is found: work that's quadratic or worse, work that grows like length^1.5, a sudden jump to the cap, and depth with no limit.
+7. I'm not told that depth grows by a finding whose own runs show that it has stopped.
+8. Real growth is found: work that's quadratic or worse, work that grows like length^1.5, a sudden jump to the cap, and depth with no limit.
 
 ## Other rules
 - Depth that keeps rising is harmful even when it only keeps step with the input, since that's what overflows a stack.

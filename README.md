@@ -79,6 +79,12 @@ Runs of limited length can't settle every case, so these rules can be wrong.
 - It can blame any lump if fewer than five runs finished, or if the cap was hit before the input had grown eightfold. Raise the cap and search again.
 - It can miss growth that's uneven or starts late, and hasn't yet made a token four times as dear. So it misses a jump to the cap from work that was already about a quarter of the cap or more. A higher cap or `max_length` shows these.
 
+**Depth that has stopped rising.** Depth isn't blamed if, after the run that first reached the greatest depth, a longer run finished. The two runs have to be far enough apart to gain a level, at the fastest pace that the recipe showed. One repeat is enough if each adds a level.
+- It reports a limit that fewer than two finished runs have reached, since that looks like no limit.
+- It can miss a depth that pauses over the last two runs, and would rise again beyond them.
+
+**For a nesting limit to show,** let inputs be twice as long as it takes to reach it. A fragment may spend all of its tokens on one level, so set `max_length` to at least 2 × (limit × `max_fragment` + the longest sample + 1). For a limit of 512 and samples of up to 100 tokens, that's 8,394. If a level takes several repeats, allow four times the length that reaches the limit. The depth cap has to be above the limit, and the work cap has to let those runs finish.
+
 ## What's proved
 These are proved for tokens that are bytes, whatever costs your function reports.
 - A recipe expands to its five parts, as described above.

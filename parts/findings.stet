@@ -47,7 +47,10 @@ fn shows_harm<Token: Owned + Copy + Key>(series: Series<Token>, metric: Metric, 
   runs = series.measurements()
   says_something_of(series, metric, cap)
     and growth.estimate(runs, metric).steepness() >= metric.harmful_degree
-    and not (metric == :work and growth.may_be_lumps(runs))
+    and match metric {
+      :work => not growth.may_be_lumps(runs)
+      :depth => not growth.has_stopped_deepening(runs)
+    }
 }
 
 // The degree that a series seems to be heading for.

@@ -150,6 +150,14 @@ test "depth with no limit is blamed, even if the last runs are less than a level
   }
 }
 
+test "a limit shows across several runs that are each less than a level apart" {
+  found = finding_for(shaped(0, 1), :depth, 4096, Cap { work: 1000 }, length => {
+    Cost { work: length, depth: min(length / 50, 15) }
+  })
+
+  expect found is none
+}
+
 test "a run that hit the cap can show that depth rose, but not that it stopped" {
   recipe = shaped(0, 1)
   jump = finding_for(recipe, :depth, 4096, Cap {}, length => {

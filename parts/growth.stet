@@ -87,6 +87,23 @@ fn rises_far(runs: [Measurement]) -> Bool {
   runs[early + 1..].any(run => marginal_cost(runs[0], run, :work) > limit)
 }
 
+// Whether a longer run finished after the greatest depth was first reached. A run that hit the cap
+// may have been cut short, so it can show that the depth rose, but not that it stopped.
+pub fn has_stopped_deepening(runs: [Measurement]) -> Bool {
+  finished = runs.filter(run => not run.is_lower_bound)
+  last = finished.last() else return false
+  deepest = runs.min_by(run => (-run.depth, run.length)) else panic("there's a run that finished")
+  if deepest.length >= last.length { return false }
+
+  // The two say nothing if they're less than a level apart, even at the fastest pace so far.
+  one_level = 1.0 / F64(last.length - deepest.length)
+  for index in 1..finished.size {
+    if marginal_cost(finished[index - 1], finished[index], :depth) >= one_level { return true }
+  }
+
+  false
+}
+
 // Says how much a few small runs deserve larger ones. This is bolder than `estimate`, since it
 // looks past a fixed cost that still hides the growth.
 pub fn promise(runs: [Measurement], metric: Metric) -> F64 {
