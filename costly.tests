@@ -166,6 +166,19 @@ test "quadratic work is found beside a buffer that doubles, and nothing else is"
   }
 }
 
+test "lumps in the small runs don't use up the follow-ups, and so hide real growth" {
+  set_time_limit(120s)
+  room = each(10, 16, 20)
+  is_squared = each(true, false)
+  report = search<u8>(["let x = f(y, b) + 12;"], (input, cap) => {
+    count = input.count(byte => byte == 'b')
+    growing = if is_squared { count * count / 100 } else { count.pow(3).isqrt() }
+    Cost { work: min(input.size + routines.copying(input.size + 1, room) + growing, cap.work) }
+  })
+
+  expect recipes_in(report) == [Recipe<u8> { opener: "b" }]
+}
+
 test "work that grows like length^1.5 is found" {
   report =
     search<u8>(["a b"], (input, cap) => { Cost { work: min(input.size.pow(3).isqrt(), cap.work) } })
