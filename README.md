@@ -69,14 +69,14 @@ With n repeats, a recipe's input is its `prefix`, n `opener`s, its `middle`, n `
 
 A finding is a recipe whose work grows at least like length^1.3, or whose depth grows at least like length^0.5, unless a rule in the next section clears it. It has its `measurements`, and the `largest_within_budget`, which is the largest run that finished under the cap. Its `growth` is an estimate from the largest runs, and an exponential shows as a high power.
 
-The search is the same every time, but it isn't exhaustive. The report's `candidates_left`, `recipes_left_small` and `ran_out_of_trials` say what was left out. One fault can also hide another that uses the same tokens, so search again after each fix.
+The search is the same every time, but it isn't exhaustive. The report's `candidates_left`, `recipes_left_small` and `ran_out_of_trials` say what was left out. One fault can also hide another that uses the same tokens, so search again after each fix. Recipes that meet a nesting limit count against `max_misses`, so raise that to find a slower depth behind them.
 
 ## What isn't blamed
 Runs of limited length can't settle every case, so these rules can be wrong.
 
 **Work that comes in lumps.** Work is only blamed if the cost of an added token rises steadily or far. It rises steadily if it goes up three times in a row over the last five runs that finished. It rises far if, counted from the first run, it gets to over four times what it was at about a thirty-second of the largest length. A buffer that doubles does neither.
 - It can blame a healthy routine whose lumps are heavier, so that they add over three times its other work, as when a copy takes several steps for each token.
-- It can blame any lump if fewer than five runs finished, or if the cap was hit before the input had grown eightfold. Raise the cap and search again.
+- It can blame any lump if fewer than five runs finished, or if the cap was hit before the input had grown eightfold. A higher cap or `max_length` clears these.
 - It can miss growth that's uneven or starts late, and hasn't yet made a token four times as dear. So it misses a jump to the cap from work that was already about a quarter of the cap or more. A higher cap or `max_length` shows these.
 
 **Depth that has stopped rising.** Depth isn't blamed if, after the run that first reached the greatest depth, a longer run finished. The two runs have to be far enough apart to gain a level, at the fastest pace that the recipe showed. One repeat is enough if each adds a level.

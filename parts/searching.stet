@@ -59,7 +59,15 @@ type Search<Token: Owned + Copy + Key> {
   claim every method { @options == old @options }
 
 // The series that may be followed up for one metric, with the most promising last.
-type Queue { metric: Metric, ids: List<Size>, misses: Int = 0 }
+type Queue {
+  metric: Metric,
+  ids: List<Size>,
+  ranks: List<Rank>,  // What each series had when it was given its place, by its id.
+  misses: Int = 0,
+}
+
+// A series' promise, and then its cost for each token.
+type Rank = (F64, F64)
 
 pub fn search<Token: Owned + Copy + Key, E>(
   samples: [List<Token>],
@@ -144,6 +152,7 @@ fn Search.follow_up_steepest<Token: Owned + Copy + Key, E>(
   for _ in 0..@all_series.size {
     for edit queue in queues {
       if queue.misses >= @options.max_misses { continue }
+      if queue.metric == :work { @set_lumps_back(edit queue, measure) }
       id = queue.ids.pop() else panic("each queue starts with every series")
       if not @follow_up(id, queue.metric, measure) { queue.misses += 1 }
     }
@@ -151,15 +160,42 @@ fn Search.follow_up_steepest<Token: Owned + Copy + Key, E>(
 }
 
 fn Search.queue(self, metric: Metric) -> Queue {
-  keys = @all_series.map(
-    series => (
-      findings.promise(series, metric, @options.cap),
-      growth.cost_per_token(series.measurements(), metric),
-    )
-  )
+  ranks = @all_series.map(series => @rank(series, metric))
 
   // Of those that are equal, the one that was screened first has its turn first.
-  Queue { metric, ids: keys.sorted_indexes((a, b) => a > b).reversed().map(id => Size(id)) }
+  Queue { metric, ids: ranks.sorted_indexes((a, b) => a > b).reversed().map(id => Size(id)), ranks }
+}
+
+fn Search.rank(self, series: Series<Token>, metric: Metric) -> Rank {
+  (
+    findings.promise(series, metric, @options.cap),
+    growth.cost_per_token(series.measurements(), metric),
+  )
+}
+
+// One lump in the small runs can make hundreds of candidates look harmful, and they'd use up the
+// misses. So the next in line first gets a few more, and loses its place if it stops looking so.
+fn Search.set_lumps_back<Token: Owned + Copy + Key, E>(
+  edit self,
+  edit queue: Queue,
+  measure: fn([Token], Cap) -> Cost fails E,
+) fails E {
+  claim series.run.calls.size == old @budget.trials_left - @budget.trials_left
+
+  while queue.ids.last() is some(id) and @may_be_misleading(id) and @advance(id, measure) {
+    rank = @rank(@all_series[id], :work)
+    if rank.0 >= Metric.work.harmful_degree { continue }
+    queue.ranks[id] = rank
+    _ = queue.ids.pop()
+    queue.ids.insert(queue.ids.partition_point(other => queue.ranks[other] < rank), id)
+  }
+}
+
+// Whether a series' work looks harmful, on too few runs to tell, and isn't a fault that's known.
+fn Search.may_be_misleading(self, id: Size) -> Bool {
+  @all_series[id].run_count() <= series.fewest_steps
+    and findings.promise(@all_series[id], :work, @options.cap) >= Metric.work.harmful_degree
+    and not @is_explained(id, :work)
 }
 
 // Measures a series in full, and records the harm that it shows. Returns false if there's none.
