@@ -74,10 +74,10 @@ The search is the same every time, but it isn't exhaustive. The report's `candid
 ## What isn't blamed
 Runs of limited length can't settle every case, so these rules can be wrong.
 
-**Work that comes in lumps.** Work is only blamed if the cost of an added token rises steadily or far. It rises steadily if it goes up three times in a row over the last five runs that finished. It rises far if, counted from the first run, it gets to over four times what it was at about a thirty-second of the largest length. A buffer that doubles does neither.
+**Work that comes in lumps.** Work is only blamed if the cost of an added token rises steadily or far. It rises steadily if it goes up three times in a row over the last five runs that finished, or every time if there are fewer. It rises far if, counted from the first run, it gets to over four times what it was at about a thirty-second of the largest length. A buffer that doubles does neither.
 - It can blame a healthy routine whose lumps are heavier, so that they add over three times its other work, as when a copy takes several steps for each token.
 - It can blame any lump if fewer than five runs finished, or if the cap was hit before the input had grown eightfold. A higher cap or `max_length` clears these.
-- It can miss growth that's uneven or starts late, and hasn't yet made a token four times as dear. So it misses a jump to the cap from work that was already about a quarter of the cap or more. A higher cap or `max_length` shows these.
+- It can miss growth that's uneven or starts late, and hasn't yet made a token four times as dear. So it misses a jump to the cap from work that was already about a quarter of the cap or more. A higher cap shows such a jump, and a higher `max_length` shows the rest.
 
 **Depth that has stopped rising.** Depth isn't blamed if, after the run that first reached the greatest depth, a longer run finished. The two runs have to be far enough apart to gain a level, at the fastest pace that the recipe showed. One repeat is enough if each adds a level.
 - It reports a limit that fewer than two finished runs have reached, since that looks like no limit.
