@@ -179,6 +179,32 @@ test "lumps in the small runs don't use up the follow-ups, and so hide real grow
   expect recipes_in(report) == [Recipe<u8> { opener: "b" }]
 }
 
+test "a jump to the cap is found behind a buffer that doubles" {
+  set_time_limit(120s)
+  (room, end_marks) = each((16, 0), (16, 1), (1000, 0))
+  report = search<u8>(["let x = f(y, b) + 12;"], (input, cap) => {
+    work = input.size + routines.copying(input.size + end_marks, room)
+    Cost { work: if input.count(byte => byte == 'b') >= 1000 { cap.work } else { work } }
+  })
+
+  expect recipes_in(report) == [Recipe<u8> { opener: "b" }]
+}
+
+test "harm is reported even if its runs were made for the other metric" {
+  // The a's look the steepest for work and use up its one miss. The b's look the deepest.
+  report = search<u8>(
+    ["a", "b"],
+    (input, cap) => {
+      (a, b) = (input.count(byte => byte == 'a'), input.count(byte => byte == 'b'))
+      work = if b >= 100 { cap.work } else { input.size + min(a, 128).pow(2) }
+      Cost { work, depth: min(b, 40) }
+    },
+    Options { ..quick, max_misses: 1 },
+  )
+
+  expect recipes_in(report) == [Recipe<u8> { opener: "b" }] and report.findings[0].metric == :work
+}
+
 test "work that grows like length^1.5 is found" {
   report =
     search<u8>(["a b"], (input, cap) => { Cost { work: min(input.size.pow(3).isqrt(), cap.work) } })

@@ -84,6 +84,7 @@ pub fn search<Token: Owned + Copy + Key, E>(
   var candidates = Candidates.new(samples, options.max_fragment)
   search.screen(edit candidates, measure)
   search.follow_up_steepest(measure)
+  search.judge_the_rest(measure)
 
   findings.rank(edit search.findings)
   Report {
@@ -156,6 +157,24 @@ fn Search.follow_up_steepest<Token: Owned + Copy + Key, E>(
       id = queue.ids.pop() else panic("each queue starts with every series")
       if not @follow_up(id, queue.metric, measure) { queue.misses += 1 }
     }
+  }
+}
+
+// A recipe can be measured in full without having its turn, as when it's followed up for the other
+// metric. It isn't counted as left out, so the harm that its runs show has to be reported.
+fn Search.judge_the_rest<Token: Owned + Copy + Key, E>(
+  edit self,
+  measure: fn([Token], Cap) -> Cost fails E,
+) fails E {
+  claim series.run.calls.size == old @budget.trials_left - @budget.trials_left
+
+  var id = 0
+  while id < @all_series.size {  // Shortening adds to them.
+    if @all_series[id].is_complete() {
+      for metric in Metric.all { _ = @follow_up(id, metric, measure) }
+    }
+
+    id += 1
   }
 }
 
