@@ -19,6 +19,8 @@ None.
 - Screening gives each candidate three small runs, and uses at most about half of the trials.
 - A recipe's runs double in length. If that would give it fewer than five within `max_length`, they rise in four equal steps instead.
 - A candidate whose work looks harmful in screening, but stops looking so by its fifth run, waits for a later turn and doesn't count against `max_misses`.
+- After the steepest candidates, each fragment gets one follow-up, until half of `max_misses` have shown no harmful work. Slices come before pairs, and the shortest first. The recipe that's used is the fragment's costliest for each token.
+- Any recipe that was measured in full is judged for both work and depth, whatever it was measured for.
 - After a run hits the cap, smaller sizes are tried until the untested gap is one repeat or a sixteenth of the repeats. So a finding can list several lower bounds.
 - Rule 2 is about one recipe. Another recipe with the same fragment has its own runs, which start small.
 - A recipe that hits the cap while its work is linear and its depth is bounded isn't a finding.

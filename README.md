@@ -62,7 +62,7 @@ demo/main.stet searches a recursive parser, and counts its depth with `meter.ent
 | `max_length` | 4,096 | The tokens in an input. It has to be at least 4 × (the longest sample + 1), or the search fails |
 | `max_fragment` | 8 | The tokens in a slice, or in a pair of slices together |
 | `max_trials` | 50,000 | The calls of your function |
-| `max_misses` | 200 | The follow-ups that may turn out harmless, for work and again for depth |
+| `max_misses` | 200 | The follow-ups that may turn out harmless, for work and again for depth. Half as many again go to the shortest fragments, however flat they look |
 
 ## What you get
 With n repeats, a recipe's input is its `prefix`, n `opener`s, its `middle`, n `closer`s and its `ending`.

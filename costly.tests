@@ -190,6 +190,52 @@ test "a jump to the cap is found behind a buffer that doubles" {
   expect recipes_in(report) == [Recipe<u8> { opener: "b" }]
 }
 
+test "a jump is found though harmless recipes use up the misses of both metrics" {
+  set_time_limit(120s)
+  phrase = each("b", "f(y")
+  report = search<u8>(["let x = f(y, b) + 12;"], (input, cap) => {
+    has_jumped = input.utf8_lossy().count(phrase) >= 1000
+    work = if has_jumped { cap.work } else { input.size + routines.copying(input.size + 1, 16) }
+    Cost { work, depth: min(input.count(byte => byte is '(' | 'e' | ' '), 64) }
+  })
+
+  expect recipes_in(report) == [Recipe<u8> { opener: copy phrase.bytes }]
+}
+
+test "a fragment is followed up where the routine reads it, and not where it's rejected" {
+  // Only the last b is inside the quotes. The a's use up the misses of both metrics.
+  report = search<u8>(
+    ["b b b 'ab"],
+    (input, cap) => {
+      quoted = input.cut('\'').1 else ""
+      level = min(input.count(byte => byte == 'a'), 40)
+      has_jumped = routines.longest_run(quoted, "b") >= 300
+      Cost { work: if has_jumped { cap.work } else { quoted.size + level * level }, depth: level }
+    },
+    Options { ..quick, max_misses: 8 },
+  )
+
+  expect recipes_in(report) == [Recipe<u8> { prefix: "'", opener: "b" }]
+}
+
+test "max_misses limits the harmless follow-ups, for work, for depth and for fragments" {
+  max_misses = each(2, 7, 20)
+  var full_length = 0
+  _ = search<u8>(
+    ["let x = f(y, b) + 12;"],
+    (input, _) => {
+      if input.size > 500 { full_length += 1 }
+      Cost {
+        work: input.count(byte => byte == 'x'),
+        depth: min(input.count(byte => byte == 'y'), 40),
+      }
+    },
+    Options { ..quick, max_length: 504, max_fragment: 3, max_misses },
+  )
+
+  expect full_length == 2 * max_misses + max_misses / 2
+}
+
 test "harm is reported even if its runs were made for the other metric" {
   // The a's look the steepest for work and use up its one miss. The b's look the deepest.
   report = search<u8>(

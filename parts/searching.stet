@@ -22,7 +22,8 @@ pub data Options {
   max_length: MaxLength = 4096,  // The most tokens in any input.
   max_fragment: Limit = 8,  // The most tokens in a repeated slice, or in a pair of them together.
   max_trials: Limit = 50_000,  // The most calls of the user's function.
-  // For each metric, the search ends once this many follow-ups have turned out to be harmless.
+  // For each metric, the steepest are followed up until this many have turned out to be harmless.
+  // Half as many again may then go to the shortest fragments.
   max_misses: Limit = 200,
 }
 
@@ -84,6 +85,7 @@ pub fn search<Token: Owned + Copy + Key, E>(
   var candidates = Candidates.new(samples, options.max_fragment)
   search.screen(edit candidates, measure)
   search.follow_up_steepest(measure)
+  search.follow_up_fragments(measure)
   search.judge_the_rest(measure)
 
   findings.rank(edit search.findings)
@@ -158,6 +160,38 @@ fn Search.follow_up_steepest<Token: Owned + Copy + Key, E>(
       if not @follow_up(id, queue.metric, measure) { queue.misses += 1 }
     }
   }
+}
+
+// Small runs can't foretell a sudden jump, and hundreds of harmless recipes can look steeper than a
+// real fault. So the shortest fragments are also followed up, however flat they look.
+fn Search.follow_up_fragments<Token: Owned + Copy + Key, E>(
+  edit self,
+  measure: fn([Token], Cap) -> Cost fails E,
+) fails E {
+  claim series.run.calls.size == old @budget.trials_left - @budget.trials_left
+
+  var misses = 0
+  for id in @one_for_each_fragment() {
+    if misses >= @options.max_misses / 2 { return }
+    if not @all_series[id].is_complete() and not @follow_up(id, :work, measure) { misses += 1 }
+  }
+}
+
+// Slices come before pairs, and then the shortest first. Of a fragment's recipes this picks the one
+// with the most work for each token, since the routine may reject the others before reading them.
+fn Search.one_for_each_fragment(self) -> List<Size> {
+  var chosen = Map<(List<Token>, List<Token>), (Size, F64)>()
+  for id, series in @all_series {
+    if series.run_count() == 0 { continue }  // The trials ran out.
+    cost = growth.cost_per_token(series.measurements(), :work)
+    edit best = chosen.get_or_insert((series.recipe.opener, series.recipe.closer), (id, cost))
+    if cost > best.1 { best = (id, cost) }
+  }
+
+  chosen.values().map(best => best.0).sorted_by(id => {
+    recipe = @all_series[id].recipe
+    (not recipe.closer.is_empty(), recipe.fragment_length())
+  })
 }
 
 // A recipe can be measured in full without having its turn, as when it's followed up for the other
