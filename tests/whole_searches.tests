@@ -1,0 +1,106 @@
+// Rules 3, 7 and 8 on whole searches, where the order of the follow-ups can lose a fault that one
+// recipe's runs would show.
+
+import costly { Cap, Cost, Options, Recipe, Report }
+import /routines
+
+const sample = "let x = f(y, b) + 12;"
+
+// This sample has ten times as many recipes as these options can follow up.
+const crowded = Options { max_trials: 6000, max_misses: 40 }
+
+type Place = Int where 0 <= it < sample.size
+type Room = Int where 1 <= it <= 5000
+type NestingLimit = Int where 0 <= it <= 200
+type Lookahead = Int where 0 <= it <= 40
+
+// A routine whose cost is in proportion, in all the ways that can look steep in small runs.
+data Healthy {
+  room: Room,  // Its buffer doubles from this size.
+  has_end_mark: Bool,
+  nesting_limit: NestingLimit,
+  opener: Place,         // The token that takes it a level deeper.
+  lookahead: Lookahead,  // Each space is compared with up to this many others.
+}
+
+fn Healthy.cost(self, input: [u8]) -> Cost {
+  stored = if @has_end_mark { input.size + 1 } else { input.size }
+  spaces = input.count(byte => byte == ' ')
+  Cost {
+    work: input.size + routines.copying(stored, @room) + spaces * min(spaces, @lookahead),
+    depth: min(input.count(byte => byte == sample[@opener]), @nesting_limit),
+  }
+}
+
+table Fault  | metric: costly.Metric {
+  squared    | :work
+  cubed      | :work
+  root       | :work
+  jump       | :work
+  deep       | :depth
+  depth_jump | :depth
+}
+
+// Adds the fault's cost, for an input that has its token `count` times.
+fn Fault.add_to(self, cost: Cost, count: Int, cap: Cap) -> Cost {
+  match self {
+    :squared => Cost { ..cost, work: cost.work + count * count }
+    :cubed => Cost { ..cost, work: cost.work + count.pow(3) }
+    :root => Cost { ..cost, work: cost.work + 3 * count.pow(3).isqrt() }
+    :jump => if count >= 1000 { Cost { ..cost, work: cap.work } } else { cost }
+    :deep => Cost { ..cost, depth: cost.depth + count }
+    :depth_jump => if count >= 1000 { Cost { ..cost, depth: cap.depth } } else { cost }
+  }
+}
+
+fn search_for(cost_of: fn([u8]) -> Cost) -> Report<u8> {
+  costly.search<u8>([copy sample.bytes], (input, cap) => {
+    cost = cost_of(input)
+    Cost { work: min(cost.work, cap.work), depth: min(cost.depth, cap.depth) }
+  }, crowded)
+}
+
+fn repeats(recipe: Recipe<u8>, token: u8) -> Bool { (recipe.opener + recipe.closer).has(token) }
+
+test "a routine whose cost is in proportion gets no findings" (healthy: Healthy) {
+  set_time_limit(120s)
+  report = search_for(input => healthy.cost(input))
+  expect report.findings.is_empty()
+  expect report.recipes_left_small > 0 and not report.ran_out_of_trials
+}
+
+test "a fault is found behind any healthy cost, and nothing else is blamed" (
+  healthy: Healthy,
+  fault: Fault,
+  place: Place,
+) {
+  set_time_limit(120s)
+  token = sample[place]
+  report = search_for(input => {
+    fault.add_to(healthy.cost(input), input.count(byte => byte == token), crowded.cap)
+  })
+
+  expect report.findings.first()?.metric == fault.metric
+  for finding in report.findings {
+    expect (finding.alike + [finding.recipe]).all(recipe => repeats(recipe, token))
+  }
+}
+
+type HighLimit = Int where 1 <= it <= 999
+
+test "no finding about depth has runs that show its limit" (limit: HighLimit, opener: Place) {
+  set_time_limit(120s)
+  report = search_for(input => {
+    Cost { work: input.size, depth: min(input.count(byte => byte == sample[opener]), limit) }
+  })
+
+  for finding in report.findings {
+    expect finding.metric == :depth
+    expect finding.measurements.count(run => run.depth == limit) < 2
+  }
+
+  // README.md gives this length.
+  if crowded.max_length >= 2 * (limit * crowded.max_fragment + sample.size + 1) {
+    expect report.findings.is_empty()
+  }
+}
