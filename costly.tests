@@ -251,6 +251,34 @@ test "harm is reported even if its runs were made for the other metric" {
   expect recipes_in(report) == [Recipe<u8> { opener: "b" }] and report.findings[0].metric == :work
 }
 
+// README.md gives this as a case in which the rules are wrong.
+test "work that levels off late is blamed, until the limits let it show" {
+  expect not search<u8>(["a b "], (input, cap) => routines.looks_ahead(input, cap, 256)).findings
+    .is_empty()
+  roomy = Options { cap: Cap { work: 100_000_000 }, max_length: 16_384 }
+  expect search<u8>(["a b "], (input, cap) => routines.looks_ahead(input, cap, 256), roomy).findings
+    .is_empty()
+}
+
+type Window = Int where 1 <= it <= 300
+
+test "work that levels off isn't blamed if inputs may be eight times as long" (
+  window: Window,
+  spare: u8,
+) {
+  set_time_limit(120s)
+  sample: List<u8> = "a b "
+  max_fragment = 4
+  options = Options {
+    cap: Cap { work: 100_000_000 },
+    max_length: 8 * (window * max_fragment + sample.size + 1) + spare,
+    max_fragment,
+  }
+
+  report = search<u8>([sample], (input, cap) => routines.looks_ahead(input, cap, window), options)
+  expect report.findings.is_empty()
+}
+
 test "work that grows like length^1.5 is found" {
   report =
     search<u8>(["a b"], (input, cap) => { Cost { work: min(input.size.pow(3).isqrt(), cap.work) } })

@@ -77,3 +77,14 @@ pub fn blocks(input: [u8], cap: Cap, limit: Int) -> Cost {
   depth = min(input.utf8_lossy().count("begin "), limit)
   Cost { work: min(input.size, cap.work), depth: min(depth, cap.depth) }
 }
+
+// From each space, this looks ahead over the run of spaces that follows, up to the window's size.
+pub fn looks_ahead(input: [u8], cap: Cap, window: Int) -> Cost {
+  var work = input.size, spaces_ahead = 0
+  for byte in reverse input {
+    spaces_ahead = if byte == ' ' { spaces_ahead + 1 } else { 0 }
+    work += min(spaces_ahead, window)
+  }
+
+  Cost { work: min(work, cap.work) }
+}
