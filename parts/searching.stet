@@ -81,21 +81,10 @@ pub fn search<Token: Owned + Copy + Key, E>(
   }
 
   check_samples(samples, options.max_length)
-  var search = Search<Token> { options, budget: Budget.new(options.cap, options.max_trials) }
+  var search = Search<Token>.new(options)
   var candidates = Candidates.new(samples, options.max_fragment)
-  search.screen(edit candidates, measure)
-  search.follow_up_steepest(measure)
-  search.follow_up_fragments(measure)
-  search.judge_the_rest(measure)
-
-  findings.rank(edit search.findings)
-  Report {
-    findings: search.findings,
-    trials: options.max_trials - search.budget.trials_left,
-    candidates_left: candidates.remaining,
-    recipes_left_small: search.all_series.count(each => not each.is_complete()),
-    ran_out_of_trials: search.budget.trials_left == 0,
-  }
+  search.explore(edit candidates, measure)
+  search.report(candidates.remaining)
 }
 
 // Either mistake would otherwise give an empty report, which looks like good news.
@@ -104,6 +93,35 @@ fn check_samples<Token: Owned + Copy + Key>(samples: [List<Token>], max_length: 
   for index, sample in samples {
     needed_length = screening_stretch * (sample.size + 1)  // A changed ending may add a token.
     if needed_length > max_length { fail SampleError.too_long(index, needed_length) }
+  }
+}
+
+fn Search.new(options: Options) -> Search<Token> {
+  Search { options, budget: Budget.new(options.cap, options.max_trials) }
+}
+
+fn Search.explore<Token: Owned + Copy + Key, E>(
+  edit self,
+  edit candidates: Candidates<Token>,
+  measure: fn([Token], Cap) -> Cost fails E,
+) fails E {
+  claim series.run.calls.size == old @budget.trials_left - @budget.trials_left
+
+  @screen(edit candidates, measure)
+  @follow_up_steepest(measure)
+  @follow_up_fragments(measure)
+  @judge_the_rest(measure)
+}
+
+fn Search.report(self, candidates_left: Int) -> Report<Token> {
+  var ranked = copy @findings
+  findings.rank(edit ranked)
+  Report {
+    findings: ranked,
+    trials: @options.max_trials - @budget.trials_left,
+    candidates_left,
+    recipes_left_small: @all_series.count(each => not each.is_complete()),
+    ran_out_of_trials: @budget.trials_left == 0,
   }
 }
 

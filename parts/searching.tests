@@ -1,0 +1,103 @@
+// Generated searches, compared with a log of the calls that they made. A call doesn't say which
+// recipe it's for, so these tests look inside the search for the recipes.
+
+type Word = open | close | name | comma
+type Sample = List<Word> where it.size <= 4
+type Misses = Int where 1 <= it <= 150
+type Trials = Int where 1 <= it <= 3000
+type FragmentLength = Int where 1 <= it <= 4
+
+// A routine that can be slow, deep or both. It may give up on long inputs, and on scattered shorter
+// ones, so that a larger run can finish where a smaller one didn't.
+data Behavior { rate: u8, square: u8, patience: u8, scatter: u8 }
+
+fn Behavior.cost(self, input: [Word]) -> Cost {
+  opens = input.count(word => word == :open)
+  closes = input.count(word => word == :close)
+  names = input.count(word => word == :name)
+  Cost {
+    work: @rate * input.size + @square * opens * closes,
+    depth: max(opens - closes, 0),
+    was_stopped: (@patience > 0 and names > @patience)
+      or (@scatter > 1 and input.size % @scatter == 0),
+  }
+}
+
+data Setup {
+  sample: Sample,
+  behavior: Behavior,
+  cap: (u16, u8),
+  spare_length: u8,
+  max_fragment: FragmentLength,
+  max_trials: Trials,
+  max_misses: Misses,
+}
+
+fn Setup.samples(self) -> List<List<Word>> { [@sample, [:open, :close]] }
+
+fn Setup.options(self) -> Options {
+  Options {
+    cap: Cap { work: Int(@cap.0) + 1, depth: Int(@cap.1) + 1 },
+    max_length: Int(@spare_length) + 32,
+    max_fragment: @max_fragment,
+    max_trials: @max_trials,
+    max_misses: @max_misses,
+  }
+}
+
+fn Setup.hits_cap(self, input: [Word]) -> Bool {
+  cost = @behavior.cost(input)
+  cost.was_stopped or cost.work > @cap.0 or cost.depth > @cap.1
+}
+
+data Outcome { report: Report<Word>, all_series: List<Series<Word>>, calls: List<List<Word>> }
+
+// Returns the real search's report and calls, with the series that the same steps leave behind.
+fn Setup.outcome(self) -> Outcome {
+  var calls = List<List<Word>>()
+  report = search<Word>(@samples(), (input, _) => {
+    calls.push(copy input)
+    @behavior.cost(input)
+  }, @options())
+
+  var opened = Search<Word>.new(@options())
+  var candidates = Candidates.new(@samples(), @max_fragment)
+  opened.explore(edit candidates, (input, _) => @behavior.cost(input))
+  Outcome { report, all_series: opened.all_series, calls }
+}
+
+fn inputs_of(series: Series<Word>) -> List<List<Word>> {
+  series.measurements().map(run => series.recipe.expand(run.repeats))
+}
+
+fn tally(inputs: [List<Word>]) -> Map<List<Word>, Int> {
+  var counts = Map<List<Word>, Int>()
+  for input in inputs { counts.increment(input) }
+  counts
+}
+
+test "a recipe that hit the cap is never run at that size or a larger one" (setup: Setup) {
+  set_time_limit(120s)
+  Outcome { all_series, calls, .. } = setup.outcome()
+
+  // Each call is one run of one recipe, and no recipe gets a fresh start.
+  expect tally(calls) == tally(all_series.flat_map(series => inputs_of(series)))
+  expect Set.of(all_series.map(series => series.recipe)).size == all_series.size
+
+  // Two recipes can share a small input, and then either of its calls may be this recipe's.
+  var first_call = Map<List<Word>, Int>(), last_call = Map<List<Word>, Int>()
+  for time, input in calls {
+    _ = first_call.get_or_insert(input, time)
+    last_call[input] = time
+  }
+
+  for series in all_series {
+    inputs = inputs_of(series)
+    for index, input in inputs {
+      for larger in inputs[index + 1..] {
+        expect larger.size > input.size
+        if setup.hits_cap(input) { expect first_call[larger] < last_call[input] }
+      }
+    }
+  }
+}
