@@ -96,6 +96,12 @@ test "a search that leaves something out says so" {
   expect partial.candidates_left > 0 and partial.ran_out_of_trials and partial.trials == 20
 }
 
+test "a shorter recipe that there was no trial left for doesn't count as having had small runs" {
+  // The first recipe hits the cap in each of its three runs, and so it's complete.
+  report = search<u8>(["()"], (_, cap) => Cost { work: cap.work }, Options { max_trials: 3 })
+  expect report.findings.size == 1 and report.ran_out_of_trials and report.recipes_left_small == 0
+}
+
 test "a longer fragment gains no advantage" {
   // At the same number of repeats, "bcde" costs four times as much as "a". At the same length, it
   // costs a quarter as much.

@@ -120,7 +120,7 @@ fn Search.report(self, candidates_left: Int) -> Report<Token> {
     findings: ranked,
     trials: @options.max_trials - @budget.trials_left,
     candidates_left,
-    recipes_left_small: @all_series.count(each => not each.is_complete()),
+    recipes_left_small: @all_series.count(each => each.run_count() > 0 and not each.is_complete()),
     ran_out_of_trials: @budget.trials_left == 0,
   }
 }

@@ -1,6 +1,8 @@
 // Generated searches, compared with a log of the calls that they made. A call doesn't say which
 // recipe it's for, so these tests look inside the search for the recipes.
 
+import ./cuts { all_cuts }
+
 type Word = open | close | name | comma
 type Sample = List<Word> where it.size <= 4
 type Misses = Int where 1 <= it <= 150
@@ -99,5 +101,68 @@ test "a recipe that hit the cap is never run at that size or a larger one" (setu
         if setup.hits_cap(input) { expect first_call[larger] < last_call[input] }
       }
     }
+  }
+}
+
+// Whether the runs reach the longest input, or the cap as closely as NOTES.md says.
+fn Setup.was_run_to_the_end(self, series: Series<Word>) -> Bool {
+  runs = series.measurements()
+  reached = runs.filter(run => not run.is_lower_bound).map(run => run.repeats).max() else 0
+  if runs.filter(run => run.is_lower_bound).map(run => run.repeats).min() is some(capped) {
+    return capped - reached == 1 or 16 * (capped - reached) <= reached
+  }
+
+  series.recipe.expand(reached + 1).size > @options().max_length
+}
+
+test "a report counts the recipes that only had small runs, and the trials" (setup: Setup) {
+  set_time_limit(120s)
+  Outcome { report, all_series, calls } = setup.outcome()
+  expect report.recipes_left_small
+    == all_series.count(series => series.run_count() > 0 and not setup.was_run_to_the_end(series))
+  expect report.trials == calls.size
+  expect report.ran_out_of_trials == (calls.size == setup.max_trials)
+}
+
+test "a report counts the cuts that weren't tried" (setup: Setup) {
+  set_time_limit(120s)
+  Outcome { report, all_series, .. } = setup.outcome()
+  run_counts = Map.of(all_series, series => (series.recipe, series.run_count()))
+  cuts = all_cuts(setup.samples(), setup.max_fragment)
+
+  // In whatever order they're tried, none is left out in silence.
+  never_run =
+    cuts.count(cut => (run_counts.get(tidy(cut) else panic("it has a fragment")) else 0) == 0)
+  expect never_run <= report.candidates_left
+
+  // Screening takes them in order, with up to three runs for each new recipe.
+  var candidates = Candidates.new(setup.samples(), setup.max_fragment)
+  var screened = Set<Recipe<Word>>(), tried = 0, spent = 0
+  while tried < setup.max_trials
+      and 2 * spent < setup.max_trials
+      and candidates.next() is some(cut) {
+    recipe = tidy(cut) else panic("it has a fragment")
+    if not screened.has(recipe) { spent += min(run_counts[recipe], 3) }
+    screened.add(recipe)
+    tried += 1
+  }
+
+  expect report.candidates_left == cuts.size - tried
+}
+
+// What isn't counted as left out has been looked at, so an empty report can be trusted that far.
+test "harm in a recipe that was run to the end is reported, by it or by one with its tokens" (
+  setup: Setup,
+) {
+  set_time_limit(120s)
+  Outcome { report, all_series, .. } = setup.outcome()
+  reported = report.findings.flat_map(finding => finding.alike + [finding.recipe])
+  for series in all_series {
+    if Metric.all.all(metric => findings.judge(series, metric, setup.options().cap) is none) {
+      continue
+    }
+
+    repeated = series.recipe.opener + series.recipe.closer
+    expect reported.any(recipe => (recipe.opener + recipe.closer).all(word => repeated.has(word)))
   }
 }
