@@ -76,8 +76,8 @@ pub fn search<Token: Owned + Copy + Key, E>(
   options: Options,
 ) -> Report<Token> fails SampleError | E {
   claim if succeeds { result.trials == series.run.calls.size <= options.max_trials }
-  claim before series.run<Token>(input, cap, _) {
-    input.size <= options.max_length and cap == options.cap
+  claim before series.run<Token>(recipe, repeats, cap, _) {
+    recipe.input(repeats).size <= options.max_length and cap == options.cap
   }
 
   check_samples(samples, options.max_length)

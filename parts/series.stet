@@ -112,11 +112,13 @@ pub fn Series.advance<Token: Owned + Copy + Key, E>(
   measure: fn([Token], Cap) -> Cost fails E,
 ) -> Bool fails E {
   // A run that hit the cap is never repeated or enlarged.
-  claim before run<Token>(input, _, _) {
-    every earlier in old @capped { input.size < earlier.length }
+  claim before run<Token>(recipe, repeats, _, _) {
+    recipe == old @recipe and every earlier in old @capped { repeats < earlier.repeats }
   }
 
-  claim before run<Token>(input, cap, _) { input.size <= old @max_length and cap == old budget.cap }
+  claim before run<Token>(recipe, repeats, cap, _) {
+    recipe.input(repeats).size <= old @max_length and cap == old budget.cap
+  }
 
   claim run.calls.size == old budget.trials_left - budget.trials_left
   claim if succeeds {
@@ -130,11 +132,11 @@ pub fn Series.advance<Token: Owned + Copy + Key, E>(
   // What's recorded is the one run that was made, and no earlier record changes.
   claim @recipe == old @recipe and @max_length == old @max_length and budget.cap == old budget.cap
   claim if succeeds and result {
-    every run<Token>(input, cap, _) returned cost {
-      if cost.was_stopped or cost.work >= cap.work or cost.depth >= cap.depth {
-        @finished == old @finished and @adds_record(old @capped, @capped, input, cost)
+    every run<Token>(_, _, _, _) returned measurement {
+      if measurement.is_lower_bound {
+        @finished == old @finished and @capped == old @capped + [measurement]
       } else {
-        @capped == old @capped and @adds_record(old @finished, @finished, input, cost)
+        @capped == old @capped and @finished == old @finished + [measurement]
       }
     }
   } else {
@@ -143,42 +145,31 @@ pub fn Series.advance<Token: Owned + Copy + Key, E>(
 
   repeats = @next_repeats() else return false
   if budget.trials_left == 0 { return false }
-  input = @recipe.expand(repeats)
   budget.trials_left -= 1
-  cost = run(input, budget.cap, measure)
-  measurement = Measurement {
-    repeats,
-    length: input.size,
-    work: cost.work,
-    depth: cost.depth,
-    is_lower_bound: cost.hits(budget.cap),
-  }
-
+  measurement = run(@recipe, repeats, budget.cap, measure)
   if measurement.is_lower_bound { @capped.push(measurement) } else { @finished.push(measurement) }
   true
 }
 
 // Every call of the user's function goes through here, so that claims can speak of those calls.
-// It's only public for the search's claims, and only `advance` may call it.
+// proved.stet proves that, and what this does with them. It's only public for that file's sake.
 pub fn run<Token: Owned + Copy + Key, E>(
-  input: [Token],
+  recipe: Recipe<Token>,
+  repeats: Size,
   cap: Cap,
   measure: fn([Token], Cap) -> Cost fails E,
-) -> Cost fails E {
-  measure(input, cap)
-}
+) -> Measurement fails E {
+  claim if succeeds {
+    result.repeats == repeats and result.length == recipe.input(repeats).size
+  }
 
-// Whether `after` is `before` with one more record, which is of this input and this cost.
-spec fn Series.adds_record(
-  self,
-  before: [Measurement],
-  after: [Measurement],
-  input: [Token],
-  cost: Cost,
-) -> Bool {
-  added = after.last() else return false
-  after == before + [added]
-    and @recipe.input(added.repeats) == input
-    and added.work == cost.work
-    and added.depth == cost.depth
+  input = recipe.expand(repeats)
+  cost = measure(input, cap)
+  Measurement {
+    repeats,
+    length: input.size,
+    work: cost.work,
+    depth: cost.depth,
+    is_lower_bound: cost.hits(cap),
+  }
 }
