@@ -6,7 +6,7 @@ import ./costs { Cap, Cost, Limit }
 import ./findings { Finding }
 import ./growth { Metric }
 import ./recipes { Recipe }
-import ./series { Budget, Series }
+import ./series { Budget, Measurement, Series }
 import ./shortening { shorter_recipes }
 import ./tidying { tidy }
 
@@ -57,7 +57,37 @@ type Search<Token: Owned + Copy + Key> {
 }
   claim @budget.cap == @options.cap
   claim every each in @all_series { each.max_length == @options.max_length }
+  claim every id, each in @all_series { @ids.get(each.recipe) == id }
+  claim every recipe, id in @ids { id < @all_series.size and @all_series[id].recipe == recipe }
   claim every method { @options == old @options }
+
+spec fn Search.has_run(self, recipe: Recipe<Token>, run: Measurement) -> Bool {
+  @ids.get(recipe) is some(id)
+    and @all_series.get(id) is some(each)
+    and (each.finished.has(run) or each.capped.has(run))
+}
+
+// Since `earlier`, each run has taken a trial and been recorded under its recipe. No other record
+// has been added, changed or lost.
+spec fn Search.follows(self, earlier: Search<Token>) -> Bool {
+  series.run.calls.size == earlier.budget.trials_left - @budget.trials_left
+    and every recipe: Recipe<Token> {
+      every run: Measurement {
+        @has_run(recipe, run)
+          == (earlier.has_run(recipe, run) or series.run<Token>(recipe) returned run)
+      }
+    }
+}
+
+// Whether a run with n repeats keeps to the options, and is smaller than each of its recipe's runs
+// that hit the cap, whether that's on record here or was made since.
+spec fn Search.may_run(self, recipe: Recipe<Token>, n: Int, cap: Cap) -> Bool {
+  recipe.input(n).size <= @options.max_length and cap == @options.cap and every run: Measurement {
+    if run.is_lower_bound and (@has_run(recipe, run) or series.run<Token>(recipe) returned run) {
+      n < run.repeats
+    }
+  }
+}
 
 // The series that may be followed up for one metric, with the most promising last.
 type Queue {
@@ -78,6 +108,13 @@ pub fn search<Token: Owned + Copy + Key, E>(
   claim if succeeds { result.trials == series.run.calls.size <= options.max_trials }
   claim before series.run<Token>(recipe, repeats, cap, _) {
     recipe.input(repeats).size <= options.max_length and cap == options.cap
+  }
+
+  // Once a run has hit the cap, its recipe is never run at that size or a larger one.
+  claim before series.run<Token>(recipe, repeats, _, _) {
+    every series.run<Token>(other, _, _, _) returned earlier {
+      if other == recipe and earlier.is_lower_bound { repeats < earlier.repeats }
+    }
   }
 
   check_samples(samples, options.max_length)
@@ -105,7 +142,8 @@ fn Search.explore<Token: Owned + Copy + Key, E>(
   edit candidates: Candidates<Token>,
   measure: fn([Token], Cap) -> Cost fails E,
 ) fails E {
-  claim series.run.calls.size == old @budget.trials_left - @budget.trials_left
+  claim @follows(old self)
+  claim before series.run<Token>(recipe, n, cap, _) { (old self).may_run(recipe, n, cap) }
 
   @screen(edit candidates, measure)
   @follow_up_steepest(measure)
@@ -139,7 +177,8 @@ fn Search.advance<Token: Owned + Copy + Key, E>(
   id: Size,
   measure: fn([Token], Cap) -> Cost fails E,
 ) -> Bool fails E {
-  claim series.run.calls.size == old @budget.trials_left - @budget.trials_left
+  claim @follows(old self)
+  claim before series.run<Token>(recipe, n, cap, _) { (old self).may_run(recipe, n, cap) }
 
   @all_series[id].advance(edit @budget, measure)
 }
@@ -150,7 +189,8 @@ fn Search.screen<Token: Owned + Copy + Key, E>(
   edit candidates: Candidates<Token>,
   measure: fn([Token], Cap) -> Cost fails E,
 ) fails E {
-  claim series.run.calls.size == old @budget.trials_left - @budget.trials_left
+  claim @follows(old self)
+  claim before series.run<Token>(recipe, n, cap, _) { (old self).may_run(recipe, n, cap) }
 
   // A candidate that repeats an earlier one costs no trial, but a long run of one token has
   // millions.
@@ -167,7 +207,8 @@ fn Search.follow_up_steepest<Token: Owned + Copy + Key, E>(
   edit self,
   measure: fn([Token], Cap) -> Cost fails E,
 ) fails E {
-  claim series.run.calls.size == old @budget.trials_left - @budget.trials_left
+  claim @follows(old self)
+  claim before series.run<Token>(recipe, n, cap, _) { (old self).may_run(recipe, n, cap) }
 
   var queues = Metric.all.map(metric => @queue(metric))
   for _ in 0..@all_series.size {
@@ -186,7 +227,8 @@ fn Search.follow_up_fragments<Token: Owned + Copy + Key, E>(
   edit self,
   measure: fn([Token], Cap) -> Cost fails E,
 ) fails E {
-  claim series.run.calls.size == old @budget.trials_left - @budget.trials_left
+  claim @follows(old self)
+  claim before series.run<Token>(recipe, n, cap, _) { (old self).may_run(recipe, n, cap) }
 
   var misses = 0
   for id in @one_for_each_fragment() {
@@ -218,7 +260,8 @@ fn Search.judge_the_rest<Token: Owned + Copy + Key, E>(
   edit self,
   measure: fn([Token], Cap) -> Cost fails E,
 ) fails E {
-  claim series.run.calls.size == old @budget.trials_left - @budget.trials_left
+  claim @follows(old self)
+  claim before series.run<Token>(recipe, n, cap, _) { (old self).may_run(recipe, n, cap) }
 
   var id = 0
   while id < @all_series.size {  // Shortening adds to them.
@@ -251,7 +294,8 @@ fn Search.set_lumps_back<Token: Owned + Copy + Key, E>(
   edit queue: Queue,
   measure: fn([Token], Cap) -> Cost fails E,
 ) fails E {
-  claim series.run.calls.size == old @budget.trials_left - @budget.trials_left
+  claim @follows(old self)
+  claim before series.run<Token>(recipe, n, cap, _) { (old self).may_run(recipe, n, cap) }
 
   while queue.ids.last() is some(id) and @may_be_misleading(id) and @advance(id, measure) {
     rank = @rank(@all_series[id], :work)
@@ -276,7 +320,8 @@ fn Search.follow_up<Token: Owned + Copy + Key, E>(
   metric: Metric,
   measure: fn([Token], Cap) -> Cost fails E,
 ) -> Bool fails E {
-  claim series.run.calls.size == old @budget.trials_left - @budget.trials_left
+  claim @follows(old self)
+  claim before series.run<Token>(recipe, n, cap, _) { (old self).may_run(recipe, n, cap) }
 
   // One fault tends to show in hundreds of candidates, and their runs are the most expensive ones.
   loop {
@@ -308,7 +353,8 @@ fn Search.shorten<Token: Owned + Copy + Key, E>(
   take found: Finding<Token>,
   measure: fn([Token], Cap) -> Cost fails E,
 ) -> Finding<Token> fails E {
-  claim series.run.calls.size == old @budget.trials_left - @budget.trials_left
+  claim @follows(old self)
+  claim before series.run<Token>(recipe, n, cap, _) { (old self).may_run(recipe, n, cap) }
 
   least_cost = found.cost_per_token() / 2.0
   var shortest = take found
@@ -322,11 +368,17 @@ fn Search.first_shorter<Token: Owned + Copy + Key, E>(
   least_cost: F64,
   measure: fn([Token], Cap) -> Cost fails E,
 ) -> Finding<Token>? fails E {
-  claim series.run.calls.size == old @budget.trials_left - @budget.trials_left
+  claim @follows(old self)
+  claim before series.run<Token>(recipe, n, cap, _) { (old self).may_run(recipe, n, cap) }
 
   for recipe in shorter_recipes(finding.recipe) {
+    invariant @follows(old self)
+
     id = @series_id(recipe)
-    while @advance(id, measure) {}
+    while @advance(id, measure) {
+      invariant @follows(old self)
+    }
+
     shorter = findings.judge(@all_series[id], finding.metric, @options.cap) else continue
     if shorter.cost_per_token() >= least_cost { return shorter }
   }
