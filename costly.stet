@@ -42,6 +42,41 @@ pub fn search<Token: Owned + Copy + Key, E>(
   measure: fn([Token], Cap) -> Cost fails E,
   options: Options = Options {},
 ) -> Report<Token> fails SampleError | E {
+  // A run is one call of `measure`, on the input that a recipe has with so many repeats.
+  claim if succeeds { result.trials == series.run.calls.size <= options.max_trials }
+  claim if succeeds {
+    result.ran_out_of_trials == (result.trials == options.max_trials)
+  }
+
+  claim if fails { series.run.calls.size <= options.max_trials }
+  claim before series.run<Token>(recipe, repeats, cap, _) {
+    recipe.input(repeats).size <= options.max_length and cap == options.cap
+  }
+
+  // Once a run has hit the cap, its recipe is never run at that size or a larger one.
+  claim before series.run<Token>(recipe, repeats, _, _) {
+    every series.run<Token>(other, _, _, _) returned earlier {
+      if other == recipe and earlier.is_lower_bound { repeats < earlier.repeats }
+    }
+  }
+
+  // A finding lists every run of its recipe and no other, and so it does for each that's alike.
+  claim if succeeds {
+    every finding in result.findings {
+      every recipe: Recipe<Token> {
+        if finding.names(recipe) {
+          every run: Measurement {
+            finding.measurements.has(run) == (series.run<Token>(recipe) returned run)
+          }
+        }
+      }
+    }
+  }
+
+  claim if succeeds {
+    every finding in result.findings { finding.marks_its_largest() }
+  }
+
   searching.search(samples, measure, options)
 }
 

@@ -15,6 +15,21 @@ pub data Finding<Token: Owned + Copy + Key> {
   alike: List<Recipe<Token>> = [],  // Other recipes whose measurements were exactly the same.
 }
 
+pub spec fn Finding.names(self, recipe: Recipe<Token>) -> Bool {
+  recipe == @recipe or @alike.has(recipe)
+}
+
+// Whether `largest_within_budget` is the largest of the listed runs that finished.
+pub spec fn Finding.marks_its_largest(self) -> Bool {
+  if @largest_within_budget is some(largest) {
+    @measurements.has(largest)
+      and not largest.is_lower_bound
+      and every run in @measurements { run.is_lower_bound or run.repeats <= largest.repeats }
+  } else {
+    every run in @measurements { run.is_lower_bound }
+  }
+}
+
 // Returns none if the cost is in proportion. It's also none for a series that was cut short, since
 // growth at small sizes often levels off.
 pub fn judge<Token: Owned + Copy + Key>(
@@ -26,6 +41,9 @@ pub fn judge<Token: Owned + Copy + Key>(
     finding.recipe == series.recipe
       and finding.measurements == series.finished + series.capped.reversed()
       and finding.largest_within_budget == series.finished.last()
+      and finding.marks_its_largest()
+      and finding.alike.is_empty()
+      and series.is_complete()
   }
 
   if not series.is_complete() or not shows_harm(series, metric, cap) { return none }

@@ -59,7 +59,27 @@ type Search<Token: Owned + Copy + Key> {
   claim every each in @all_series { each.max_length == @options.max_length }
   claim every id, each in @all_series { @ids.get(each.recipe) == id }
   claim every recipe, id in @ids { id < @all_series.size and @all_series[id].recipe == recipe }
+  claim every finding in @findings { @backs(finding) }
   claim every method { @options == old @options }
+  claim every method {
+    every id, each in old @all_series {
+      if each.is_complete() { @all_series.get(id) == each }
+    }
+  }
+
+// Whether a finding lists the runs of each of its recipes, which will get no more.
+spec fn Search.backs(self, finding: Finding<Token>) -> Bool {
+  finding.marks_its_largest()
+    and @has_final_runs(finding.recipe, finding.measurements)
+    and every recipe in finding.alike { @has_final_runs(recipe, finding.measurements) }
+}
+
+spec fn Search.has_final_runs(self, recipe: Recipe<Token>, runs: [Measurement]) -> Bool {
+  @ids.get(recipe) is some(id)
+    and @all_series.get(id) is some(each)
+    and each.is_complete()
+    and runs == each.finished + each.capped.reversed()
+}
 
 spec fn Search.has_run(self, recipe: Recipe<Token>, run: Measurement) -> Bool {
   @ids.get(recipe) is some(id)
@@ -105,18 +125,6 @@ pub fn search<Token: Owned + Copy + Key, E>(
   measure: fn([Token], Cap) -> Cost fails E,
   options: Options,
 ) -> Report<Token> fails SampleError | E {
-  claim if succeeds { result.trials == series.run.calls.size <= options.max_trials }
-  claim before series.run<Token>(recipe, repeats, cap, _) {
-    recipe.input(repeats).size <= options.max_length and cap == options.cap
-  }
-
-  // Once a run has hit the cap, its recipe is never run at that size or a larger one.
-  claim before series.run<Token>(recipe, repeats, _, _) {
-    every series.run<Token>(other, _, _, _) returned earlier {
-      if other == recipe and earlier.is_lower_bound { repeats < earlier.repeats }
-    }
-  }
-
   check_samples(samples, options.max_length)
   var search = Search<Token>.new(options)
   var candidates = Candidates.new(samples, options.max_fragment)
@@ -152,8 +160,17 @@ fn Search.explore<Token: Owned + Copy + Key, E>(
 }
 
 fn Search.report(self, candidates_left: Int) -> Report<Token> {
+  claim every finding in result.findings {
+    finding.marks_its_largest() and every recipe: Recipe<Token> {
+      if finding.names(recipe) {
+        every run: Measurement { finding.measurements.has(run) == @has_run(recipe, run) }
+      }
+    }
+  }
+
   var ranked = copy @findings
   findings.rank(edit ranked)
+  prove every finding in ranked { @backs(finding) }
   Report {
     findings: ranked,
     trials: @options.max_trials - @budget.trials_left,
@@ -355,10 +372,16 @@ fn Search.shorten<Token: Owned + Copy + Key, E>(
 ) -> Finding<Token> fails E {
   claim @follows(old self)
   claim before series.run<Token>(recipe, n, cap, _) { (old self).may_run(recipe, n, cap) }
+  claim if succeeds and (old self).backs(old found) { @backs(result) }
 
   least_cost = found.cost_per_token() / 2.0
   var shortest = take found
-  while @first_shorter(shortest, least_cost, measure) is some(shorter) { shortest = shorter }
+  while @first_shorter(shortest, least_cost, measure) is some(shorter) {
+    invariant if (old self).backs(old found) { @backs(shortest) }
+
+    shortest = shorter
+  }
+
   shortest
 }
 
@@ -370,6 +393,7 @@ fn Search.first_shorter<Token: Owned + Copy + Key, E>(
 ) -> Finding<Token>? fails E {
   claim @follows(old self)
   claim before series.run<Token>(recipe, n, cap, _) { (old self).may_run(recipe, n, cap) }
+  claim if succeeds and result is some(shorter) { @backs(shorter) }
 
   for recipe in shorter_recipes(finding.recipe) {
     invariant @follows(old self)
