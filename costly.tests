@@ -42,6 +42,31 @@ test "one fault doesn't hide a milder one, and the steeper comes first" {
   expect recipes_in(report).map(recipe => recipe.opener) == ["a", " "]
 }
 
+test "one fault doesn't hide another that repeats the same token before another ending" {
+  report = search<u8>(["a", "!?"], (input, cap) => {
+    rate = if input.ends_with("!") { 2 } else if input.ends_with("?") { 1 } else { 0 }
+    Cost { work: min(input.size + rate * routines.longest_run(input, "a").pow(2), cap.work) }
+  }, quick)
+
+  expect recipes_in(report)
+    == [Recipe<u8> { opener: "a", ending: "!" }, Recipe<u8> { opener: "a", ending: "?" }]
+}
+
+test "a recipe is only shortened while it stays half as costly" {
+  (rate, expected) =
+    each((19, Recipe<u8> { opener: "a" }), (21, Recipe<u8> { opener: "a", ending: "!" }))
+  report = search<u8>(
+    ["a!"],
+    (input, _) => {
+      squared = routines.longest_run(input, "a").pow(2)
+      Cost { work: input.size + squared * if input.has('!') { rate } else { 10 } }
+    },
+    Options { max_length: 128 },
+  )
+
+  expect report.findings[0].recipe == expected
+}
+
 test "a recipe that's both slow and deep is reported once, and doesn't hide one that's only deep" {
   report = search<u8>(["f[1]"], (input, cap) => {
     run = routines.longest_run(input, "[")
@@ -185,6 +210,20 @@ test "lumps in the small runs don't use up the follow-ups, and so hide real grow
   expect recipes_in(report) == [Recipe<u8> { opener: "b" }]
 }
 
+// No follow-up of a fragment has this ending, so only its place in the queue can find it.
+test "lumps in the small runs don't hide growth that needs a changed ending" {
+  set_time_limit(120s)
+  sample: List<u8> = `if (a) { while (c < 10) { print(b, [d, e]); c = c + 1; } } else { return; }`
+  report = search<u8>([sample], (input, cap) => {
+    count = if input.ends_with("=") { input.count(byte => byte == 'b') } else { 0 }
+    work = input.size + routines.copying(input.size + 1, 100) + count * count / 100
+    Cost { work: min(work, cap.work) }
+  })
+
+  expect recipes_in(report).map(recipe => recipe.expand(1)) == ["b="]
+  expect report.findings[0].recipe.opener == "b"
+}
+
 test "a jump to the cap is found behind a buffer that doubles" {
   set_time_limit(120s)
   (room, end_marks) = each((16, 0), (16, 1), (1000, 0))
@@ -255,6 +294,23 @@ test "harm is reported even if its runs were made for the other metric" {
   )
 
   expect recipes_in(report) == [Recipe<u8> { opener: "b" }] and report.findings[0].metric == :work
+}
+
+test "harm is reported even if its runs were made to shorten another recipe" {
+  // The b's are as above, but behind a p. No cut leaves the p out, and without it they go deep.
+  report = search<u8>(
+    ["a", "pb"],
+    (input, cap) => {
+      (a, b) = (input.count(byte => byte == 'a'), input.count(byte => byte == 'b'))
+      if not input.has('p') and b > 0 { return Cost { work: input.size, depth: min(b, cap.depth) } }
+      work = if b >= 100 { cap.work } else { input.size + min(a, 128).pow(2) }
+      Cost { work, depth: min(b, 40) }
+    },
+    Options { ..quick, max_misses: 1 },
+  )
+
+  expect report.findings.map(found => found.metric) == [:work, :depth]
+  expect recipes_in(report) == [Recipe<u8> { prefix: "p", opener: "b" }, Recipe<u8> { opener: "b" }]
 }
 
 // README.md gives this as a case in which the rules are wrong.

@@ -173,3 +173,37 @@ test "a run that hit the cap can show that depth rose, but not that it stopped" 
 
   expect cut_short is not none
 }
+
+fn finding_with(metric: Metric, degree: F64, cost: Size) -> Finding<u8> {
+  run = Measurement { repeats: 10, length: 10, work: cost, depth: cost, is_lower_bound: false }
+  Finding {
+    recipe: Recipe { opener: "a", ending: "!" },
+    metric,
+    growth: :about(degree),
+    measurements: [run],
+    largest_within_budget: run,
+  }
+}
+
+test "a finding only accounts for a recipe that has its tokens, and is hardly any steeper" {
+  known = finding_with(:work, 2.0, 100)
+  expect known.explains(Recipe { prefix: "!", opener: "ba" }, 2.5)
+  expect not known.explains(Recipe { prefix: "!", opener: "ba" }, 2.6)
+  expect not known.explains(Recipe { opener: "ba" }, 2.0)
+  expect not known.explains(Recipe { prefix: "a", opener: "!" }, 2.0)
+}
+
+test "work comes first, then the steepest to the nearest half degree, and then the costliest" {
+  ranked: List<Finding<u8>> = [
+    finding_with(:work, 4.0, 20),
+    finding_with(:work, 9.0, 10),
+    finding_with(:work, 1.8, 40),
+    finding_with(:work, 2.2, 30),
+    finding_with(:work, 1.7, 50),
+    finding_with(:depth, 4.0, 60),
+  ]
+
+  var findings = ranked.reversed()
+  rank(edit findings)
+  expect findings == ranked
+}
