@@ -31,4 +31,5 @@ None.
 - Findings about work come before those about depth. Then the steepest come first, to the nearest half degree and up to degree 4, and then the costliest for each token.
 - Recipes with identical measurements share a finding, which lists the others as `alike`.
 - A candidate isn't followed up if it has all of a finding's tokens, repeats those that the finding repeats, and is at most half a degree steeper.
+- `recipes_left_small` counts the recipes that had a run but weren't run to the end, including those that a finding accounts for.
 - Samples with no tokens at all are refused, since an empty report would look like good news.

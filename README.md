@@ -69,7 +69,9 @@ With n repeats, a recipe's input is its `prefix`, n `opener`s, its `middle`, n `
 
 A finding is a recipe whose work grows at least like length^1.3, or whose depth grows at least like length^0.5, unless a rule in the next section clears it. It has its `measurements`, and the `largest_within_budget`, which is the largest run that finished under the cap. Its `growth` is an estimate from the largest runs, and an exponential shows as a high power.
 
-The search is the same every time, but it isn't exhaustive. The report's `candidates_left`, `recipes_left_small` and `ran_out_of_trials` say what was left out. One fault can also hide another that uses the same tokens, so search again after each fix. Recipes that meet a nesting limit count against `max_misses`, so raise that to find a slower depth behind them.
+The search is the same every time, but it isn't exhaustive. The report's `candidates_left`, `recipes_left_small` and `ran_out_of_trials` say what was left out. One fault can also hide another that uses the same tokens, so search again after each fix.
+
+Lumps, nesting limits and work that levels off all look steep in small runs, and their follow-ups count against `max_misses`. The shortest fragments are followed up anyway, in one recipe each. A fault that needs a longer fragment, a pair, or a certain place or ending can still be left among the `recipes_left_small`, so raise `max_misses` to find it.
 
 ## What isn't blamed
 Runs of limited length can't settle every case, so these rules can be wrong.
@@ -90,15 +92,29 @@ Runs of limited length can't settle every case, so these rules can be wrong.
 **For a nesting limit to show,** let inputs be twice as long as it takes to reach it. A fragment may spend all of its tokens on one level, so set `max_length` to at least 2 × (limit × `max_fragment` + the longest sample + 1). For a limit of 512 and samples of up to 100 tokens, that's 8,394. If a level takes several repeats, allow four times the length that reaches the limit. The depth cap has to be above the limit, and the work cap has to let those runs finish.
 
 ## What's proved
-These are proved for tokens that are bytes, whatever costs your function reports.
-- A recipe expands to its five parts, as described above.
-- Each measurement is recorded with the repeats that give exactly the input that was run, and with the work and the depth that your function reported. It's marked as a lower bound exactly when the run hit the cap.
-- Once a run hits the cap, that recipe's series of runs only goes on to shorter inputs.
-- A series' largest size within budget is the largest of its runs that finished.
-- Your function is never given an input over `max_length`, or any cap but yours. A search that returns has counted its trials exactly, and made at most `max_trials`.
-- A Meter's `step` and `enter` fail exactly when the cap has been hit.
+These are proved of a whole search, for tokens that are bytes, whatever costs your function reports.
+- Your function is only ever called by a *run*, and once by each. A run gives it the input that a recipe expands to, as described above, and keeps the work and the depth that it reports. The run is marked as a lower bound exactly when it hit the cap.
+- A finding lists every run that was made of its recipe, and no other. The same goes for each recipe that it lists as `alike`.
+- A finding's largest size within budget is the largest of those runs that finished. It has none only if none did.
+- Once a run has hit the cap, its recipe is never run at that size or a larger one.
+- No run has an input over `max_length`, or any cap but yours. A search that returns or fails has made at most `max_trials`.
+- A report's `trials` is the number of runs, and `ran_out_of_trials` is true exactly when that's `max_trials`.
+
+It's also proved that a Meter's `step` and `enter` fail exactly when the cap has been hit.
+
+The proofs stop there. A run and the search are proved separately, and that the search hands your function to its runs as it is, with nothing wrapped around it, is only tested. They don't say that a search ends, that it doesn't panic, or that it finds anything.
 
 ## What's only tested
-- That a recipe keeps one series for the whole search, and that the series reaches the report unchanged. Generated searches are compared with a log of their calls.
-- That every slice, pair and ending is a candidate, and that tidying a recipe keeps its inputs.
-- The estimates of growth, the rules on what isn't blamed, the ranking, that a longer fragment gains nothing, shortening, and that known faults are found.
+Generated searches, with tokens that aren't bytes, are compared with a log of their calls. That checks the rules above again, and also these:
+- A finding's runs are listed in rising order.
+- `candidates_left` and `recipes_left_small` are exact.
+- If a recipe was run to the end and shows harm, it's reported, or else one is that only repeats tokens that it repeats.
+
+These are tested on examples and on generated cases:
+- Work that's quadratic, cubic or like length^1.5, a jump to the cap, and depth with no limit are found, even behind a doubling buffer, a nesting limit and work that levels off. Those three aren't blamed, within the bounds given above. The generated faults depend on one token, and those that need a phrase, a pair or an ending only have examples.
+- Growth is judged by length and not by repeats, so that a longer fragment gains nothing.
+- Tidying a recipe keeps its inputs.
+
+That every slice, pair and ending is a candidate, the estimates of growth, the ranking, shortening and what `describe` writes are tested on examples.
+
+These are checked at run time, and panic: a Meter that's left more often than it was entered, and any index or arithmetic that the compiler couldn't prove safe.

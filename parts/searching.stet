@@ -1,5 +1,5 @@
-// The search gives every candidate a few small runs, and then follows up the steepest at full size,
-// and shortens those that prove harmful.
+// The search gives every candidate a few small runs. It then follows up the steepest ones and the
+// shortest fragments at full size, and shortens those that prove harmful.
 
 import ./candidates { Candidates }
 import ./costs { Cap, Cost, Limit }
