@@ -34,3 +34,13 @@ test "a run hits the cap when it reaches either limit, or says that it was stopp
   expect Cost { work: 0, depth: 5 }.hits(cap)
   expect Cost { work: 9, was_stopped: true }.hits(cap)
 }
+
+test "a routine that swallows a failed enter can still leave each level" {
+  var meter = Meter.new(Cap { depth: 3 })
+  for _ in 0..7 {
+    meter.enter() catch CapReached {} {}
+  }
+
+  for _ in 0..7 { meter.leave() }
+  expect meter.cost == Cost { work: 0, depth: 3 }
+}
