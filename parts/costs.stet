@@ -34,6 +34,7 @@ pub fn Meter.new(cap: Cap) -> Meter { Meter { cap, cost: Cost { work: 0 }, curre
 pub fn Meter.step(edit self, work: Size = 1) fails CapReached {
   claim fails == @cost.hits(@cap)
   claim if succeeds { @cost.work == old @cost.work + work }
+  claim @current_depth == old @current_depth
 
   @stop_at_cap()
   @cost.work += min(work, @cap.work - @cost.work)
@@ -43,6 +44,7 @@ pub fn Meter.step(edit self, work: Size = 1) fails CapReached {
 // Goes one level deeper, as at the start of a recursive call.
 pub fn Meter.enter(edit self) fails CapReached {
   claim fails == @cost.hits(@cap)
+  claim @current_depth == old @current_depth + 1
 
   @stop_at_cap()
   @current_depth += 1
@@ -52,6 +54,8 @@ pub fn Meter.enter(edit self) fails CapReached {
 
 // Comes back up from the latest `enter`.
 pub fn Meter.leave(edit self) {
+  claim @current_depth == old @current_depth - 1
+
   @current_depth =
     Size.of(@current_depth - 1) else panic("a meter was left more often than entered")
 }
