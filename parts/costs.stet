@@ -41,13 +41,14 @@ pub fn Meter.step(edit self, work: Size = 1) fails CapReached {
   @stop_at_cap()
 }
 
-// Goes one level deeper, as at the start of a recursive call.
+// Goes one level deeper, as at the start of a recursive call. The level may be left even if this
+// fails.
 pub fn Meter.enter(edit self) fails CapReached {
   claim fails == @cost.hits(@cap)
   claim @current_depth == old @current_depth + 1
 
-  @stop_at_cap()
   @current_depth += 1
+  @stop_at_cap()
   @cost.depth = max(@cost.depth, @current_depth)
   @stop_at_cap()
 }
