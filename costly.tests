@@ -22,6 +22,17 @@ test "a changed ending is found" {
   expect report.findings[0].largest_within_budget?.repeats == 14
 }
 
+test "a slice that's one token twice is repeated in pairs" {
+  // Each escape shifts the rest of the string, and a lone backslash is rejected.
+  report = search<u8>([`x="\\";`], (input, cap) => {
+    body = input.strip_prefix(`x="`)?.strip_suffix(`";`) else ""
+    escapes = if body.size % 2 == 0 and body.all(byte => byte == '\\') { body.size / 2 } else { 0 }
+    Cost { work: min(input.size + escapes * escapes, cap.work) }
+  })
+
+  expect recipes_in(report) == [Recipe<u8> { prefix: `x="`, opener: `\\`, ending: `";` }]
+}
+
 test "a nested pair is found" {
   report = search(["f(x);"], routines.balanced_only, quick)
   expect recipes_in(report) == [Recipe<u8> { opener: "(", middle: "x", closer: ")" }]
