@@ -5,6 +5,7 @@ import ./cuts { all_cuts }
 
 type Word = open | close | name | comma
 type Sample = List<Word> where it.size <= 4
+type Bits = List<Bool> where it.size <= 5
 type Misses = Int where 1 <= it <= 150
 type Trials = Int where 1 <= it <= 3000
 type FragmentLength = Int where 1 <= it <= 4
@@ -164,5 +165,25 @@ test "harm in a recipe that was run to the end is reported, by it or by one with
 
     repeated = series.recipe.opener + series.recipe.closer
     expect reported.any(recipe => (recipe.opener + recipe.closer).all(word => repeated.has(word)))
+  }
+}
+
+// This doesn't go through `tidy`, which decides what's run in a cut's place.
+test "a cut that isn't counted as left out is run on inputs of its own" (sample: Bits) {
+  set_time_limit(120s)
+  samples = [sample + [true]]
+  var calls = Set<List<Bool>>()
+  report = search<Bool>(
+    samples,
+    (input, _) => {
+      calls.add(copy input)
+      Cost { work: input.size }
+    },
+    Options { max_length: 64, max_misses: 1 },
+  )
+
+  expect report.candidates_left == 0
+  for cut in all_cuts(samples, 8) {
+    expect List.filled_by(64, n => cut.expand(n + 1)).count(input => calls.has(input)) >= 2
   }
 }
