@@ -17,6 +17,7 @@ None.
 - Depth that keeps rising is harmful even when it only keeps step with the input, since that's what overflows a stack.
 - A changed ending is the rest of the sample dropped, less its last token, replaced by one token, or with one token added.
 - Screening gives each candidate three small runs, and uses at most about half of the trials.
+- A fragment such as "aa" is screened both as "a" and as itself, since a routine may only accept it in pairs. If "a" hits the cap in those runs, "aa" isn't run.
 - A recipe's runs double in length. If that would give it fewer than five within `max_length`, they rise in four equal steps instead.
 - A candidate whose work looks harmful in screening, but stops looking so by its fifth run, waits for a later turn and doesn't count against `max_misses`.
 - After the steepest candidates, each fragment gets one follow-up, until half of `max_misses` have shown no harmful work. Slices come before pairs, and the shortest first. The recipe that's used is the fragment's costliest for each token.

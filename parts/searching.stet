@@ -8,7 +8,7 @@ import ./growth { Metric }
 import ./recipes { Recipe }
 import ./series { Budget, Measurement, Series }
 import ./shortening { shorter_recipes }
-import ./tidying { tidy }
+import ./tidying { finest, tidy }
 
 // It takes three runs to see a curve bend. Given room, they have 1, 2 and 4 times the first one's
 // length.
@@ -214,9 +214,29 @@ fn Search.screen<Token: Owned + Copy + Key, E>(
   for _ in 0..@options.max_trials {
     if @budget.trials_left <= @options.max_trials / 2 { return }
     candidate = candidates.next() else return
-    id = @series_id(tidy(candidate) else panic("every candidate has a fragment"))
-    for _ in @all_series[id].run_count()..screening_runs { _ = @advance(id, measure) }
+    recipe = tidy(candidate) else panic("every candidate has a fragment")
+    id = @give_small_runs(finest(recipe), measure)
+
+    // The runs of "a" repeated may all have an odd number, and so they can't stand in for "aa". If
+    // they've hit the cap, though, "aa" would only enlarge the same input.
+    if @all_series[id].capped.is_empty() and @budget.trials_left > 0 {
+      _ = @give_small_runs(recipe, measure)
+    }
   }
+}
+
+// Returns the id of the recipe's series.
+fn Search.give_small_runs<Token: Owned + Copy + Key, E>(
+  edit self,
+  take recipe: Recipe<Token>,
+  measure: fn([Token], Cap) -> Cost fails E,
+) -> Size fails E {
+  claim @follows(old self)
+  claim before series.run<Token>(each, n, cap, _) { (old self).may_run(each, n, cap) }
+
+  id = @series_id(recipe)
+  for _ in @all_series[id].run_count()..screening_runs { _ = @advance(id, measure) }
+  id
 }
 
 // The metrics take turns, so that one can't use up the other's trials.

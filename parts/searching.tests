@@ -125,6 +125,14 @@ test "a report counts the recipes that only had small runs, and the trials" (set
   expect report.ran_out_of_trials == (calls.size == setup.max_trials)
 }
 
+fn tidied(cut: Recipe<Word>) -> Recipe<Word> { tidy(cut) else panic("it has a fragment") }
+
+fn Setup.hits_cap_early(self, recipe: Recipe<Word>) -> Bool {
+  var series = Series.new(recipe, @options().max_length), budget = Budget.new(@options().cap, 3)
+  while series.advance(edit budget, (input, _) => @behavior.cost(input)) {}
+  not series.capped.is_empty()
+}
+
 test "a report counts the cuts that weren't tried" (setup: Setup) {
   set_time_limit(120s)
   Outcome { report, all_series, .. } = setup.outcome()
@@ -132,19 +140,26 @@ test "a report counts the cuts that weren't tried" (setup: Setup) {
   cuts = all_cuts(setup.samples(), setup.max_fragment)
 
   // In whatever order they're tried, none is left out in silence.
-  never_run =
-    cuts.count(cut => (run_counts.get(tidy(cut) else panic("it has a fragment")) else 0) == 0)
+  never_run = cuts.count(cut => (run_counts.get(finest(tidied(cut))) else 0) == 0)
   expect never_run <= report.candidates_left
 
-  // Screening takes them in order, with up to three runs for each new recipe.
+  // Screening takes them in order, with up to three runs for each new recipe. A cut has two, unless
+  // its finest form hits the cap in those runs.
   var candidates = Candidates.new(setup.samples(), setup.max_fragment)
   var screened = Set<Recipe<Word>>(), tried = 0, spent = 0
   while tried < setup.max_trials
       and 2 * spent < setup.max_trials
       and candidates.next() is some(cut) {
-    recipe = tidy(cut) else panic("it has a fragment")
-    if not screened.has(recipe) { spent += min(run_counts[recipe], 3) }
-    screened.add(recipe)
+    fine = finest(tidied(cut))
+    for recipe in if setup.hits_cap_early(fine) {
+      [fine].list()
+    } else {
+      [fine, tidied(cut)].list()
+    } {
+      if not screened.has(recipe) { spent += min(run_counts.get(recipe) else 0, 3) }
+      screened.add(recipe)
+    }
+
     tried += 1
   }
 

@@ -1,24 +1,37 @@
-// Many recipes describe the same inputs, as "ab" repeated and "abab" repeated do. Tidying gives
-// them one form, so that the search measures them once.
+// Many recipes describe the same inputs, as "b" and then "ab" repeated does with "ba" repeated and
+// then "b". Tidying gives them one form, so that the search measures them once.
 
 import ./recipes { Recipe }
 
-// Returns a recipe that's no longer than this one, and can make every input that this one makes
-// from one repeat on. It's none if the recipe has nothing to repeat.
+// Returns a recipe that's no longer than this one, and makes the same inputs, with perhaps a few
+// smaller ones first. It's none if the recipe has nothing to repeat.
 pub fn tidy<Token: Owned + Copy + Key>(take recipe: Recipe<Token>) -> Recipe<Token>? {
   claim (result is none) == (old recipe.fragment_length() == 0)
   claim if result is some(tidied) { tidied.opener.size > 0 }
 
   Recipe { prefix, opener, middle, closer, ending } = take recipe
   if opener.is_empty() and closer.is_empty() { return none }
-  if opener.is_empty() { return repeating(prefix + middle, root(closer), ending) }
+  if opener.is_empty() { return repeating(prefix + middle, closer, ending) }
+  if closer.is_empty() { return repeating(prefix, opener, middle + ending) }
 
   // The two sides may only be one long run, as in "ab" n times, "a", and "ba" n times.
-  if closer.is_empty() or root(opener) + middle == middle + root(closer) {
-    return repeating(prefix, root(opener), middle + ending)
+  unit = root(opener)
+  if unit + middle == middle + root(closer) {
+    return repeating(prefix, opener + unit.repeat(copies_of_root(closer)), middle + ending)
   }
 
   nesting(Recipe { prefix, opener, middle, closer, ending })
+}
+
+// Returns the recipe that grows in the smallest steps and can make all of this tidy one's inputs,
+// as "ab" repeated does for "abab" repeated. It makes the inputs between those too.
+pub fn finest<Token: Owned + Copy + Key>(recipe: Recipe<Token>) -> Recipe<Token> {
+  common = copies_of_root(recipe.opener).gcd(copies_of_root(recipe.closer))
+  tidy(Recipe {
+    ..recipe,
+    opener: copy recipe.opener[..recipe.opener.size / common],
+    closer: copy recipe.closer[..recipe.closer.size / common],
+  }) else panic("a tidy recipe has an opener")
 }
 
 fn repeating<Token: Owned + Copy + Key>(
@@ -40,9 +53,6 @@ fn repeating<Token: Owned + Copy + Key>(
 
 fn nesting<Token: Owned + Copy + Key>(take given: Recipe<Token>) -> Recipe<Token> {
   var recipe = take given
-  common = copies_of_root(recipe.opener).gcd(copies_of_root(recipe.closer))
-  recipe.opener.truncate(recipe.opener.size / common)
-  recipe.closer.truncate(recipe.closer.size / common)
   start_early(edit recipe)
   finish_late(edit recipe)
 
@@ -94,5 +104,5 @@ fn root<Token: Owned + Copy + Key>(fragment: [Token]) -> List<Token> {
 }
 
 fn copies_of_root<Token: Owned + Copy + Key>(fragment: [Token]) -> Int {
-  fragment.size / root(fragment).size
+  if fragment.is_empty() { 0 } else { fragment.size / root(fragment).size }
 }

@@ -1,4 +1,4 @@
-test "every way to cut a run out of a sample gives one recipe" {
+test "every way to cut a run out of a sample has one finest recipe" {
   recipe = each(
     Recipe<u8> { prefix: "x", opener: "ab", ending: "ab!" },
     Recipe<u8> { prefix: "xa", opener: "ba", ending: "b!" },
@@ -7,23 +7,23 @@ test "every way to cut a run out of a sample gives one recipe" {
     Recipe<u8> { opener: "", middle: "x", closer: "ab", ending: "!" },
   )
 
-  expect tidy(recipe) == Recipe<u8> { prefix: "x", opener: "ab", ending: "!" }
+  expect tidy(recipe).map(finest) == Recipe<u8> { prefix: "x", opener: "ab", ending: "!" }
 }
 
-test "so does every way to cut out a nest" {
+test "so has every way to cut out a nest" {
   recipe = each(
     Recipe<u8> { prefix: "f(", opener: "(", middle: "x", closer: ")", ending: ");" },
     Recipe<u8> { prefix: "f", opener: "(", middle: "(x)", closer: ")", ending: ";" },
     Recipe<u8> { prefix: "f", opener: "((", middle: "x", closer: "))", ending: ";" },
   )
 
-  expect tidy(recipe)
+  expect tidy(recipe).map(finest)
     == Recipe<u8> { prefix: "f", opener: "(", middle: "x", closer: ")", ending: ";" }
 }
 
 test "a nest that's out of balance stays so" {
   recipe = Recipe<u8> { opener: "((", middle: "(x", closer: ")" }
-  expect tidy(recipe) == recipe
+  expect tidy(recipe) == recipe and finest(recipe) == recipe
 }
 
 // With two tokens, parts often overlap.
@@ -33,9 +33,12 @@ test "a tidy recipe is no longer, and makes the same inputs" (recipe: Recipe<Boo
     return
   }
 
-  expect tidied.length(1) <= recipe.length(1)
-  for repeats in 1..=3 {
-    input = recipe.expand(repeats)
-    expect tidied.expand((input.size - tidied.frame_length()) / tidied.fragment_length()) == input
+  expect tidied.fragment_length() == recipe.fragment_length()
+  for form in [tidied, finest(tidied)] {
+    expect form.length(1) <= recipe.length(1)
+    for repeats in 1..=3 {
+      input = recipe.expand(repeats)
+      expect form.expand((input.size - form.frame_length()) / form.fragment_length()) == input
+    }
   }
 }
