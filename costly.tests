@@ -78,6 +78,20 @@ test "a recipe is only shortened while it stays half as costly" {
   expect report.findings[0].recipe == expected
 }
 
+test "a sample of 1,000 words is searched in seconds" {
+  set_time_limit(30s)
+  sample = List.filled_by(1000, index => "word{index % 97}")
+  report = search<Text>(
+    [sample],
+    (input, cap) => {
+      Cost { work: min(input.size + input.count(word => word == "word5").pow(2) / 2, cap.work) }
+    },
+    Options { max_trials: 6000 },
+  )
+
+  expect report.findings.map(found => found.recipe) == [Recipe<Text> { opener: ["word5"] }]
+}
+
 test "a recipe that's both slow and deep is reported once, and doesn't hide one that's only deep" {
   report = search<u8>(["f[1]"], (input, cap) => {
     run = routines.longest_run(input, "[")
