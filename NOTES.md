@@ -28,7 +28,7 @@ None.
 - A recipe that hits the cap with a single repeat is a finding, with unknown growth and no size within budget.
 - A recipe whose work and depth are both harmful is reported once, for its work.
 - A recipe is only reported if it was followed up to the cap or to `max_length`.
-- A shorter recipe replaces a longer one if it's still harmful, and at least half as costly for each token. It's measured afresh.
+- A shorter recipe replaces a longer one if it's still harmful, and at least half as costly for each token. It's measured afresh. The largest omissions are tried first, and shortening stops when the trials run out.
 - Findings about work come before those about depth. Then the steepest come first, to the nearest half degree and up to degree 4, and then the costliest for each token.
 - Recipes with identical measurements share a finding, which lists the others as `alike`.
 - A candidate isn't followed up if it has all of a finding's tokens, repeats those that the finding repeats, and is at most half a degree steeper.

@@ -7,7 +7,7 @@ import ./findings { Finding }
 import ./growth { Metric }
 import ./recipes { Recipe }
 import ./series { Budget, Measurement, Series }
-import ./shortening { shorter_recipes }
+import ./shortening
 import ./tidying { finest, tidy }
 
 // It takes three runs to see a curve bend. Given room, they have 1, 2 and 4 times the first one's
@@ -175,12 +175,13 @@ fn Search.report(self, candidates_left: Int) -> Report<Token> {
     findings: ranked,
     trials: @options.max_trials - @budget.trials_left,
     candidates_left,
-    recipes_left_small: @all_series.count(each => each.run_count() > 0 and not each.is_complete()),
+    recipes_left_small: @all_series.count(each => not each.is_complete()),
     ran_out_of_trials: @budget.trials_left == 0,
   }
 }
 
-// Returns the id of the recipe's series, which it starts if there's none yet.
+// Returns the id of the recipe's series, which it starts if there's none yet. Every series has a
+// run, so this needs a trial to be left.
 fn Search.series_id(edit self, take recipe: Recipe<Token>) -> Size {
   if @ids.get(recipe) is some(id) { return id }
   id = @all_series.size
@@ -279,7 +280,6 @@ fn Search.follow_up_fragments<Token: Owned + Copy + Key, E>(
 fn Search.one_for_each_fragment(self) -> List<Size> {
   var chosen = Map<(List<Token>, List<Token>), (Size, F64)>()
   for id, series in @all_series {
-    if series.run_count() == 0 { continue }  // The trials ran out.
     cost = growth.cost_per_token(series.measurements(), :work)
     edit best = chosen.get_or_insert((series.recipe.opener, series.recipe.closer), (id, cost))
     if cost > best.1 { best = (id, cost) }
@@ -415,9 +415,11 @@ fn Search.first_shorter<Token: Owned + Copy + Key, E>(
   claim before series.run<Token>(recipe, n, cap, _) { (old self).may_run(recipe, n, cap) }
   claim if succeeds and result is some(shorter) { @backs(shorter) }
 
-  for recipe in shorter_recipes(finding.recipe) {
+  for omission in shortening.omissions(finding.recipe) {
     invariant @follows(old self)
 
+    if @budget.trials_left == 0 { break }
+    recipe = shortening.without(finding.recipe, omission) else continue
     id = @series_id(recipe)
     while @advance(id, measure) {
       invariant @follows(old self)

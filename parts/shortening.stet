@@ -4,36 +4,74 @@
 import ./recipes { Recipe }
 import ./tidying { tidy }
 
-// Returns tidy recipes that are shorter than this one, with the shortest first.
-pub fn shorter_recipes<Token: Owned + Copy + Key>(recipe: Recipe<Token>) -> List<Recipe<Token>> {
-  var shorter = List<Recipe<Token>>()
-  for prefix in trimmed(recipe.prefix) { shorter.push(Recipe { ..recipe, prefix }) }
-  for opener in trimmed(recipe.opener) { shorter.push(Recipe { ..recipe, opener }) }
-  for middle in trimmed(recipe.middle) { shorter.push(Recipe { ..recipe, middle }) }
-  for closer in trimmed(recipe.closer) { shorter.push(Recipe { ..recipe, closer }) }
-  for ending in trimmed(recipe.ending) { shorter.push(Recipe { ..recipe, ending }) }
+// What to leave out of each part of a recipe. A recipe has about two of these for each token, and
+// one of the first few usually works, so a shorter recipe is only made when it has its turn.
+pub type Omission {
+  prefix: Span = Span {},
+  opener: Span = Span {},
+  middle: Span = Span {},
+  closer: Span = Span {},
+  ending: Span = Span {},
+}
+
+type Span { start: Size = 0, size: Size = 0 }
+
+// Those that leave out the most come first.
+pub fn omissions<Token: Owned + Copy + Key>(recipe: Recipe<Token>) -> List<Omission> {
+  var all = List<Omission>()
+  for prefix in spans(recipe.prefix.size) { all.push(Omission { prefix }) }
+  for opener in spans(recipe.opener.size) { all.push(Omission { opener }) }
+  for middle in spans(recipe.middle.size) { all.push(Omission { middle }) }
+  for closer in spans(recipe.closer.size) { all.push(Omission { closer }) }
+  for ending in spans(recipe.ending.size) { all.push(Omission { ending }) }
 
   // A bracket can often only go if its partner does too.
   if not recipe.prefix.is_empty() and not recipe.ending.is_empty() {
-    shorter.push(Recipe { ..recipe, prefix: [], ending: [] })
+    all.push(Omission {
+      prefix: Span { size: recipe.prefix.size },
+      ending: Span { size: recipe.ending.size },
+    })
   }
 
-  for opener in trimmed(recipe.opener) {
-    for closer in trimmed(recipe.closer) { shorter.push(Recipe { ..recipe, opener, closer }) }
+  for opener in spans(recipe.opener.size) {
+    for closer in spans(recipe.closer.size) { all.push(Omission { opener, closer }) }
   }
 
-  Set.of(shorter.filter_map(each => tidy(each))).keys().sorted_by(each => each.length(1))
+  all.sorted_by(omission => -omission.size())
 }
 
-// The part without all of itself, without each half, without each quarter, and so on down to each
-// token.
-fn trimmed<Token: Owned + Copy + Key>(part: [Token]) -> List<List<Token>> {
-  var results = List<List<Token>>(), width = part.size
+fn Omission.size(self) -> Int {
+  @prefix.size + @opener.size + @middle.size + @closer.size + @ending.size
+}
+
+// Returns the tidy recipe that's left, or none if it has nothing to repeat.
+pub fn without<Token: Owned + Copy + Key>(
+  recipe: Recipe<Token>,
+  omission: Omission,
+) -> Recipe<Token>? {
+  claim if result is some(shorter) { shorter.opener.size > 0 }
+
+  tidy(Recipe {
+    prefix: outside(recipe.prefix, omission.prefix),
+    opener: outside(recipe.opener, omission.opener),
+    middle: outside(recipe.middle, omission.middle),
+    closer: outside(recipe.closer, omission.closer),
+    ending: outside(recipe.ending, omission.ending),
+  })
+}
+
+fn outside<Token: Owned + Copy + Key>(part: [Token], span: Span) -> List<Token> {
+  part[..span.start] + part[span.start + span.size..]
+}
+
+// All of a part, each half, each quarter, and so on down to each token.
+fn spans(part_size: Size) -> List<Span> {
+  var results = List<Span>(), width = part_size
   while width > 0 {
     decreases width
 
-    for start in 0..part.size by width {
-      results.push(part[..start] + part[min(start + width, part.size)..])
+    for start in 0..part_size by width {
+      results.push(Span { start, size: min(width, part_size - start) })
     }
 
     width = if width == 1 { 0 } else { width.ceil_div(2) }

@@ -1,3 +1,7 @@
+fn shorter_recipes<Token: Owned + Copy + Key>(recipe: Recipe<Token>) -> List<Recipe<Token>> {
+  omissions(recipe).filter_map(omission => without(recipe, omission))
+}
+
 test "brackets can be left out in pairs" {
   shorter = shorter_recipes(Recipe<u8> {
     prefix: "<",
