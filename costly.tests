@@ -373,6 +373,29 @@ test "work that grows like length^1.5 is found" {
   expect report.findings[0].metric == :work and report.findings[0].growth == :about(1.5)
 }
 
+test "a cost of setting up doesn't hide growth" {
+  (set_up, divisor) = each((300_000, 1), (100_000, 100))
+  report = search<u8>(["a b"], (input, cap) => {
+    count = input.count(byte => byte == 'b')
+    Cost { work: min(set_up + input.size + count * count / divisor, cap.work) }
+  })
+
+  expect recipes_in(report) == [Recipe<u8> { opener: "b" }]
+  expect report.findings[0].growth == :about(2.0)
+}
+
+test "the depth that a routine starts at doesn't hide depth with no limit" {
+  report = search<u8>(
+    ["(x)"],
+    (input, cap) => {
+      Cost { work: input.size, depth: min(30 + input.count(byte => byte == '('), cap.depth) }
+    },
+    Options { cap: Cap { depth: 50 } },
+  )
+
+  expect recipes_in(report) == [Recipe<u8> { opener: "(" }]
+}
+
 test "depth isn't blamed by runs that show its limit" {
   report = search<u8>(["begin x end"], (input, cap) => routines.blocks(input, cap, 512))
   for finding in report.findings {
