@@ -99,6 +99,42 @@ test "work that really grows is blamed" (frame: FrameLength, fragment: FragmentL
   }
 }
 
+type Percent = Int where 0 <= it <= 300
+
+test "work that grows is blamed behind a fixed cost of up to three times as much" (
+  percent: Percent,
+  frame: FrameLength,
+  fragment: FragmentLength,
+) {
+  for fault in Fault.all {
+    fixed_cost = percent * min(fault.work(4000), 1_000_000) / 100
+    cap = Cap { work: fixed_cost + 1_000_000 }
+    found = finding_for(shaped(frame, fragment), :work, 4096, cap, length => {
+      Cost { work: fixed_cost + fault.work(length) }
+    })
+
+    expect found is not none
+  }
+}
+
+test "growth that reaches the cap is blamed behind any fixed cost" (
+  fixed_cost: u32,
+  frame: FrameLength,
+  fragment: FragmentLength,
+) {
+  recipe = shaped(frame, fragment)
+  cap = Cap { work: Int(fixed_cost) + 100_000, depth: Int(fixed_cost) + 100 }
+  for fault in [Fault.squared, :root, :squared_late] {
+    expect finding_for(recipe, :work, 4096, cap, length => {
+      Cost { work: fixed_cost + fault.work(length) }
+    }) is not none
+  }
+
+  expect finding_for(recipe, :depth, 4096, cap, length => {
+    Cost { work: length, depth: fixed_cost + (length - frame) / fragment }
+  }) is not none
+}
+
 test "growth is blamed even if the cap leaves it only a few runs" {
   recipe = shaped(0, 1)
   expect finding_for(recipe, :work, 4096, Cap {}, n => Cost { work: 5000 * n * n }) is not none
