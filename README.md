@@ -81,6 +81,9 @@ Runs of limited length can't settle every case, so these rules can be wrong.
 - It can blame any lump if fewer than five runs finished, or if the cap was hit before the input had grown eightfold. A higher cap or `max_length` clears these.
 - It can miss growth that's uneven or starts late, and hasn't yet made a token four times as dear. So it misses a jump to the cap from work that was already about a quarter of the cap or more. A higher cap shows such a jump, and a higher `max_length` shows the rest.
 
+**A fixed cost.** What a routine spends on any input, such as setting up a table, is left out of its growth once a run has hit the cap or cost a quarter more than the first. The same goes for the depth that it starts at.
+- It can miss growth that hasn't yet added that quarter. A higher `max_length` shows it.
+
 **Work that rises and then levels off.** A routine that looks ahead over a limited window is quadratic until the window is full, and linear from there on. Growth is estimated from the largest runs, so it's cleared once those are well past that point.
 - It can be blamed until they are, even if its last runs show a steady cost for each token. With the sample `"a b "`, a routine that looks ahead over at most 256 spaces from each space is blamed at the defaults. A work cap of 100,000,000 and a `max_length` of 16,384 clear it.
 - To be sure, let inputs be eight times as long as it takes to level off. A fragment may spend all of its tokens on one place in the window, so set `max_length` to at least 8 × (window × `max_fragment` + the longest sample + 1). The work cap has to let those runs finish.

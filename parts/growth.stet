@@ -18,6 +18,9 @@ const steepest_degree = 4.0
 // grows by half takes up to four times.
 const most_from_lumps = 4.0
 
+// A cost that has only grown by less than a quarter may just be noisy.
+const beyond_noise = 1.25
+
 // The early runs are those that the largest is this many times as long as.
 const early_stretch = 32
 
@@ -130,13 +133,27 @@ fn up_to_the_cap(runs: [Measurement]) -> [Measurement] {
 // The slope on a log-log plot overrates linear work behind a long, cheap prefix, and the marginal
 // degree overrates noise in a cost that hardly grows. So growth has to show in both.
 fn degree(runs: [Measurement], metric: Metric) -> F64 {
+  marginal = marginal_degree(runs, metric) else return slope(runs, metric)
+  min(marginal, slope(runs, metric, less: fixed_cost(runs, metric)))
+}
+
+// The slope over about the last doubling of the length, with `less` taken off each cost.
+fn slope(runs: [Measurement], metric: Metric, less: F64 = 0.0) -> F64 {
   last = runs[runs.size - 1]
   earlier = runs[halfway_down(runs, runs.size - 1, min(1, runs.size - 2))]
 
   // A cost of 0 has no logarithm, so it counts as 1.
-  cost_ratio = F64(max(metric.of(last), 1)) / F64(max(metric.of(earlier), 1))
-  slope = max(cost_ratio.ln() / (F64(last.length) / F64(earlier.length)).ln(), 0.0)
-  min(slope, marginal_degree(runs, metric) else slope)
+  cost_ratio = max(F64(metric.of(last)) - less, 1.0) / max(F64(metric.of(earlier)) - less, 1.0)
+  max(cost_ratio.ln() / (F64(last.length) / F64(earlier.length)).ln(), 0.0)
+}
+
+// What an input of no length would cost, going by the first two runs. That would flatten the slope,
+// and it's left to do so where the rest of the cost may only be noise.
+fn fixed_cost(runs: [Measurement], metric: Metric) -> F64 {
+  (first, last) = (runs[0], runs[runs.size - 1])
+  first_cost = F64(metric.of(first))
+  if not last.is_lower_bound and F64(metric.of(last)) < beyond_noise * first_cost { return 0.0 }
+  (first_cost - marginal_cost(first, runs[1], metric) * F64(first.length)).clamp(0.0, first_cost)
 }
 
 // Works out the degree from how the cost of one more token changes over three runs, so it's exactly
