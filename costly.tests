@@ -373,6 +373,15 @@ test "work that grows like length^1.5 is found" {
   expect report.findings[0].metric == :work and report.findings[0].growth == :about(1.5)
 }
 
+test "exponential work is found though it reaches the cap in a few runs" {
+  (base, tokens) = each((14, 1), (5, 2), (8, 2), (9, 2), (11, 2))
+  report = search<u8>(["a"], (input, cap) => {
+    Cost { work: min(input.size + base.pow(min(input.size / tokens, 12)), cap.work) }
+  })
+
+  expect recipes_in(report) == [Recipe<u8> { opener: "a" }]
+}
+
 test "a cost of setting up doesn't hide growth" {
   (set_up, divisor) = each((300_000, 1), (100_000, 100))
   report = search<u8>(["a b"], (input, cap) => {
