@@ -6,6 +6,7 @@ type Room = Int where 1 <= it <= 5000
 type FragmentLength = Int where 1 <= it <= 8
 type FrameLength = Int where 0 <= it <= 20
 type LongFrameLength = Int where 21 <= it <= 1023
+type AnyFrameLength = Int where 0 <= it <= 1023
 type NestingLimit = Int where 1 <= it <= 999
 type InputLimit = Int where 256 <= it <= 5000
 
@@ -14,13 +15,12 @@ fn shaped(frame: Int, fragment: Int) -> Recipe<u8> {
 }
 
 // Measures a recipe in full, on a routine whose cost depends only on the input's length.
-fn finding_for(
+fn measured(
   recipe: Recipe<u8>,
-  metric: Metric,
   max_length: Limit,
   cap: Cap,
   cost_at: fn(Int) -> Cost,
-) -> Finding<u8>? {
+) -> Series<u8> {
   var series = Series.new(recipe, max_length), budget = Budget.new(cap, 100)
   while series.advance(edit budget, (input, _) => {
     cost = cost_at(input.size)
@@ -28,7 +28,17 @@ fn finding_for(
   }) {}
 
   expect series.is_complete()
-  judge(series, metric, cap)
+  series
+}
+
+fn finding_for(
+  recipe: Recipe<u8>,
+  metric: Metric,
+  max_length: Limit,
+  cap: Cap,
+  cost_at: fn(Int) -> Cost,
+) -> Finding<u8>? {
+  judge(measured(recipe, max_length, cap, cost_at), metric, cap)
 }
 
 test "work that's in proportion isn't blamed, wherever its lumps fall" (
@@ -140,6 +150,42 @@ test "growth is blamed even if the cap leaves it only a few runs" {
   expect finding_for(recipe, :work, 4096, Cap {}, n => Cost { work: 5000 * n * n }) is not none
   expect finding_for(recipe, :work, 4096, Cap { work: 1000 }, n => Cost { work: 1 << n })
     is not none
+}
+
+type Base = Int where 2 <= it <= 100
+type RepeatsAStep = Int where 1 <= it <= 4
+type Multiplier = Int where 1 <= it <= 100
+
+// One finished run and a lower bound fit any growth, as README.md says.
+test "exponential work is blamed, however steep it is and wherever it meets the cap" (
+  base: Base,
+  multiplier: Multiplier,
+  repeats_a_step: RepeatsAStep,
+  frame: AnyFrameLength,
+) {
+  for fragment in 1..=8 {
+    series = measured(shaped(frame, fragment), 4096, Cap {}, length => {
+      steps = (length - frame) / fragment / repeats_a_step
+      Cost { work: length + multiplier * min(base.checked_pow(steps) else 1_000_000, 1_000_000) }
+    })
+
+    expect judge(series, :work, Cap {}) is not none or series.finished.size == 1
+  }
+}
+
+type LevelsARepeat = Int where 1 <= it <= 30
+
+test "depth with no limit is blamed, wherever it meets the cap" (
+  levels: LevelsARepeat,
+  limit: NestingLimit,
+  frame: FrameLength,
+) {
+  cap = Cap { depth: limit }
+  series = measured(shaped(frame, 1), 4096, cap, length => {
+    Cost { work: length, depth: levels * (length - frame) }
+  })
+
+  expect judge(series, :depth, cap) is not none or series.finished.size == 1
 }
 
 test "growth is blamed even if the longest input leaves it little room" {
