@@ -84,6 +84,9 @@ Runs of limited length can't settle every case, so these rules can be wrong.
 **A fixed cost.** What a routine spends on any input, such as setting up a table, is left out of its growth once a run has hit the cap or cost a quarter more than the first. The same goes for the depth that it starts at.
 - It can miss growth that hasn't yet added that quarter. A higher `max_length` shows it.
 
+**A cap that comes early.** If a recipe hits the cap before its input has grown eightfold, its runs are also judged as a rise from no repeats at no cost.
+- It can miss any growth if only one run finished, and that was already close to the cap. A higher cap shows it.
+
 **Work that rises and then levels off.** A routine that looks ahead over a limited window is quadratic until the window is full, and linear from there on. Growth is estimated from the largest runs, so it's cleared once those are well past that point.
 - It can be blamed until they are, even if its last runs show a steady cost for each token. With the sample `"a b "`, a routine that looks ahead over at most 256 spaces from each space is blamed at the defaults. A work cap of 100,000,000 and a `max_length` of 16,384 clear it.
 - To be sure, let inputs be eight times as long as it takes to level off. A fragment may spend all of its tokens on one place in the window, so set `max_length` to at least 8 × (window × `max_fragment` + the longest sample + 1). The work cap has to let those runs finish.

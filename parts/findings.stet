@@ -5,6 +5,9 @@ import ./growth { Growth, Metric }
 import ./recipes { Recipe }
 import ./series { Measurement, Series }
 
+// Runs show their own growth if the input gets this many times as long before it hits the cap.
+const room_to_show = 8
+
 // A recipe whose cost is out of proportion to its input's length.
 pub data Finding<Token: Owned + Copy + Key> {
   recipe: Recipe<Token>,
@@ -46,29 +49,47 @@ pub fn judge<Token: Owned + Copy + Key>(
       and series.is_complete()
   }
 
-  if not series.is_complete() or not shows_harm(series, metric, cap) { return none }
+  if not series.is_complete() { return none }
+  harm = try harmful_growth(series, metric, cap)
 
   // A recipe with harmful work is reported for that alone. As a finding about depth too, it would
   // pass for the cause of every other deep recipe that has its tokens.
-  if metric == :depth and shows_harm(series, :work, cap) { return none }
-  measurements = series.measurements()
+  if metric == :depth and harmful_growth(series, :work, cap) is not none { return none }
   Finding {
     recipe: series.recipe,
     metric,
-    growth: growth.estimate(measurements, metric),
-    measurements,
+    growth: harm,
+    measurements: series.measurements(),
     largest_within_budget: series.largest_within_budget(),
   }
 }
 
-fn shows_harm<Token: Owned + Copy + Key>(series: Series<Token>, metric: Metric, cap: Cap) -> Bool {
+fn harmful_growth<Token: Owned + Copy + Key>(
+  series: Series<Token>,
+  metric: Metric,
+  cap: Cap,
+) -> Growth? {
+  if not says_something_of(series, metric, cap) { return none }
   runs = series.measurements()
-  says_something_of(series, metric, cap)
-    and growth.estimate(runs, metric).steepness() >= metric.harmful_degree
-    and match metric {
-      :work => not growth.may_be_lumps(runs)
-      :depth => not growth.has_stopped_deepening(runs)
-    }
+  if harm_in(runs, metric) is some(harm) { return harm }
+
+  // Runs that are all close to the cap can look like a straight line, or like lumps. But the way up
+  // to them started from no repeats, and counting that as free can only understate the growth.
+  smallest_capped = try series.capped.last()
+  if smallest_capped.length >= room_to_show * runs[0].length { return none }
+  length = Size(series.recipe.frame_length())
+  start = Measurement { repeats: 0, length, work: 0, depth: 0, is_lower_bound: false }
+  harm_in([start].list() + runs, metric)
+}
+
+fn harm_in(runs: [Measurement], metric: Metric) -> Growth? {
+  estimate = growth.estimate(runs, metric)
+  is_harmful = estimate.steepness() >= metric.harmful_degree and match metric {
+    :work => not growth.may_be_lumps(runs)
+    :depth => not growth.has_stopped_deepening(runs)
+  }
+
+  if is_harmful { estimate } else { none }
 }
 
 // The degree that a series seems to be heading for.
