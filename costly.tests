@@ -203,6 +203,25 @@ test "a buffer that doubles isn't blamed when a long sample leaves little room t
   expect report.findings.is_empty()
 }
 
+test "a decoder that rejects some lengths at once isn't blamed for reading the others" {
+  (sample, group) = each(("c0ffee", 2), ("aGk=", 4))
+  report = search<u8>([copy sample.bytes], (input, _) => {
+    Cost { work: if input.size % group == 0 { 3 * input.size } else { 1 } }
+  })
+
+  expect report.findings.is_empty()
+}
+
+test "a wide tree isn't blamed for gaining a level in the last run" {
+  width = each(32, 50)
+  report = search<u8>(["a, b"], (input, _) => {
+    items = input.count(byte => byte == ',') + 1
+    Cost { work: input.size, depth: routines.levels(items, width) }
+  })
+
+  expect report.findings.is_empty()
+}
+
 test "quadratic work is found beside a buffer that doubles, and nothing else is" {
   report = search<u8>(["a b"], (input, cap) => {
     count = input.count(byte => byte == 'b')

@@ -88,3 +88,14 @@ pub fn looks_ahead(input: [u8], cap: Cap, window: Int) -> Cost {
 
   Cost { work: min(work, cap.work) }
 }
+
+// The height of a balanced tree that holds this many items, with `width` of them under each node.
+pub fn levels(items: Int, width: Int) -> Int {
+  var room = width, height = 1
+  while room < items {
+    room *= width
+    height += 1
+  }
+
+  height
+}
