@@ -69,6 +69,49 @@ test "a routine whose cost is in proportion gets no findings" (healthy: Healthy)
   expect report.recipes_left_small > 0 and not report.ran_out_of_trials
 }
 
+type Group = Int where 2 <= it <= 8
+type Rate = Int where 1 <= it <= 50
+type Width = Int where 2 <= it <= 100
+
+// A routine that's in proportion too, but only does most of its work on inputs that it accepts.
+data Choosy {
+  group: Group,  // It accepts a length that's a multiple of this, or else a count of spaces.
+  counts_spaces: Bool,
+  reads_all_first: Bool,
+  set_up: u16,
+  rate: Rate,
+  width: Width,  // It puts the tokens in a tree this wide.
+}
+
+fn Choosy.cost(self, input: [u8]) -> Cost {
+  count = if @counts_spaces { input.count(byte => byte == ' ') } else { input.size }
+  checking = if @reads_all_first { input.size } else { 1 }
+  if count % @group != 0 { return Cost { work: checking } }
+  Cost { work: checking + @set_up + @rate * input.size, depth: routines.levels(input.size, @width) }
+}
+
+test "a routine that only accepts some sizes gets no findings" (choosy: Choosy) {
+  set_time_limit(120s)
+  expect search_for(input => choosy.cost(input)).findings.is_empty()
+}
+
+type LateStart = Int where 1 <= it <= 4000
+
+test "growth that starts late is still found, however few of the runs show it" (
+  start: LateStart,
+  is_deep: Bool,
+) {
+  set_time_limit(120s)
+  report = search_for(input => {
+    count = input.count(byte => byte == 'b')
+    late = if count > start { count } else { 0 }
+    if is_deep { return Cost { work: input.size, depth: 5 + late / 10 } }
+    Cost { work: 3 * input.size + late * late / 50 }
+  })
+
+  expect not report.findings.is_empty()
+}
+
 test "a fault is found behind any healthy cost, and nothing else is blamed" (
   healthy: Healthy,
   fault: Fault,
