@@ -81,6 +81,10 @@ Runs of limited length can't settle every case, so these rules can be wrong.
 - It can blame any lump if fewer than five runs finished, or if the cap was hit before the input had grown eightfold. A higher cap or `max_length` clears these.
 - It can miss growth that's uneven or starts late, and hasn't yet made a token four times as dear. So it misses a jump to the cap from work that was already about a quarter of the cap or more. A higher cap shows such a jump, and a higher `max_length` shows the rest.
 
+**One step up to an ordinary cost.** A decoder may reject every run but the last for its length, and a wide tree may gain a level there. So a cost that only steps up in the last doubling isn't blamed if it stays ordinary. That's up to twice the work for each token, or four times the depth, that any recipe showed in small runs that were in proportion.
+- It can blame such a routine if a run hit the cap, which a higher cap clears. It can also blame one that accepts so few sizes that no recipe had two small runs accepted in a row.
+- It can miss growth that only starts in the last doubling, and is still that cheap. A higher `max_length` shows it.
+
 **A fixed cost.** What a routine spends on any input, such as setting up a table, is left out of its growth once a run has hit the cap or cost a quarter more than the first. The same goes for the depth that it starts at.
 - It can miss growth that hasn't yet added that quarter. A higher `max_length` shows it.
 

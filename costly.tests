@@ -212,6 +212,23 @@ test "a decoder that rejects some lengths at once isn't blamed for reading the o
   expect report.findings.is_empty()
 }
 
+test "a token that's dear doesn't excuse growth in a cheap one" {
+  // Even at their worst, the b's cost little more for each token than the a's always do.
+  shape = each("faint", "late", "jump")
+  report = search<u8>(["a b"], (input, cap) => {
+    b = input.count(byte => byte == 'b')
+    growing = match shape {
+      "faint" => b * b / 1000
+      "late" => if b <= 1100 { 0 } else { b * b / 100 }
+      else => if b >= 4000 { cap.work } else { 0 }
+    }
+
+    Cost { work: min(input.size + 200 * input.count(byte => byte == 'a') + growing, cap.work) }
+  })
+
+  expect recipes_in(report) == [Recipe<u8> { opener: "b" }]
+}
+
 test "a wide tree isn't blamed for gaining a level in the last run" {
   width = each(32, 50)
   report = search<u8>(["a, b"], (input, _) => {

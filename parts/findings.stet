@@ -1,7 +1,7 @@
 // Decides whether a series shows harm, and turns it into what the user is told.
 
 import ./costs { Cap }
-import ./growth { Growth, Metric }
+import ./growth { Growth, Metric, Ordinary }
 import ./recipes { Recipe }
 import ./series { Measurement, Series }
 
@@ -39,6 +39,7 @@ pub fn judge<Token: Owned + Copy + Key>(
   series: Series<Token>,
   metric: Metric,
   cap: Cap,
+  ordinary: Ordinary,
 ) -> Finding<Token>? {
   claim if result is some(finding) {
     finding.recipe == series.recipe
@@ -50,11 +51,11 @@ pub fn judge<Token: Owned + Copy + Key>(
   }
 
   if not series.is_complete() { return none }
-  harm = try harmful_growth(series, metric, cap)
+  harm = try harmful_growth(series, metric, cap, ordinary)
 
   // A recipe with harmful work is reported for that alone. As a finding about depth too, it would
   // pass for the cause of every other deep recipe that has its tokens.
-  if metric == :depth and harmful_growth(series, :work, cap) is not none { return none }
+  if metric == :depth and harmful_growth(series, :work, cap, ordinary) is not none { return none }
   Finding {
     recipe: series.recipe,
     metric,
@@ -68,9 +69,14 @@ fn harmful_growth<Token: Owned + Copy + Key>(
   series: Series<Token>,
   metric: Metric,
   cap: Cap,
+  ordinary: Ordinary,
 ) -> Growth? {
   if not says_something_of(series, metric, cap) { return none }
   runs = series.measurements()
+
+  // A cost that hit the cap may have been far from ordinary.
+  may_have_hit_cap = series.capped.any(run => metric == :work or run.work < cap.work)
+  if not may_have_hit_cap and ordinary.accounts_for(runs, metric) { return none }
   if harm_in(runs, metric) is some(harm) { return harm }
 
   // Runs that are all close to the cap can look like a straight line, or like lumps. But the way up

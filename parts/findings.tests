@@ -38,7 +38,7 @@ fn finding_for(
   cap: Cap,
   cost_at: fn(Int) -> Cost,
 ) -> Finding<u8>? {
-  judge(measured(recipe, max_length, cap, cost_at), metric, cap)
+  judge(measured(recipe, max_length, cap, cost_at), metric, cap, Ordinary {})
 }
 
 test "work that's in proportion isn't blamed, wherever its lumps fall" (
@@ -169,7 +169,7 @@ test "exponential work is blamed, however steep it is and wherever it meets the 
       Cost { work: length + multiplier * min(base.checked_pow(steps) else 1_000_000, 1_000_000) }
     })
 
-    expect judge(series, :work, Cap {}) is not none or series.finished.size == 1
+    expect judge(series, :work, Cap {}, Ordinary {}) is not none or series.finished.size == 1
   }
 }
 
@@ -185,7 +185,7 @@ test "depth with no limit is blamed, wherever it meets the cap" (
     Cost { work: length, depth: levels * (length - frame) }
   })
 
-  expect judge(series, :depth, cap) is not none or series.finished.size == 1
+  expect judge(series, :depth, cap, Ordinary {}) is not none or series.finished.size == 1
 }
 
 test "growth is blamed even if the longest input leaves it little room" {

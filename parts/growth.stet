@@ -18,6 +18,11 @@ const steepest_degree = 4.0
 // grows by half takes up to four times.
 const most_from_lumps = 4.0
 
+// A single step isn't blamed if it ends within this many times what's ordinary. Depth gets more
+// room, since a wide tree has one level for small inputs and up to four for the largest.
+const ordinary_work_margin = 2.0
+const ordinary_depth_margin = 4
+
 // A cost that has only grown by less than a quarter may just be noisy.
 const beyond_noise = 1.25
 
@@ -88,6 +93,38 @@ fn rises_far(runs: [Measurement]) -> Bool {
   early = max(runs.count(run => early_stretch * run.length <= longest) - 1, 1)
   limit = most_from_lumps * marginal_cost(runs[0], runs[early], :work)
   runs[early + 1..].any(run => marginal_cost(runs[0], run, :work) > limit)
+}
+
+// The most that a routine has been seen to cost in small runs that were in proportion.
+pub data Ordinary { work: Size = 0, work_per_token: F64 = 0.0, depth: Size = 1 }
+
+// Takes in one recipe's small runs.
+pub fn Ordinary.learn(edit self, runs: [Measurement]) {
+  [_, middle, last] = runs else return
+  if last.is_lower_bound { return }
+  if promise(runs, :depth) < Metric.depth.harmful_degree { @depth = max(@depth, last.depth) }
+  if promise(runs, :work) < Metric.work.harmful_degree {
+    @work = max(@work, last.work)
+    @work_per_token = max(@work_per_token, marginal_cost(middle, last, :work))
+  }
+}
+
+// Whether the cost only stepped up once, and to little more than is ordinary. That's how it looks
+// when a routine accepts the largest input and rejects those before it, or a tree gains a level.
+pub fn Ordinary.accounts_for(self, runs: [Measurement], metric: Metric) -> Bool {
+  usable = up_to_the_cap(runs)
+  if usable.size < 3 { return false }
+  last = usable[usable.size - 1]
+  match metric {
+    :work => {
+      first_half = usable[..halfway_down(usable, usable.size - 1, 1) + 1]
+      not rises_steadily(usable)
+        and degree(first_half, :work) < metric.harmful_degree
+        and F64(last.work - @work) <= ordinary_work_margin * @work_per_token * F64(last.length)
+    }
+    :depth =>
+      marginal_degree(usable, :depth) is none and last.depth <= ordinary_depth_margin * @depth
+  }
 }
 
 // Whether a longer run finished after the greatest depth was first reached. A run that hit the cap

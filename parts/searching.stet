@@ -4,7 +4,7 @@
 import ./candidates { Candidates }
 import ./costs { Cap, Cost, Limit }
 import ./findings { Finding }
-import ./growth { Metric }
+import ./growth { Metric, Ordinary }
 import ./recipes { Recipe }
 import ./series { Budget, Measurement, Series }
 import ./shortening
@@ -53,6 +53,7 @@ type Search<Token: Owned + Copy + Key> {
   budget: Budget,
   all_series: List<Series<Token>> = [],
   ids: Map<Recipe<Token>, Size> = Map(),
+  ordinary: Ordinary = Ordinary {},  // This is learned from screening.
   findings: List<Finding<Token>> = [],
 }
   claim @budget.cap == @options.cap
@@ -154,6 +155,7 @@ fn Search.explore<Token: Owned + Copy + Key, E>(
   claim before series.run<Token>(recipe, n, cap, _) { (old self).may_run(recipe, n, cap) }
 
   @screen(edit candidates, measure)
+  for each in @all_series { @ordinary.learn(each.measurements()) }
   @follow_up_steepest(measure)
   @follow_up_fragments(measure)
   @judge_the_rest(measure)
@@ -366,7 +368,7 @@ fn Search.follow_up<Token: Owned + Copy + Key, E>(
     if not @advance(id, measure) { break }
   }
 
-  found = findings.judge(@all_series[id], metric, @options.cap) else return false
+  found = findings.judge(@all_series[id], metric, @options.cap, @ordinary) else return false
   findings.record(edit @findings, @shorten(found, measure))
   true
 }
@@ -425,7 +427,7 @@ fn Search.first_shorter<Token: Owned + Copy + Key, E>(
       invariant @follows(old self)
     }
 
-    shorter = findings.judge(@all_series[id], finding.metric, @options.cap) else continue
+    shorter = findings.judge(@all_series[id], finding.metric, @options.cap, @ordinary) else continue
     if shorter.cost_per_token() >= least_cost { return shorter }
   }
 

@@ -53,7 +53,12 @@ fn Setup.hits_cap(self, input: [Word]) -> Bool {
   cost.was_stopped or cost.work > @cap.0 or cost.depth > @cap.1
 }
 
-data Outcome { report: Report<Word>, all_series: List<Series<Word>>, calls: List<List<Word>> }
+data Outcome {
+  report: Report<Word>,
+  all_series: List<Series<Word>>,
+  ordinary: Ordinary,
+  calls: List<List<Word>>,
+}
 
 // Returns the real search's report and calls, with the series that the same steps leave behind.
 fn Setup.outcome(self) -> Outcome {
@@ -66,7 +71,7 @@ fn Setup.outcome(self) -> Outcome {
   var opened = Search<Word>.new(@options())
   var candidates = Candidates.new(@samples(), @max_fragment)
   opened.explore(edit candidates, (input, _) => @behavior.cost(input))
-  Outcome { report, all_series: opened.all_series, calls }
+  Outcome { report, all_series: opened.all_series, ordinary: opened.ordinary, calls }
 }
 
 fn inputs_of(series: Series<Word>) -> List<List<Word>> {
@@ -118,7 +123,7 @@ fn Setup.was_run_to_the_end(self, series: Series<Word>) -> Bool {
 
 test "a report counts the recipes that only had small runs, and the trials" (setup: Setup) {
   set_time_limit(120s)
-  Outcome { report, all_series, calls } = setup.outcome()
+  Outcome { report, all_series, calls, .. } = setup.outcome()
   expect report.recipes_left_small
     == all_series.count(series => series.run_count() > 0 and not setup.was_run_to_the_end(series))
   expect report.trials == calls.size
@@ -171,10 +176,12 @@ test "harm in a recipe that was run to the end is reported, by it or by one with
   setup: Setup,
 ) {
   set_time_limit(120s)
-  Outcome { report, all_series, .. } = setup.outcome()
+  Outcome { report, all_series, ordinary, .. } = setup.outcome()
   reported = report.findings.flat_map(finding => finding.alike + [finding.recipe])
   for series in all_series {
-    if Metric.all.all(metric => findings.judge(series, metric, setup.options().cap) is none) {
+    if Metric.all.all(
+      metric => findings.judge(series, metric, setup.options().cap, ordinary) is none
+    ) {
       continue
     }
 
