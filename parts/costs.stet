@@ -46,6 +46,7 @@ pub fn Meter.step(edit self, work: Size = 1) fails CapReached {
 pub fn Meter.enter(edit self) fails CapReached {
   claim fails == @cost.hits(@cap)
   claim @current_depth == old @current_depth + 1
+  claim if succeeds { @cost.depth == max(old @cost.depth, @current_depth) }
 
   @current_depth += 1
   @stop_at_cap()
