@@ -1,7 +1,17 @@
 # Notes
 
 ## Open questions
-None.
+Each is a case in which rule 3 or rule 8 doesn't hold today. README.md warns of them all.
+1. **Should spare trials go to more follow-ups?** With the sample `let x = f(y, b) + 12;`, 23 of 96 searches for a fault that needs one ending find nothing, with about 20,000 of the 50,000 trials unused. With `max_misses` at 2,000, 6 do, but most searches then use every trial.
+2. **Should a report list the recipes that hit the cap and weren't blamed?** Today they're in no finding and no count, so these real faults get a report that looks clean. Listing them would also list linear work under a low cap.
+   - 100 steps a token, and then a jump to the cap at 3,000 "b"s.
+   - A routine that sets `was_stopped` at 100 "b"s, and reports only the little work that it did.
+   - Work of 3,600 × 2^length, with the sample "a". Its first run is already close to the cap.
+3. **Should the search go past `max_length` or the cap to check a finding?** It doesn't, and so these healthy routines are blamed at the defaults until their user raises a limit.
+   - One that looks ahead over at most 256 spaces.
+   - One that limits nesting to 512, with the sample `begin x end`.
+   - A hex decoder that takes 300 steps a token, and so hits the cap only at even lengths.
+4. **How heavy may a lump be?** A doubling buffer is blamed if copying a token takes two steps and reading it takes one. Allowing more would miss more uneven growth.
 
 ## Rules that must always hold
 1. A recipe gives me exactly the input that was measured, at each size that's listed, and the numbers are the ones that my function reported.

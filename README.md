@@ -52,8 +52,8 @@ test "a long run of a's is rejected quickly" {
 demo/main.stet searches a recursive parser, and counts its depth with `meter.enter()` and `meter.leave()`.
 
 ## What you supply
-- **Samples** are lists of tokens: bytes, words, or your lexer's own type. An input's length is its number of tokens. A few short samples that use all of your syntax work best.
-- **A function** runs your routine on one input and returns its `Cost`. It has to stop at the cap itself, and report the same cost for the same input. The Meter is optional. If you stop short of the cap without one, set `was_stopped`. If you pass a closure, name the token's type, as in `search<u8>(…)`.
+- **Samples** are lists of tokens: bytes, words, or your lexer's own type. An input's length is its number of tokens. A few short samples that use all of your syntax work best. The search keeps thousands of recipes, each about as long as its sample, so one of 1,000 words takes about 600 MB.
+- **A function** runs your routine on one input and returns its `Cost`. It has to stop at the cap itself, and report the same cost for the same input. The Meter is optional. If you stop short of the cap without one, set `was_stopped`. Growth is only judged by the numbers, so if you refuse a large step, count it in the work. If you pass a closure, name the token's type, as in `search<u8>(…)`.
 - **`Options`** are the optional third argument.
 
 | Option | Default | What it limits |
@@ -71,7 +71,7 @@ A finding is a recipe whose work grows at least like length^1.3, or whose depth 
 
 The search is the same every time, but it isn't exhaustive. The report's `candidates_left`, `recipes_left_small` and `ran_out_of_trials` say what was left out. One fault can also hide another that uses the same tokens, so search again after each fix.
 
-Lumps, nesting limits and work that levels off all look steep in small runs, and their follow-ups count against `max_misses`. The shortest fragments are followed up anyway, in one recipe each. A fault that needs a longer fragment, a pair, or a certain place or ending can still be left among the `recipes_left_small`, so raise `max_misses` to find it.
+Lumps, nesting limits and work that levels off all look steep in small runs, and their follow-ups count against `max_misses`. The shortest fragments are followed up anyway, in one recipe each. A fault that needs a longer fragment, a pair, or a certain place or ending can still be left among the `recipes_left_small`, so raise `max_misses` to find it, and `max_trials` too if the trials then run out.
 
 ## What isn't blamed
 Runs of limited length can't settle every case, so these rules can be wrong.
@@ -118,13 +118,15 @@ The proofs stop there. A run and the search are proved separately, and that the 
 Generated searches, with tokens that aren't bytes, are compared with a log of their calls. That checks the rules above again, and also these:
 - A finding's runs are listed in rising order.
 - `candidates_left` and `recipes_left_small` are exact.
+- With a routine that never hits the cap, each slice, pair and ending is run on inputs of its own.
 - If a recipe was run to the end and shows harm, it's reported, or else one is that only repeats tokens that it repeats.
 
 These are tested on examples and on generated cases:
 - Work that's quadratic, cubic or like length^1.5, a jump to the cap, and depth with no limit are found, even behind a doubling buffer, a nesting limit and work that levels off. Those three aren't blamed, within the bounds given above. The generated faults depend on one token, and those that need a phrase, a pair or an ending only have examples.
+- Growth is found behind a fixed cost, and exponential work however soon it meets the cap. A routine that only accepts some sizes isn't blamed, and nor is a wide tree. These too hold within the bounds given above.
 - Growth is judged by length and not by repeats, so that a longer fragment gains nothing.
 - Tidying a recipe keeps its inputs.
 
-That every slice, pair and ending is a candidate, the estimates of growth, the ranking, shortening and what `describe` writes are tested on examples.
+That every slice, pair and ending is a candidate, the estimates of growth, the ranking, shortening, the time that a long sample takes and what `describe` writes are tested on examples.
 
 These are checked at run time, and panic: a Meter that's left more often than it was entered, and any index or arithmetic that the compiler couldn't prove safe.
