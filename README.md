@@ -110,7 +110,7 @@ These are proved of a whole search, for tokens that are bytes, whatever costs yo
 - No run has an input over `max_length`, or any cap but yours. A search that returns or fails has made at most `max_trials`.
 - A report's `trials` is the number of runs, and `ran_out_of_trials` is true exactly when that's `max_trials`.
 
-It's also proved that a Meter's `step` and `enter` fail exactly when the cap has been hit, and count their work and depth until then. Each `enter` can be left, even one that failed.
+It's also proved that a Meter's `step` and `enter` fail exactly when the cap has been hit, and count their work and depth until then. An `enter` goes a level deeper even if it fails.
 
 The proofs stop there. A run and the search are proved separately, and that the search hands your function to its runs as it is, with nothing wrapped around it, is only tested. They don't say that a search ends, that it doesn't panic, or that it finds anything.
 
