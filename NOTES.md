@@ -1,27 +1,20 @@
 # Notes
 
 ## Open questions
-Each is a case in which rule 3 or rule 8 doesn't hold today. README.md warns of them all.
-1. **Should spare trials go to more follow-ups?** With the sample `let x = f(y, b) + 12;`, 23 of 96 searches for a fault that needs one ending find nothing, with about 20,000 of the 50,000 trials unused. With `max_misses` at 2,000, 6 do, but most searches then use every trial.
-2. **Should a report list the recipes that hit the cap and weren't blamed?** Today they're in no finding and no count, so these real faults get a report that looks clean. Listing them would also list linear work under a low cap.
+1. **Should a report list the recipes that hit the cap and weren't blamed?** Today they're in no finding and no count, so these real faults get a report that looks clean. Listing them would also list linear work under a low cap.
    - 100 steps a token, and then a jump to the cap at 3,000 "b"s.
    - A routine that sets `was_stopped` at 100 "b"s, and reports only the little work that it did.
    - Work of 3,600 × 2^length, with the sample "a". Its first run is already close to the cap.
-3. **Should the search go past `max_length` or the cap to check a finding?** It doesn't, and so these healthy routines are blamed at the defaults until their user raises a limit.
-   - One that looks ahead over at most 256 spaces.
-   - One that limits nesting to 512, with the sample `begin x end`.
-   - A hex decoder that takes 300 steps a token, and so hits the cap only at even lengths.
-4. **How heavy may a lump be?** A doubling buffer is blamed if copying a token takes two steps and reading it takes one. Allowing more would miss more uneven growth.
 
 ## Rules that must always hold
 1. A recipe gives me exactly the input that was measured, at each size that's listed, and the numbers are the ones that my function reported.
 2. A run that hit the cap is shown as a lower bound, and its recipe is never run at that size or a larger one again.
-3. Growth is judged against the whole input's length, so a longer fragment gains nothing, and work that's in proportion to the input isn't blamed, even when some of it comes in occasional lumps, as a doubling buffer's does.
+3. Growth is judged against the whole input's length, so a longer fragment gains nothing, and work that's in proportion to the input isn't blamed, even when some of it comes in occasional lumps, as a doubling buffer's does. This holds within the limits that README.md gives.
 4. The size that I'm told is within budget was really run, finished under the cap, and is the largest that did.
 5. The search never calls my function more often, or with a longer input, than I allowed.
 6. If the search had to leave something out, it tells me.
 7. I'm not told that depth grows by a finding whose own runs show that it has stopped.
-8. Real growth is found: work that's quadratic or worse, work that grows like length^1.5, a sudden jump to the cap, and depth with no limit.
+8. Real growth is found: work that's quadratic or worse, work that grows like length^1.5, a sudden jump to the cap, and depth with no limit. This holds within the limits that README.md gives.
 
 ## Other rules
 - Depth that keeps rising is harmful even when it only keeps step with the input, since that's what overflows a stack.
@@ -31,6 +24,8 @@ Each is a case in which rule 3 or rule 8 doesn't hold today. README.md warns of 
 - A recipe's runs double in length. If that would give it fewer than five within `max_length`, they rise in four equal steps instead.
 - A candidate whose work looks harmful in screening, but stops looking so by its fifth run, waits for a later turn and doesn't count against `max_misses`.
 - After the steepest candidates, each fragment gets one follow-up, until half of `max_misses` have shown no harmful work. Slices come before pairs, and the shortest first. The recipe that's used is the fragment's costliest for each token.
+- Spare trials don't go to more follow-ups. Only a higher `max_misses` gets those.
+- The search never goes past `max_length` or the cap, even to check a finding.
 - Any recipe that was measured in full is judged for both work and depth, whatever it was measured for.
 - After a run hits the cap, smaller sizes are tried until the untested gap is one repeat or a sixteenth of the repeats. So a finding can list several lower bounds.
 - Rule 2 is about one recipe. Another recipe with the same fragment has its own runs, which start small.
