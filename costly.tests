@@ -285,6 +285,23 @@ test "lumps in the small runs don't hide growth that needs a changed ending" {
   expect report.findings[0].recipe.opener == "b"
 }
 
+test "more misses find growth that needs one ending, behind work that levels off" {
+  set_time_limit(120s)
+  report = search<u8>(
+    ["let x = f(y, b) + 12;"],
+    (input, cap) => {
+      looking_ahead = List.filled_by(input.size, later => 1 + min(later, 32)).sum()
+      count = if input.ends_with("=") { input.count(byte => byte == 'b') } else { 0 }
+      Cost { work: min(looking_ahead + count * count / 100, cap.work) }
+    },
+    Options { max_misses: 2000 },
+  )
+
+  expect report.findings.any(found => {
+    found.metric == :work and found.recipe.opener == "b" and found.recipe.expand(1).ends_with("=")
+  })
+}
+
 test "a jump to the cap is found behind a buffer that doubles" {
   set_time_limit(120s)
   (room, end_marks) = each((16, 0), (16, 1), (1000, 0))
