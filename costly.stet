@@ -26,6 +26,7 @@ pub type SampleError = searching.SampleError
 // What a search returns.
 pub type Report<Token: Owned + Copy + Key> = searching.Report<Token>
 pub type Finding<Token: Owned + Copy + Key> = findings.Finding<Token>
+pub type CappedRecipe<Token: Owned + Copy + Key> = findings.CappedRecipe<Token>
 pub type Recipe<Token: Owned + Copy + Key> = recipes.Recipe<Token>
 pub type Measurement = series.Measurement
 pub type Metric = growth.Metric
@@ -75,6 +76,18 @@ pub fn search<Token: Owned + Copy + Key, E>(
 
   claim if succeeds {
     every finding in result.findings { finding.marks_its_largest() }
+  }
+
+  // If any run hit the cap, the report shows it.
+  claim if succeeds {
+    every recipe: Recipe<Token> {
+      every run: Measurement {
+        if run.is_lower_bound and series.run<Token>(recipe) returned run {
+          (any entry in result.capped { entry.recipe == recipe })
+            or (any finding in result.findings { finding.accounts_for(recipe) })
+        }
+      }
+    }
   }
 
   searching.search(samples, measure, options)

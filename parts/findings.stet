@@ -18,8 +18,21 @@ pub data Finding<Token: Owned + Copy + Key> {
   alike: List<Recipe<Token>> = [],  // Other recipes whose measurements were exactly the same.
 }
 
+// A recipe that hit the cap and wasn't blamed. It may be a fault that its runs can't show, or
+// linear work under a low cap.
+pub data CappedRecipe<Token: Owned + Copy + Key> {
+  recipe: Recipe<Token>,
+  measurements: List<Measurement>,  // Every run of this recipe, from the smallest to the largest.
+  largest_within_budget: Measurement?,  // This is none if no run finished.
+}
+
 pub spec fn Finding.names(self, recipe: Recipe<Token>) -> Bool {
   recipe == @recipe or @alike.has(recipe)
+}
+
+// Whether a recipe repeats every token that this finding's does, or that one of those alike does.
+pub spec fn Finding.accounts_for(self, other: Recipe<Token>) -> Bool {
+  other.repeats_all_of(@recipe) or any known in @alike { other.repeats_all_of(known) }
 }
 
 // Whether `largest_within_budget` is the largest of the listed runs that finished.

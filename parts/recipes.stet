@@ -49,6 +49,10 @@ pub spec fn Recipe.input(self, repeats: Int) -> [Token] {
   @prefix + copies(@opener, repeats) + @middle + copies(@closer, repeats) + @ending
 }
 
+pub spec fn Recipe.repeats_all_of(self, other: Recipe<Token>) -> Bool {
+  every token in other.opener + other.closer { @opener.has(token) or @closer.has(token) }
+}
+
 spec fn copies<Token: Exact>(fragment: [Token], count: Int) -> [Token] {
   claim result.size == max(count, 0) * fragment.size
 

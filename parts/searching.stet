@@ -3,7 +3,7 @@
 
 import ./candidates { Candidates }
 import ./costs { Cap, Cost, Limit }
-import ./findings { Finding }
+import ./findings { CappedRecipe, Finding }
 import ./growth { Metric, Ordinary }
 import ./recipes { Recipe }
 import ./series { Budget, Measurement, Series }
@@ -29,6 +29,9 @@ pub data Options {
 
 pub data Report<Token: Owned + Copy + Key> {
   findings: List<Finding<Token>>,  // The worst comes first.
+  // The recipes that hit the cap, and that no finding accounts for. The one with the shortest input
+  // that hit it comes first. A report is only clean if both lists are empty.
+  capped: List<CappedRecipe<Token>>,
   trials: Int,
   candidates_left: Int,     // The cuts of the samples that there was no room to try.
   recipes_left_small: Int,  // Those that had small runs, but weren't followed up to the end.
@@ -175,6 +178,7 @@ fn Search.report(self, candidates_left: Int) -> Report<Token> {
   prove every finding in ranked { @backs(finding) }
   Report {
     findings: ranked,
+    capped: [],
     trials: @options.max_trials - @budget.trials_left,
     candidates_left,
     recipes_left_small: @all_series.count(each => not each.is_complete()),

@@ -190,6 +190,21 @@ test "harm in a recipe that was run to the end is reported, by it or by one with
   }
 }
 
+fn repeated_words(recipe: Recipe<Word>) -> Set<Word> { Set.of(recipe.opener + recipe.closer) }
+
+test "a recipe that hit the cap is listed, unless a finding accounts for it" (setup: Setup) {
+  set_time_limit(120s)
+  Outcome { report, all_series, .. } = setup.outcome()
+  blamed = report.findings.flat_map(finding => finding.alike + [finding.recipe])
+  for series in all_series {
+    has_hit_cap = inputs_of(series).any(input => setup.hits_cap(input))
+    words = repeated_words(series.recipe)
+    is_accounted_for = blamed.any(recipe => words.has_all(repeated_words(recipe)))
+    expect report.capped.count(entry => entry.recipe == series.recipe)
+      == if has_hit_cap and not is_accounted_for { 1 } else { 0 }
+  }
+}
+
 // This doesn't go through `tidy`, which decides what's run in a cut's place.
 test "a cut that isn't counted as left out is run on inputs of its own" (sample: Bits) {
   set_time_limit(120s)
