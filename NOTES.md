@@ -1,10 +1,7 @@
 # Notes
 
 ## Open questions
-1. **Should a report list the recipes that hit the cap and weren't blamed?** Today they're in no finding and no count, so these real faults get a report that looks clean. Listing them would also list linear work under a low cap.
-   - 100 steps a token, and then a jump to the cap at 3,000 "b"s.
-   - A routine that sets `was_stopped` at 100 "b"s, and reports only the little work that it did.
-   - Work of 3,600 × 2^length, with the sample "a". Its first run is already close to the cap.
+None.
 
 ## Rules that must always hold
 1. A recipe gives me exactly the input that was measured, at each size that's listed, and the numbers are the ones that my function reported.
@@ -15,6 +12,7 @@
 6. If the search had to leave something out, it tells me.
 7. I'm not told that depth grows by a finding whose own runs show that it has stopped.
 8. Real growth is found: work that's quadratic or worse, work that grows like length^1.5, a sudden jump to the cap, and depth with no limit. This holds within the limits that README.md gives.
+9. If any run hit the cap, the report shows it: its recipe is listed in `capped`, or a finding accounts for it. A listed recipe keeps rules 1, 2 and 4, as a finding's does.
 
 ## Other rules
 - Depth that keeps rising is harmful even when it only keeps step with the input, since that's what overflows a stack.
@@ -29,10 +27,10 @@
 - Any recipe that was measured in full is judged for both work and depth, whatever it was measured for.
 - After a run hits the cap, smaller sizes are tried until the untested gap is one repeat or a sixteenth of the repeats. So a finding can list several lower bounds.
 - Rule 2 is about one recipe. Another recipe with the same fragment has its own runs, which start small.
-- A recipe that hits the cap while its work is linear and its depth is bounded isn't a finding.
+- A recipe that hits the cap while its work is linear and its depth is bounded isn't a finding. It's listed in `capped`.
 - A recipe that hits the cap with a single repeat is a finding, with unknown growth and no size within budget.
 - A recipe whose work and depth are both harmful is reported once, for its work.
-- A recipe is only reported if it was followed up to the cap or to `max_length`.
+- A recipe is only a finding if it was followed up to the cap or to `max_length`. One that's listed in `capped` needn't have been, and then it also counts in `recipes_left_small`.
 - A shorter recipe replaces a longer one if it's still harmful, and at least half as costly for each token. It's measured afresh. The largest omissions are tried first, and shortening stops when the trials run out.
 - Findings about work come before those about depth. Then the steepest come first, to the nearest half degree and up to degree 4, and then the costliest for each token.
 - Recipes with identical measurements share a finding, which lists the others as `alike`.

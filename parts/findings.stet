@@ -141,8 +141,56 @@ internal fn Finding.explains(self, other: Recipe<Token>, degree: F64) -> Bool {
 }
 
 fn has_tokens_of<Token: Owned + Copy + Key>(other: Recipe<Token>, known: Recipe<Token>) -> Bool {
+  repeats_tokens_of(other, known) and Set.of(other.expand(1)).has_all(Set.of(known.expand(1)))
+}
+
+fn repeats_tokens_of<Token: Owned + Copy + Key>(
+  other: Recipe<Token>,
+  known: Recipe<Token>,
+) -> Bool {
   (known.opener + known.closer).all(token => other.opener.has(token) or other.closer.has(token))
-    and Set.of(other.expand(1)).has_all(Set.of(known.expand(1)))
+}
+
+// Lists the series that hit the cap and that no finding accounts for, by the shortest input that
+// hit it. Ties stay in the order of `all_series`.
+pub fn unblamed<Token: Owned + Copy + Key>(
+  all_series: [Series<Token>],
+  findings: [Finding<Token>],
+) -> List<CappedRecipe<Token>> {
+  claim every each in all_series {
+    each.capped.is_empty()
+      or (any entry in result { entry.recipe == each.recipe })
+      or (any finding in findings { finding.accounts_for(each.recipe) })
+  }
+
+  var entries = all_series.filter_map(series => {
+    if series.capped.is_empty() or is_accounted_for(series.recipe, findings) { return none }
+    CappedRecipe {
+      recipe: series.recipe,
+      measurements: series.measurements(),
+      largest_within_budget: series.largest_within_budget(),
+    }
+  })
+
+  entries.sort_by(entry => entry.shortest_capped_length())
+  entries
+}
+
+fn is_accounted_for<Token: Owned + Copy + Key>(
+  recipe: Recipe<Token>,
+  findings: [Finding<Token>],
+) -> Bool {
+  claim result == any finding in findings { finding.accounts_for(recipe) }
+
+  findings.any(finding => {
+    repeats_tokens_of(recipe, finding.recipe)
+      or finding.alike.any(known => repeats_tokens_of(recipe, known))
+  })
+}
+
+fn CappedRecipe.shortest_capped_length(self) -> Size {
+  @measurements.first_where(run => run.is_lower_bound)?.length
+    else panic("a recipe is only listed if it hit the cap")
 }
 
 // Adds a finding, or lists its recipe under an earlier one that measured the same.

@@ -54,7 +54,7 @@ SampleError is Shown {
 type Search<Token: Owned + Copy + Key> {
   options: Options,
   budget: Budget,
-  all_series: List<Series<Token>> = [],
+  all_series: List<Series<Token>> = [],  // In the order of their first runs.
   ids: Map<Recipe<Token>, Size> = Map(),
   ordinary: Ordinary = Ordinary {},  // This is learned from screening.
   findings: List<Finding<Token>> = [],
@@ -173,12 +173,21 @@ fn Search.report(self, candidates_left: Int) -> Report<Token> {
     }
   }
 
+  claim every recipe: Recipe<Token> {
+    every run: Measurement {
+      if run.is_lower_bound and @has_run(recipe, run) {
+        (any entry in result.capped { entry.recipe == recipe })
+          or (any finding in result.findings { finding.accounts_for(recipe) })
+      }
+    }
+  }
+
   var ranked = copy @findings
   findings.rank(edit ranked)
   prove every finding in ranked { @backs(finding) }
   Report {
     findings: ranked,
-    capped: [],
+    capped: findings.unblamed(@all_series, ranked),
     trials: @options.max_trials - @budget.trials_left,
     candidates_left,
     recipes_left_small: @all_series.count(each => not each.is_complete()),

@@ -1,6 +1,6 @@
 // What a report says of runs that hit the cap, where they show no growth to blame.
 
-import costly { Cap, Cost, Report }
+import costly { Cap, CappedRecipe, Cost, Options, Recipe, Report }
 
 fn count_of(input: [u8], token: u8) -> Int { input.count(byte => byte == token) }
 
@@ -30,4 +30,85 @@ test "a report doesn't look clean after a run hit the cap" {
   }
 
   expect not looks_clean(report)
+}
+
+// The list's one entry, in a report that has no findings.
+fn only_entry(report: Report<u8>) -> CappedRecipe<u8> {
+  expect report.findings.is_empty() and report.capped.size == 1
+  report.capped[0]
+}
+
+// The length and the work of each run that hit the cap.
+fn lower_bounds(entry: CappedRecipe<u8>) -> List<(Int, Int)> {
+  entry.measurements.filter(run => run.is_lower_bound).map(run => (Int(run.length), Int(run.work)))
+}
+
+fn largest_finished(entry: CappedRecipe<u8>) -> (Int, Int)? {
+  entry.largest_within_budget.map(run => (Int(run.length), Int(run.work)))
+}
+
+test "a jump to the cap from work that was already dear is listed, at no cost in trials" {
+  report = costly.search(["b"], jumps_from_dear)
+  entry = only_entry(report)
+  expect report.trials == 14 and entry.recipe == Recipe<u8> { opener: "b" }
+  expect largest_finished(entry) == (2944, 294_400)
+  expect lower_bounds(entry) == [(3072, 1_000_000), (4096, 1_000_000)]
+}
+
+test "a routine that's stopped after little work is listed" {
+  entry = only_entry(costly.search(["b"], gives_up))
+  expect entry.recipe == Recipe<u8> { opener: "b" } and largest_finished(entry) == (96, 96)
+  expect lower_bounds(entry) == [(100, 100), (104, 104), (112, 112), (128, 128)]
+}
+
+test "an exponential with only one finished run is listed" {
+  entry = only_entry(costly.search(["a"], doubles_from_dear))
+  expect entry.recipe == Recipe<u8> { opener: "a" } and largest_finished(entry) == (8, 921_600)
+  expect lower_bounds(entry).map(bound => bound.0) == [9, 10, 12, 16]
+}
+
+fn dear_but_linear(input: [u8], cap: Cap) -> Cost { Cost { work: min(500 * input.size, cap.work) } }
+
+test "linear work under a low cap is listed, and a higher cap clears it" {
+  expect largest_finished(only_entry(costly.search(["a"], dear_but_linear))) == (1984, 992_000)
+  roomy = costly.search(["a"], dear_but_linear, Options { cap: Cap { work: 10_000_000 } })
+  expect roomy.findings.is_empty() and roomy.capped.is_empty()
+}
+
+fn squared_in_b(input: [u8], cap: Cap) -> Cost {
+  Cost { work: min(input.size + count_of(input, 'b').pow(2), cap.work) }
+}
+
+test "recipes that a finding accounts for aren't listed" {
+  report = costly.search(["a b"], squared_in_b)
+  expect report.findings.map(finding => finding.recipe) == [Recipe<u8> { opener: "b" }]
+  expect report.capped.is_empty()
+}
+
+test "a finding doesn't hide capped recipes that repeat other tokens" {
+  report = costly.search<u8>(["a b"], (input, cap) => {
+    Cost { ..squared_in_b(input, cap), was_stopped: count_of(input, 'a') >= 100 }
+  })
+
+  expect report.findings == costly.search(["a b"], squared_in_b).findings
+  for entry in report.capped {
+    repeated = entry.recipe.opener + entry.recipe.closer
+    expect repeated.has('a') and not repeated.has('b')
+  }
+
+  first = report.capped[0]
+  shortest = first.measurements.filter(run => run.is_lower_bound)[0]
+  expect first.recipe.expand(shortest.repeats) == "a".repeat(100).bytes
+}
+
+test "a recipe is listed though the trials ran out before it was followed up" {
+  report = costly.search<u8>(
+    ["a"],
+    (input, cap) => Cost { work: if input.size >= 16 { cap.work } else { input.size } },
+    Options { max_trials: 3 },
+  )
+
+  expect report.ran_out_of_trials
+  expect only_entry(report).measurements.map(run => (run.length, run.is_lower_bound))
+    == [(8, false), (12, false), (16, true)]
 }
