@@ -90,6 +90,23 @@ pub fn search<Token: Owned + Copy + Key, E>(
     }
   }
 
+  // A recipe is only listed if it hit the cap, and no finding accounts for it.
+  claim if succeeds {
+    every entry in result.capped {
+      (any run in entry.measurements { run.is_lower_bound })
+        and every finding in result.findings { not finding.accounts_for(entry.recipe) }
+    }
+  }
+
+  // Its entry keeps the promises of a finding.
+  claim if succeeds {
+    every entry in result.capped {
+      entry.marks_its_largest() and every run: Measurement {
+        entry.measurements.has(run) == (series.run<Token>(entry.recipe) returned run)
+      }
+    }
+  }
+
   searching.search(samples, measure, options)
 }
 

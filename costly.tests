@@ -576,20 +576,25 @@ test "a report matches the calls that were made" (
   }, options)
 
   expect report.trials == calls.size and calls.size <= options.max_trials
+  var shown =
+    report.capped.map(entry => (entry.recipe, entry.measurements, entry.largest_within_budget))
   for finding in report.findings {
-    for run in finding.measurements {
-      for recipe in finding.alike + [finding.recipe] {
-        input = written_out(recipe, run.repeats)
-        expect calls.has(input) and recipe.expand(run.repeats) == input and run.length == input.size
-        cost = behavior.cost(input)
-        expect run.work == cost.work and run.depth == cost.depth
-        expect run.is_lower_bound
-          == (cost.was_stopped or cost.work >= options.cap.work or cost.depth >= options.cap.depth)
-      }
+    for recipe in finding.alike + [finding.recipe] {
+      shown.push((recipe, finding.measurements, finding.largest_within_budget))
+    }
+  }
+
+  for (recipe, runs, largest) in shown {
+    for run in runs {
+      input = written_out(recipe, run.repeats)
+      expect calls.has(input) and recipe.expand(run.repeats) == input and run.length == input.size
+      cost = behavior.cost(input)
+      expect run.work == cost.work and run.depth == cost.depth
+      expect run.is_lower_bound
+        == (cost.was_stopped or cost.work >= options.cap.work or cost.depth >= options.cap.depth)
     }
 
-    expect finding.measurements.is_sorted_by(run => run.repeats)
-    expect finding.largest_within_budget
-      == finding.measurements.filter(run => not run.is_lower_bound).max_by(run => run.length)
+    expect runs.is_sorted_by(run => run.repeats)
+    expect largest == runs.filter(run => not run.is_lower_bound).max_by(run => run.length)
   }
 }

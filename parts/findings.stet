@@ -35,14 +35,22 @@ pub spec fn Finding.accounts_for(self, other: Recipe<Token>) -> Bool {
   other.repeats_all_of(@recipe) or any known in @alike { other.repeats_all_of(known) }
 }
 
-// Whether `largest_within_budget` is the largest of the listed runs that finished.
 pub spec fn Finding.marks_its_largest(self) -> Bool {
-  if @largest_within_budget is some(largest) {
-    @measurements.has(largest)
+  is_largest_finished(@largest_within_budget, @measurements)
+}
+
+pub spec fn CappedRecipe.marks_its_largest(self) -> Bool {
+  is_largest_finished(@largest_within_budget, @measurements)
+}
+
+// Whether `marked` is the largest of the runs that finished, or is none because none did.
+spec fn is_largest_finished(marked: Measurement?, runs: [Measurement]) -> Bool {
+  if marked is some(largest) {
+    runs.has(largest)
       and not largest.is_lower_bound
-      and every run in @measurements { run.is_lower_bound or run.repeats <= largest.repeats }
+      and every run in runs { run.is_lower_bound or run.repeats <= largest.repeats }
   } else {
-    every run in @measurements { run.is_lower_bound }
+    every run in runs { run.is_lower_bound }
   }
 }
 
@@ -161,6 +169,16 @@ pub fn unblamed<Token: Owned + Copy + Key>(
     each.capped.is_empty()
       or (any entry in result { entry.recipe == each.recipe })
       or (any finding in findings { finding.accounts_for(each.recipe) })
+  }
+
+  claim every entry in result {
+    entry.marks_its_largest()
+      and (every finding in findings { not finding.accounts_for(entry.recipe) })
+      and any each in all_series {
+        entry.recipe == each.recipe
+          and entry.measurements == each.finished + each.capped.reversed()
+          and not each.capped.is_empty()
+      }
   }
 
   var entries = all_series.filter_map(series => {

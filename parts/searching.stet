@@ -182,6 +182,13 @@ fn Search.report(self, candidates_left: Int) -> Report<Token> {
     }
   }
 
+  claim every entry in result.capped {
+    entry.marks_its_largest()
+      and (any run in entry.measurements { run.is_lower_bound })
+      and (every finding in result.findings { not finding.accounts_for(entry.recipe) })
+      and every run: Measurement { entry.measurements.has(run) == @has_run(entry.recipe, run) }
+  }
+
   var ranked = copy @findings
   findings.rank(edit ranked)
   prove every finding in ranked { @backs(finding) }

@@ -205,6 +205,26 @@ test "a recipe that hit the cap is listed, unless a finding accounts for it" (se
   }
 }
 
+test "the list goes by the shortest input that hit the cap, and then by first runs" (setup: Setup) {
+  set_time_limit(120s)
+  Outcome { report, all_series, calls, .. } = setup.outcome()
+
+  // The calls bear out that the series are kept in the order of their first runs.
+  var places = Map<Recipe<Word>, (Int, Int)>(), time = 0
+  for series in all_series {
+    first_repeats = max((8 - series.recipe.frame_length()) / series.recipe.fragment_length(), 1)
+    time += calls[time..].find(series.recipe.expand(first_repeats)) else panic("it ran too early")
+    hits = inputs_of(series).filter(input => setup.hits_cap(input))
+    if hits.map(input => input.size).min() is some(length) {
+      places[series.recipe] = (length, time)
+    }
+
+    time += 1
+  }
+
+  expect report.capped.map(entry => places[entry.recipe]).is_sorted()
+}
+
 // This doesn't go through `tidy`, which decides what's run in a cut's place.
 test "a cut that isn't counted as left out is run on inputs of its own" (sample: Bits) {
   set_time_limit(120s)
