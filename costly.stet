@@ -33,8 +33,8 @@ pub type Metric = growth.Metric
 pub type Growth = growth.Growth
 
 // Repeats and nests slices of the samples, changes their endings, and reports the recipes whose
-// cost is out of proportion to their length. Endings only use tokens from the samples, so include
-// one that the routine rejects.
+// cost is out of proportion to their length, and any others that hit the cap. Endings only use
+// tokens from the samples, so include one that the routine rejects.
 //
 // `measure` runs the routine on one input, and has to stop it at the cap, as a Meter does. If it
 // fails, the search stops and passes the failure on.
@@ -117,6 +117,14 @@ pub fn describe<Token: Owned + Copy + Key>(
   show: fn([Token]) -> Text,
 ) -> Text {
   describing.finding_text(finding, show)
+}
+
+// Writes an entry of a report's `capped` as `describe` writes a finding, but with no growth.
+pub fn describe_capped<Token: Owned + Copy + Key>(
+  entry: CappedRecipe<Token>,
+  show: fn([Token]) -> Text,
+) -> Text {
+  describing.capped_text(entry, show)
 }
 
 // Writes bytes as a Stet literal: a string if they're plain ASCII, and otherwise a list of numbers.

@@ -49,5 +49,9 @@ fn measure(input: [u8], cap: Cap) -> Cost {
 fn main() {
   report = costly.search(["f(x)", "(x,f(x))"], measure)
   for finding in report.findings { Console.print(costly.describe(finding, costly.quote) + "\n") }
+  for entry in report.capped {
+    Console.print(costly.describe_capped(entry, costly.quote) + "\n")
+  }
+
   Console.print("{report.trials} trials, {report.candidates_left} candidates left untried")
 }

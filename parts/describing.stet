@@ -1,6 +1,6 @@
 // Writes recipes and findings for people to read, and to paste into regression tests.
 
-import ./findings { Finding }
+import ./findings { CappedRecipe, Finding }
 import ./growth { Growth }
 import ./recipes { Recipe }
 import ./series { Measurement }
@@ -42,9 +42,22 @@ pub fn finding_text<Token: Owned + Copy + Key>(
   var lines: List<Text> = [recipe_text(finding.recipe, show)]
   for recipe in finding.alike { lines.push("or {recipe_text(recipe, show)}") }
   lines.push("  {finding.metric.name} {growth_text(finding.growth)}")
-  lines.push(row(["repeats", "length", "work", "depth"]))
-  for run in finding.measurements {
-    note = if run == finding.largest_within_budget { "  largest within budget" } else { "" }
+  lines.push(table_text(finding.measurements, finding.largest_within_budget))
+  lines.join("\n")
+}
+
+pub fn capped_text<Token: Owned + Copy + Key>(
+  entry: CappedRecipe<Token>,
+  show: fn([Token]) -> Text,
+) -> Text {
+  runs = table_text(entry.measurements, entry.largest_within_budget)
+  "{recipe_text(entry.recipe, show)}\n  hit the cap and wasn't blamed\n{runs}"
+}
+
+fn table_text(runs: [Measurement], largest_within_budget: Measurement?) -> Text {
+  var lines: List<Text> = [row(["repeats", "length", "work", "depth"])]
+  for run in runs {
+    note = if run == largest_within_budget { "  largest within budget" } else { "" }
     lines.push(row(cells(run)) + note)
   }
 

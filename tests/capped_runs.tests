@@ -67,6 +67,20 @@ test "an exponential with only one finished run is listed" {
   expect lower_bounds(entry).map(bound => bound.0) == [9, 10, 12, 16]
 }
 
+test "an entry's text has its recipe and all of its runs, and no growth" {
+  entry = only_entry(costly.search(["a"], doubles_from_dear))
+  expect costly.describe_capped(entry, costly.quote).lines() == [
+    `Recipe { opener: "a" }`,
+    "  hit the cap and wasn't blamed",
+    "      repeats       length         work        depth",
+    "            8            8      921,600            0  largest within budget",
+    "            9            9 >= 1,000,000         >= 0",
+    "           10           10 >= 1,000,000         >= 0",
+    "           12           12 >= 1,000,000         >= 0",
+    "           16           16 >= 1,000,000         >= 0",
+  ]
+}
+
 fn dear_but_linear(input: [u8], cap: Cap) -> Cost { Cost { work: min(500 * input.size, cap.work) } }
 
 test "linear work under a low cap is listed, and a higher cap clears it" {
@@ -99,6 +113,16 @@ test "a finding doesn't hide capped recipes that repeat other tokens" {
   first = report.capped[0]
   shortest = first.measurements.filter(run => run.is_lower_bound)[0]
   expect first.recipe.expand(shortest.repeats) == "a".repeat(100).bytes
+}
+
+test "a recipe that hit the depth cap in its only run is listed, with no size within budget" {
+  entry = only_entry(
+    costly.search<u8>(["a"], (_, cap) => Cost { work: 1, depth: cap.depth }, Options {
+      max_trials: 1,
+    })
+  )
+
+  expect entry.largest_within_budget is none and lower_bounds(entry) == [(8, 1)]
 }
 
 test "a recipe is listed though the trials ran out before it was followed up" {
