@@ -26,9 +26,10 @@ fn main() {
   // Endings only use tokens from the samples, so include one that the routine rejects.
   report = costly.search(["aaa", "!"], measure)
   for finding in report.findings { Console.print(costly.describe(finding, costly.quote)) }
+  for entry in report.capped { Console.print(costly.describe_capped(entry, costly.quote)) }
 }
 ```
-It prints:
+**A report is only clean when both `findings` and `capped` are empty.** This one has a finding, which accounts for every run that hit the cap, so it prints:
 ```text
 Recipe { opener: "a", ending: "!" }
   work grows at least like length^9.9
@@ -52,7 +53,7 @@ test "a long run of a's is rejected quickly" {
 demo/main.stet searches a recursive parser, and counts its depth with `meter.enter()` and `meter.leave()`.
 
 ## What you supply
-- **Samples** are lists of tokens: bytes, words, or your lexer's own type. An input's length is its number of tokens. A few short samples that use all of your syntax work best. The search keeps thousands of recipes, each about as long as its sample, so one of 1,000 words takes about 600 MB.
+- **Samples** are lists of tokens: bytes, words, or your lexer's own type. An input's length is its number of tokens. A few short samples that use all of your syntax work best. The search keeps thousands of recipes, each about as long as its sample, so one of 1,000 words takes about 600 MB, or 850 MB if most of them are listed in `capped`.
 - **A function** runs your routine on one input and returns its `Cost`. It has to stop at the cap itself, and report the same cost for the same input. The Meter is optional. If you stop short of the cap without one, set `was_stopped`. Growth is only judged by the numbers, so if you refuse a large step, count it in the work. If you pass a closure, name the token's type, as in `search<u8>(…)`.
 - **`Options`** are the optional third argument.
 
@@ -69,12 +70,16 @@ With n repeats, a recipe's input is its `prefix`, n `opener`s, its `middle`, n `
 
 A finding is a recipe whose work grows at least like length^1.3, or whose depth grows at least like length^0.5, unless a rule in the next section clears it. It has its `measurements`, and the `largest_within_budget`, which is the largest run that finished under the cap. Its `growth` is an estimate from the largest runs, and an exponential shows as a high power.
 
+The report's `capped` lists the recipes that hit the cap and weren't blamed, whether by work, by depth or by being stopped, and whether or not they were followed up to the end. A recipe is only left off if a finding *accounts for* it, which means that it repeats every token that the finding's recipe repeats, or every token that one of its `alike` recipes repeats. An entry has the `recipe`, its `measurements` and its `largest_within_budget`, if any run finished, but no growth. The one with the shortest input that hit the cap comes first, and ties go in the order in which they were first run.
+
+An entry may be a fault that its runs can't show, such as a jump from work that was already dear. Linear work under a low cap is listed too. That isn't a finding, and a higher cap clears it. One cause can fill the list with thousands of recipes, so start with the first.
+
 The search is the same every time, but it isn't exhaustive. The report's `candidates_left`, `recipes_left_small` and `ran_out_of_trials` say what was left out. One fault can also hide another that uses the same tokens, so search again after each fix.
 
 Lumps, nesting limits and work that levels off all look steep in small runs, and their follow-ups count against `max_misses`. The shortest fragments are followed up anyway, in one recipe each. A fault that needs a longer fragment, a pair, or a certain place or ending can still be left among the `recipes_left_small`, so raise `max_misses` to find it, and `max_trials` too if the trials then run out.
 
 ## What isn't blamed
-Runs of limited length can't settle every case, so these rules can be wrong.
+Runs of limited length can't settle every case, so these rules can be wrong. They only decide what's a finding. A recipe that they clear is still listed in `capped` if it hit the cap, unless a finding accounts for it.
 
 **Work that comes in lumps.** Work is only blamed if the cost of an added token rises steadily or far. It rises steadily if it goes up three times in a row over the last five runs that finished, or every time if there are fewer. It rises far if, counted from the first run, it gets to over four times what it was at about a thirty-second of the largest length. A buffer that doubles does neither.
 - It can blame a healthy routine whose lumps are heavier, so that they add over three times its other work, as when a copy takes several steps for each token.
@@ -106,6 +111,8 @@ These are proved of a whole search, for tokens that are bytes, whatever costs yo
 - Your function is only ever called by a *run*, and once by each. A run gives it the input that a recipe expands to, as described above, and keeps the work and the depth that it reports. The run is marked as a lower bound exactly when it hit the cap.
 - A finding lists every run that was made of its recipe, and no other. The same goes for each recipe that it lists as `alike`.
 - A finding's largest size within budget is the largest of those runs that finished. It has none only if none did.
+- If any run hit the cap, its recipe is listed in `capped`, or a finding accounts for it. A recipe is only listed if it hit the cap and no finding accounts for it.
+- An entry in `capped` lists its recipe's runs and gives its largest size within budget just as a finding does.
 - Once a run has hit the cap, its recipe is never run at that size or a larger one.
 - No run has an input over `max_length`, or any cap but yours. A search that returns or fails has made at most `max_trials`.
 - A report's `trials` is the number of runs, and `ran_out_of_trials` is true exactly when that's `max_trials`.
@@ -116,7 +123,8 @@ The proofs stop there. A run and the search are proved separately, and that the 
 
 ## What's only tested
 Generated searches, with tokens that aren't bytes, are compared with a log of their calls. That checks the rules above again, and also these:
-- A finding's runs are listed in rising order.
+- The runs of a finding, and of an entry in `capped`, are listed in rising order.
+- `capped` is in the order given above, and has no recipe twice.
 - `candidates_left` and `recipes_left_small` are exact.
 - With a routine that never hits the cap, each slice, pair and ending is run on inputs of its own.
 - If a recipe was run to the end and shows harm, it's reported, or else one is that only repeats tokens that it repeats.
@@ -127,6 +135,6 @@ These are tested on examples and on generated cases:
 - Growth is judged by length and not by repeats, so that a longer fragment gains nothing.
 - Tidying a recipe keeps its inputs.
 
-That every slice, pair and ending is a candidate, the estimates of growth, the ranking, shortening, the time that a long sample takes and what `describe` writes are tested on examples.
+That every slice, pair and ending is a candidate, the estimates of growth, the ranking, shortening, the time that a long sample takes and what `describe` and `describe_capped` write are tested on examples.
 
 These are checked at run time, and panic: a Meter that's left more often than it was entered, and any index or arithmetic that the compiler couldn't prove safe.
