@@ -13,6 +13,9 @@ None.
 7. I'm not told that depth grows by a finding whose own runs show that it has stopped.
 8. Real growth is found: work that's quadratic or worse, work that grows like length^1.5, a sudden jump to the cap, and depth with no limit. This holds within the limits that README.md gives.
 9. If any run hit the cap, the report shows it: its recipe is listed in `capped`, or a finding accounts for it. A listed recipe keeps rules 1, 2 and 4, as a finding's does.
+10. In one input no two openers have the same number, at any size, and each numbered closer has its opener's.
+11. Giving digits loses nothing: the search without them comes first, call for call, and every recipe that it blames is still blamed.
+12. A numbered recipe keeps every one of these rules, as a plain one does. Its digits count in its input's length.
 
 ## Other rules
 - Depth that keeps rising is harmful even when it only keeps step with the input, since that's what overflows a stack.
@@ -37,3 +40,8 @@ None.
 - A candidate isn't followed up if it has all of a finding's tokens, repeats those that the finding repeats, and is at most half a degree steeper.
 - `recipes_left_small` counts the recipes that had a run but weren't run to the end, including those that a finding accounts for.
 - Samples with no tokens at all are refused, since an empty report would look like good news.
+- A single digit, or a list that has a digit twice, is refused before any call.
+- Numbered recipes get the trials that the plain search leaves, and `max_misses` again. Screening uses at most about half of those trials.
+- Every slice, pair and ending is a candidate with a number in each place that it can have one. The number doesn't count against `max_fragment`, and each place makes a fragment of its own.
+- Shortening a numbered recipe first tries leaving out both numbers, and then the closer's. An opener or a closer that loses all of its own tokens loses its number too. A closer that's left alone becomes the opener, and counts up.
+- In deciding whether a finding accounts for a recipe, or is the same fault again, the number is one more repeated token, unlike any other and wherever it stands. So a numbered recipe never accounts for a plain one.
