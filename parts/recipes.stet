@@ -1,23 +1,51 @@
 // A recipe is a short description of a family of inputs that grow without limit.
 
+import ./numerals { numeral }
+
 // With n repeats, the input is the prefix, n openers, the middle, n closers and the ending. A
 // recipe that only repeats one fragment has it as the opener, and has no middle or closer.
+//
+// A numbered recipe writes a number in each opener, counting up from 0. It may write one in each
+// closer too, counting down to 0. A number's place is how many of the part's tokens come before it.
 pub data Recipe<Token: Owned + Copy + Key> {
   prefix: List<Token> = [],
   opener: List<Token>,
   middle: List<Token> = [],
   closer: List<Token> = [],
   ending: List<Token> = [],
+  opener_number_at: Size? = none,
+  closer_number_at: Size? = none,
+  digits: List<Token> = [],  // The first is zero. A plain recipe has none.
+}
+  where is_place_in(opener, opener_number_at)
+    and is_place_in(closer, closer_number_at)
+    and if opener_number_at is none {
+      closer_number_at is none and digits.is_empty()
+    } else {
+      digits.size >= 2 and numerals.first_repeated(digits) is none
+    }
+
+// A part that has a number has to have a token of its own too.
+fn is_place_in<Token: Owned + Copy + Key>(part: [Token], number_at: Size?) -> Bool {
+  at = number_at else return true
+  not part.is_empty() and at <= part.size
 }
 
-// The number of tokens that each repeat adds.
+pub fn Recipe.is_numbered(self) -> Bool { @opener_number_at is not none }
+
+// The number of tokens that each repeat adds, apart from the digits of its numbers.
 pub fn Recipe.fragment_length(self) -> Int { @opener.size + @closer.size }
 
 // The number of tokens that appear once, whatever the number of repeats.
 pub fn Recipe.frame_length(self) -> Int { @prefix.size + @middle.size + @ending.size }
 
-// The number of tokens in the input with this many repeats.
-pub fn Recipe.length(self, repeats: Size) -> Int { @frame_length() + repeats * @fragment_length() }
+// The number of tokens in the input with this many repeats, including its digits.
+pub fn Recipe.length(self, repeats: Size) -> Int {
+  own_tokens = @frame_length() + repeats * @fragment_length()
+  if not @is_numbered() { return own_tokens }
+  digits = numerals.total_digits(repeats, @digits.size)
+  own_tokens + if @closer_number_at is none { digits } else { 2 * digits }
+}
 
 // Returns the input with this many repeats.
 pub fn Recipe.expand(self, repeats: Size) -> List<Token> {
@@ -27,34 +55,53 @@ pub fn Recipe.expand(self, repeats: Size) -> List<Token> {
   var input = List<Token>()
   input.reserve(@length(repeats))
   input.extend(@prefix)
-  add_copies(edit input, @opener, repeats)
+  for number in 0..repeats {
+    add_part(edit input, @opener, @opener_number_at, @digits, number)
+  }
+
   input.extend(@middle)
-  add_copies(edit input, @closer, repeats)
+  for number in reverse 0..repeats {
+    add_part(edit input, @closer, @closer_number_at, @digits, number)
+  }
+
   input.extend(@ending)
   input
 }
 
-fn add_copies<Token: Owned + Copy + Key>(edit input: List<Token>, fragment: [Token], count: Size) {
-  claim input == old input + copies(fragment, count)
-
-  for done in 0..count {
-    invariant input == old input + copies(fragment, done)
-
-    input.extend(fragment)
-  }
+fn add_part<Token: Owned + Copy + Key>(
+  edit input: List<Token>,
+  part: [Token],
+  number_at: Size?,
+  digits: [Token],
+  number: Size,
+) {
+  at = number_at else return input.extend(part)
+  input.extend(part[..at])
+  numerals.add_numeral(edit input, digits, number)
+  input.extend(part[at..])
 }
 
 // What a recipe means, for claims to use.
 pub spec fn Recipe.input(self, repeats: Int) -> [Token] {
-  @prefix + copies(@opener, repeats) + @middle + copies(@closer, repeats) + @ending
+  @prefix + @openers(repeats) + @middle + @closers(repeats) + @ending
+}
+
+// The openers count up from 0.
+spec fn Recipe.openers(self, count: Int) -> [Token] {
+  if count <= 0 { return [] }
+  @openers(count - 1) + written(@opener, @opener_number_at, numeral(@digits, count - 1))
+}
+
+// The closers count down to 0, so each has the number of the opener that it pairs with.
+spec fn Recipe.closers(self, count: Int) -> [Token] {
+  if count <= 0 { return [] }
+  written(@closer, @closer_number_at, numeral(@digits, count - 1)) + @closers(count - 1)
+}
+
+spec fn written<Token: Exact>(part: [Token], number_at: Size?, number: [Token]) -> [Token] {
+  if number_at is some(at) and at <= part.size { part[..at] + number + part[at..] } else { part }
 }
 
 pub spec fn Recipe.repeats_all_of(self, other: Recipe<Token>) -> Bool {
   every token in other.opener + other.closer { @opener.has(token) or @closer.has(token) }
-}
-
-spec fn copies<Token: Exact>(fragment: [Token], count: Int) -> [Token] {
-  claim result.size == max(count, 0) * fragment.size
-
-  if count <= 0 { [] } else { copies(fragment, count - 1) + fragment }
 }

@@ -9,7 +9,13 @@ pub fn tidy<Token: Owned + Copy + Key>(take recipe: Recipe<Token>) -> Recipe<Tok
   claim (result is none) == (old recipe.fragment_length() == 0)
   claim if result is some(tidied) { tidied.opener.size > 0 }
 
-  Recipe { prefix, opener, middle, closer, ending } = take recipe
+  // No two numbered repeats are the same, so they can't be merged with what's around them.
+  if recipe.is_numbered() {
+    if not recipe.closer.is_empty() { return recipe }
+    return Recipe { ..recipe, middle: [], ending: recipe.middle + recipe.ending }
+  }
+
+  Recipe { prefix, opener, middle, closer, ending, .. } = take recipe
   if opener.is_empty() and closer.is_empty() { return none }
   if opener.is_empty() { return repeating(prefix + middle, closer, ending) }
   if closer.is_empty() { return repeating(prefix, opener, middle + ending) }
@@ -26,6 +32,7 @@ pub fn tidy<Token: Owned + Copy + Key>(take recipe: Recipe<Token>) -> Recipe<Tok
 // Returns the recipe that grows in the smallest steps and can make all of this tidy one's inputs,
 // as "ab" repeated does for "abab" repeated. It makes the inputs between those too.
 pub fn finest<Token: Owned + Copy + Key>(recipe: Recipe<Token>) -> Recipe<Token> {
+  if recipe.is_numbered() { return recipe }
   common = copies_of_root(recipe.opener).gcd(copies_of_root(recipe.closer))
   tidy(Recipe {
     ..recipe,

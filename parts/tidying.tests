@@ -38,7 +38,8 @@ test "a tidy recipe is no longer, and makes the same inputs" (recipe: Recipe<Boo
     expect form.length(1) <= recipe.length(1)
     for repeats in 1..=3 {
       input = recipe.expand(repeats)
-      expect form.expand((input.size - form.frame_length()) / form.fragment_length()) == input
+      without_digits = recipe.frame_length() + repeats * recipe.fragment_length()
+      expect form.expand((without_digits - form.frame_length()) / form.fragment_length()) == input
     }
   }
 }
