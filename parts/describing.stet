@@ -32,6 +32,9 @@ pub fn recipe_text<Token: Owned + Copy + Key>(
   if not recipe.middle.is_empty() { fields.push("middle: {show(recipe.middle)}") }
   if not recipe.closer.is_empty() { fields.push("closer: {show(recipe.closer)}") }
   if not recipe.ending.is_empty() { fields.push("ending: {show(recipe.ending)}") }
+  if recipe.opener_number_at is some(at) { fields.push("opener_number_at: {at}") }
+  if recipe.closer_number_at is some(at) { fields.push("closer_number_at: {at}") }
+  if recipe.is_numbered() { fields.push("digits: {show(recipe.digits)}") }
   "Recipe \{ {fields.join(", ")} }"
 }
 

@@ -11,6 +11,22 @@ test "a recipe's empty parts are left out" {
     == `Recipe { prefix: "f", opener: "(", middle: "x", closer: ")", ending: ";" }`
 }
 
+test "a numbered recipe's text is what would be written in a test" {
+  first = Recipe<u8> { opener: "#,", ending: "!", opener_number_at: 0, digits: "01" }
+  expect recipe_text(first, quote)
+    == `Recipe { opener: "#,", ending: "!", opener_number_at: 0, digits: "01" }`
+  both = Recipe<u8> {
+    opener: "(",
+    closer: ")",
+    opener_number_at: 1,
+    closer_number_at: 0,
+    digits: "ab",
+  }
+
+  expect recipe_text(both, quote)
+    == `Recipe { opener: "(", closer: ")", opener_number_at: 1, closer_number_at: 0, digits: "ab" }`
+}
+
 test "a finding shows its lower bounds, and its largest size within budget" {
   finished = Measurement { repeats: 1, length: 2, work: 250, depth: 1, is_lower_bound: false }
   capped = Measurement { repeats: 2, length: 4, work: 1000, depth: 3, is_lower_bound: true }
