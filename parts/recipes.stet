@@ -47,6 +47,23 @@ pub fn Recipe.length(self, repeats: Size) -> Int {
   own_tokens + if @closer_number_at is none { digits } else { 2 * digits }
 }
 
+// The most repeats that fit in this length. It's 0 or less if not even one does.
+internal fn Recipe.repeats_within(self, length: Int) -> Int {
+  var most = (length - @frame_length()) / @fragment_length()
+  if not @is_numbered() { return most }
+
+  // That left no room for digits, so the answer lies between it and none.
+  var fitting = 0
+  while fitting < most {
+    decreases most - fitting
+
+    halfway = most - (most - fitting) / 2
+    if @length(halfway) <= length { fitting = halfway } else { most = halfway - 1 }
+  }
+
+  fitting
+}
+
 // Returns the input with this many repeats.
 pub fn Recipe.expand(self, repeats: Size) -> List<Token> {
   claim result == @input(repeats)

@@ -87,10 +87,10 @@ fn Series.next_repeats(self) -> Size? {
   }
 
   repeats = if @finished.first() is some(first) and not @has_room_to_double(first) {
-    most = @repeats_within(@max_length)
+    most = @recipe.repeats_within(@max_length)
     min(reached + (most - first.repeats).ceil_div(fewest_steps), most)
   } else {
-    @repeats_within(min(wanted, @max_length))
+    @recipe.repeats_within(min(wanted, @max_length))
   }
 
   if repeats > reached { repeats } else { none }
@@ -98,11 +98,9 @@ fn Series.next_repeats(self) -> Size? {
 
 // Every step but the last is a whole doubling, and the last adds at least one repeat.
 fn Series.has_room_to_double(self, first: Measurement) -> Bool {
-  first.length * (1 << (fewest_steps - 1)) + @recipe.fragment_length() <= @max_length
-}
-
-fn Series.repeats_within(self, length: Int) -> Int {
-  (length - @recipe.frame_length()) / @recipe.fragment_length()
+  doubled = first.length * (1 << (fewest_steps - 1))
+  repeats = @recipe.repeats_within(doubled)
+  doubled + @recipe.length(repeats + 1) - @recipe.length(repeats) <= @max_length
 }
 
 // Measures the next size. Returns false if the series is complete, or there are no trials left.

@@ -36,3 +36,40 @@ test "a series stops when its trials run out" {
   while series.advance(edit budget, squared) {}
   expect series.finished.size == 2 and not series.is_complete()
 }
+
+test "a number's digits count in the lengths that double, and against the longest that's allowed" {
+  recipe = Recipe<u8> { opener: ",", opener_number_at: 1, digits: "0123456789" }
+  series = completed(recipe, Cap {}, 500)
+  expect series.measurements().map(run => (run.repeats, run.length))
+    == [(4, 8), (8, 16), (14, 32), (24, 62), (44, 122), (84, 242), (148, 482), (152, 498)]
+}
+
+type Base = Int where 2 <= it <= 12
+type Frame = Int where 0 <= it <= 200
+
+test "a numbered series gets five runs, and ends at the longest input that fits" (
+  base: Base,
+  frame: Frame,
+  is_closer_numbered: Bool,
+  spare_length: u8,
+) {
+  recipe = Recipe<u8> {
+    prefix: List.filled(frame, 'p'),
+    opener: "(",
+    closer: ")",
+    opener_number_at: 1,
+    closer_number_at: if is_closer_numbered { 0 } else { none },
+    digits: List.filled_by(base, digit => u8(digit)),
+  }
+
+  // These lengths leave too little room to double, just enough, and plenty.
+  for times in [4, 7, 8, 50] {
+    max_length = times * max(recipe.length(1), 10) + spare_length
+    runs = completed(recipe, Cap { work: 1_000_000_000 }, max_length).measurements()
+    most = runs[runs.size - 1].repeats
+    expect recipe.expand(most).size <= max_length < recipe.expand(most + 1).size
+
+    // As with a plain recipe, a handful of repeats may not divide into four equal steps.
+    if most - runs[0].repeats >= 10 { expect runs.size >= 5 }
+  }
+}
