@@ -149,13 +149,19 @@ internal fn Finding.explains(self, other: Recipe<Token>, degree: F64) -> Bool {
 }
 
 fn has_tokens_of<Token: Owned + Copy + Key>(other: Recipe<Token>, known: Recipe<Token>) -> Bool {
-  repeats_tokens_of(other, known) and Set.of(other.expand(1)).has_all(Set.of(known.expand(1)))
+  repeats_tokens_of(other, known) and own_tokens(other).has_all(own_tokens(known))
+}
+
+// This leaves out a number's digits, which mustn't pass for tokens that look the same.
+fn own_tokens<Token: Owned + Copy + Key>(recipe: Recipe<Token>) -> Set<Token> {
+  Set.of(recipe.prefix + recipe.opener + recipe.middle + recipe.closer + recipe.ending)
 }
 
 fn repeats_tokens_of<Token: Owned + Copy + Key>(
   other: Recipe<Token>,
   known: Recipe<Token>,
 ) -> Bool {
+  if known.is_numbered() and not other.is_numbered() { return false }
   (known.opener + known.closer).all(token => other.opener.has(token) or other.closer.has(token))
 }
 

@@ -275,6 +275,30 @@ test "a finding only accounts for a recipe that has its tokens, and is hardly an
   expect not known.explains(Recipe { prefix: "a", opener: "!" }, 2.0)
 }
 
+test "a number is one more repeated token, wherever it stands and whatever its digits" {
+  plain = Recipe<u8> { opener: "a01" }
+  numbered = Recipe<u8> { opener: "a", opener_number_at: 1, digits: "01" }
+  (recipe, other, expected) = each(
+    (Recipe<u8> { opener: "a" }, numbered, true),
+    (numbered, Recipe { ..numbered, opener: "ba", opener_number_at: 0 }, true),
+    (Recipe { ..numbered, closer: "a", closer_number_at: 0 }, numbered, true),
+    (numbered, Recipe { ..numbered, opener: "b" }, false),
+    (numbered, plain, false),
+    (plain, numbered, false),
+  )
+
+  known = Finding { ..finding_with(:work, 2.0, 100), recipe }
+  expect known.explains(other, 2.0) == expected
+  expect is_accounted_for(other, [known]) == expected
+}
+
+test "a number's digits don't stand in for the rest of a finding's tokens" {
+  known = Finding { ..finding_with(:work, 2.0, 100), recipe: Recipe { opener: "a", ending: "0" } }
+  numbered = Recipe<u8> { opener: "a", opener_number_at: 1, digits: "01" }
+  expect not known.explains(numbered, 2.0)
+  expect known.explains(Recipe { ..numbered, ending: "0" }, 2.0)
+}
+
 test "work comes first, then the steepest to the nearest half degree, and then the costliest" {
   ranked: List<Finding<u8>> = [
     finding_with(:work, 4.0, 20),

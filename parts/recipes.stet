@@ -119,6 +119,8 @@ spec fn written<Token: Exact>(part: [Token], number_at: Size?, number: [Token]) 
   if number_at is some(at) and at <= part.size { part[..at] + number + part[at..] } else { part }
 }
 
+// The number counts as one more repeated token, unlike any other.
 pub spec fn Recipe.repeats_all_of(self, other: Recipe<Token>) -> Bool {
-  every token in other.opener + other.closer { @opener.has(token) or @closer.has(token) }
+  (other.opener_number_at is none or @opener_number_at is not none)
+    and every token in other.opener + other.closer { @opener.has(token) or @closer.has(token) }
 }
