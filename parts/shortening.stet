@@ -12,11 +12,14 @@ pub type Omission {
   middle: Span = Span {},
   closer: Span = Span {},
   ending: Span = Span {},
+  opener_number: Bool = false,
+  closer_number: Bool = false,
 }
 
 type Span { start: Size = 0, size: Size = 0 }
 
-// Those that leave out the most come first.
+// The numbers go first, so that a fault that doesn't need them isn't whittled down to one that
+// does. Then those that leave out the most come first.
 pub fn omissions<Token: Owned + Copy + Key>(recipe: Recipe<Token>) -> List<Omission> {
   var all = List<Omission>()
   for prefix in spans(recipe.prefix.size) { all.push(Omission { prefix }) }
@@ -37,7 +40,13 @@ pub fn omissions<Token: Owned + Copy + Key>(recipe: Recipe<Token>) -> List<Omiss
     for closer in spans(recipe.closer.size) { all.push(Omission { opener, closer }) }
   }
 
-  all.sorted_by(omission => -omission.size())
+  var numbers = List<Omission>()
+  if recipe.is_numbered() {
+    numbers.push(Omission { opener_number: true, closer_number: true })
+  }
+
+  if recipe.closer_number_at is not none { numbers.push(Omission { closer_number: true }) }
+  numbers + all.sorted_by(omission => -omission.size())
 }
 
 fn Omission.size(self) -> Int {
@@ -51,13 +60,47 @@ pub fn without<Token: Owned + Copy + Key>(
 ) -> Recipe<Token>? {
   claim if result is some(shorter) { shorter.opener.size > 0 }
 
-  tidy(Recipe {
-    prefix: outside(recipe.prefix, omission.prefix),
-    opener: outside(recipe.opener, omission.opener),
-    middle: outside(recipe.middle, omission.middle),
-    closer: outside(recipe.closer, omission.closer),
-    ending: outside(recipe.ending, omission.ending),
-  })
+  prefix = outside(recipe.prefix, omission.prefix)
+  opener = outside(recipe.opener, omission.opener)
+  middle = outside(recipe.middle, omission.middle)
+  closer = outside(recipe.closer, omission.closer)
+  ending = outside(recipe.ending, omission.ending)
+
+  // A number can't stand without a token of its own.
+  opener_number_at = if omission.opener_number or opener.is_empty() {
+    none
+  } else {
+    recipe.opener_number_at.map(at => place_outside(at, omission.opener))
+  }
+
+  closer_number_at = if omission.closer_number or closer.is_empty() {
+    none
+  } else {
+    recipe.closer_number_at.map(at => place_outside(at, omission.closer))
+  }
+
+  digits = recipe.digits
+  tidy(
+    if opener_number_at is not none {
+      Recipe { prefix, opener, middle, closer, ending, opener_number_at, closer_number_at, digits }
+    } else if closer_number_at is not none {
+      // The opener has gone, so the closer takes its place.
+      Recipe {
+        prefix: prefix + middle,
+        opener: closer,
+        ending,
+        opener_number_at: closer_number_at,
+        digits,
+      }
+    } else {
+      Recipe { prefix, opener, middle, closer, ending }
+    }
+  )
+}
+
+// Where a number stands once the span has been left out of its part.
+fn place_outside(at: Size, span: Span) -> Size {
+  if at <= span.start { at } else { max(at - span.size, span.start) }
 }
 
 fn outside<Token: Owned + Copy + Key>(part: [Token], span: Span) -> List<Token> {

@@ -19,6 +19,47 @@ test "one repeated token can't be shortened" {
   expect shorter_recipes(Recipe<u8> { opener: "a" }).is_empty()
 }
 
+fn tags() -> Recipe<u8> {
+  Recipe {
+    opener: "<a>",
+    middle: "x",
+    closer: "</a>",
+    opener_number_at: 2,
+    closer_number_at: 3,
+    digits: "01",
+  }
+}
+
+test "both numbers are left out first, and then the closer's" {
+  expect shorter_recipes(tags())[..2] == [
+    Recipe<u8> { opener: "<a>", middle: "x", closer: "</a>" },
+    Recipe { ..tags(), closer_number_at: none },
+  ]
+}
+
+test "a number keeps its place among the tokens that are left" {
+  inputs = shorter_recipes(tags()).map(recipe => recipe.expand(2).utf8_lossy())
+  expect inputs.has(
+    each(
+      "<0><1>x</1></0>",
+      "0>1>x</a1></a0>",
+      "<a0<a1x</a1></a0>",
+      "<a0><a1>x</1</0",
+      "<a0><a1>x",
+      "x</a0></a1>",
+    )
+  )
+}
+
+test "a number goes with the last of its part's tokens" {
+  pair = Recipe<u8> { opener: "(", closer: ")", opener_number_at: 1, digits: "01" }
+  expect shorter_recipes(pair) == [
+    Recipe<u8> { opener: "(", closer: ")" },
+    Recipe<u8> { opener: ")" },
+    Recipe { ..pair, closer: "" },
+  ]
+}
+
 // The search relies on this to stop shortening.
 test "each is shorter, and still grows" (recipe: Recipe<Bool>) {
   expect shorter_recipes(recipe)
