@@ -15,16 +15,17 @@ table Ending | takes_token: Bool | rarity: Int {
   extended   | true              | 2  // One token is added to it.
 }
 
-// The candidates that differ only in where their fragments are cut, and in their ending's token.
-// They're numbered from 0 to `size`, and visited in steps of `stride`.
+// The candidates that differ only in where their fragments are cut, in their ending's token, and in
+// where their numbers stand. They're indexed from 0 to `size`, and visited in steps of `stride`.
 type Family {
   sample: Size,
   opener_length: Size,
   closer_length: Size,  // This is 0 for a fragment that's only repeated.
   ending: Ending,
+  is_numbered: Bool,
   size: Int,
   stride: Int,
-  next_number: Int,
+  next_index: Int,
   visited: Int = 0,
   rounds_to_wait: Int = 0,
 }
@@ -33,13 +34,20 @@ type Family {
 pub type Candidates<Token: Owned + Copy + Key> {
   samples: List<List<Token>>,
   alphabet: List<Token>,
+  digits: List<Token>,
   families: List<Family>,
   pub readonly remaining: Int,
   turn: Size,
 }
 
-// A pair's two slices count together against `max_fragment`.
-pub fn Candidates.new(samples: [List<Token>], max_fragment: Size) -> Candidates<Token> {
+// A pair's two slices count together against `max_fragment`. With digits, this lists the numbered
+// candidates in place of the plain ones.
+pub fn Candidates.new(
+  samples: [List<Token>],
+  max_fragment: Size,
+  digits: [Token] = [],
+) -> Candidates<Token> {
+  is_numbered = not digits.is_empty()
   alphabet = Set.of(samples.flatten()).keys()
   var families = List<Family>()
   var rng = random.new(0)  // The seed is fixed, so that a search can be repeated.
@@ -47,16 +55,19 @@ pub fn Candidates.new(samples: [List<Token>], max_fragment: Size) -> Candidates<
     for length in 1..=min(max_fragment, sample.size) {
       for closer_length in 0..length {
         places = count_places(sample.size - length, closer_length > 0)
+        opener_length = length - closer_length
+        numberings = if is_numbered { count_numberings(opener_length, closer_length) } else { 1 }
         for ending in Ending.all {
-          size = places * if ending.takes_token { alphabet.size } else { 1 }
+          size = numberings * places * if ending.takes_token { alphabet.size } else { 1 }
           families.push(Family {
             sample: index,
-            opener_length: length - closer_length,
+            opener_length,
             closer_length,
             ending,
+            is_numbered,
             size,
             stride: scattering_stride(size),
-            next_number: rng.below(size),
+            next_index: rng.below(size),
           })
         }
       }
@@ -68,7 +79,7 @@ pub fn Candidates.new(samples: [List<Token>], max_fragment: Size) -> Candidates<
   for edit family in families { family.rounds_to_wait = rng.below(family.rarity()) }
 
   remaining = families.sum(family => family.size)
-  Candidates { samples: copy samples, alphabet, families, remaining, turn: 0 }
+  Candidates { samples: copy samples, alphabet, digits: copy digits, families, remaining, turn: 0 }
 }
 
 // Returns the next recipe as it was cut, which may make the same inputs as an earlier one.
@@ -88,18 +99,49 @@ pub fn Candidates.next(edit self) -> Recipe<Token>? {
     }
 
     family.rounds_to_wait = family.rarity() - 1
-    number = family.next_number
-    family.next_number = (number + family.stride) % family.size
+    index = family.next_index
+    family.next_index = (index + family.stride) % family.size
     family.visited += 1
     @remaining -= 1
-    return cut(@samples[family.sample], @alphabet, family, number)
+    sample = @samples[family.sample]
+    if not family.is_numbered { return cut(sample, @alphabet, family, index) }
+    numberings = count_numberings(family.opener_length, family.closer_length)
+    return numbered(cut(sample, @alphabet, family, index / numberings), @digits, index % numberings)
   }
 }
 
 // Finding the two slices that pair up is a matter of luck, so nests mostly keep their endings.
 fn Family.rarity(self) -> Int {
+  keeping_endings = if @ending is :kept { 1 } else { 4 * @ending.rarity }
+
+  // So is finding where a name is. A name takes a long fragment, which has many places for a number
+  // to be tried in, so that isn't held back any further for its length.
+  if @is_numbered {
+    return keeping_endings * if @closer_length == 0 { 1 } else { 4 }
+  }
+
   if @closer_length == 0 { return @opener_length * @ending.rarity }
-  @opener_length * @closer_length * if @ending is :kept { 1 } else { 4 * @ending.rarity }
+  @opener_length * @closer_length * keeping_endings
+}
+
+// Counts the ways to put a number in the opener, and one or none in any closer.
+fn count_numberings(opener_length: Size, closer_length: Size) -> Int {
+  (opener_length + 1) * if closer_length == 0 { 1 } else { closer_length + 2 }
+}
+
+// Numbers a cut in one of those ways.
+fn numbered<Token: Owned + Copy + Key>(
+  take plain: Recipe<Token>,
+  digits: [Token],
+  way: Int,
+) -> Recipe<Token> {
+  opener_places = plain.opener.size + 1
+  Recipe {
+    ..plain,
+    opener_number_at: Size(way % opener_places),
+    closer_number_at: Size.of(way / opener_places - 1),
+    digits: copy digits,
+  }
 }
 
 // Counts the ways to place one slice or two, with `spare` tokens of the sample outside them.
@@ -119,11 +161,11 @@ fn cut<Token: Owned + Copy + Key>(
   sample: [Token],
   alphabet: [Token],
   family: Family,
-  number: Int,
+  index: Int,
 ) -> Recipe<Token> {
   tokens = if family.ending.takes_token { alphabet.size } else { 1 }
-  token = alphabet[number % tokens]
-  place = number / tokens
+  token = alphabet[index % tokens]
+  place = index / tokens
 
   // A nest's places are numbered in rows. Row r has r tokens in its prefix and middle together.
   row = if family.closer_length > 0 { ((8 * place + 1).isqrt() - 1) / 2 } else { place }

@@ -1,7 +1,12 @@
-import ./cuts { all_cuts }
+import ./cuts { all_cuts, all_numbered_cuts }
 
-fn first_candidates(samples: [List<u8>], max_fragment: Size, count: Size) -> Set<Recipe<u8>> {
-  var candidates = Candidates.new(samples, max_fragment), recipes = Set<Recipe<u8>>()
+fn first_candidates(
+  samples: [List<u8>],
+  max_fragment: Size,
+  count: Size,
+  digits: [u8] = [],
+) -> Set<Recipe<u8>> {
+  var candidates = Candidates.new(samples, max_fragment, digits), recipes = Set<Recipe<u8>>()
   for _ in 0..count { recipes.add(candidates.next() else break) }
   recipes
 }
@@ -12,6 +17,14 @@ test "every slice, pair and ending is listed, and nothing else" {
   cuts = all_cuts(samples, max_fragment)
   expect first_candidates(samples, max_fragment, 100_000) == Set.of(cuts)
   expect Candidates.new(samples, max_fragment).remaining == cuts.size
+}
+
+test "with digits, each is listed with a number in every place, and nothing else is" {
+  samples: List<List<u8>> = [each("", "a", "aa", "(x,y)"), each("", "!?")]
+  max_fragment = each(1, 2, 3, 8)
+  cuts = all_numbered_cuts(samples, max_fragment, "01")
+  expect first_candidates(samples, max_fragment, 100_000, "01") == Set.of(cuts)
+  expect Candidates.new(samples, max_fragment, "01").remaining == cuts.size
 }
 
 test "a long sample doesn't starve a later one" {
