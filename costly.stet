@@ -38,10 +38,14 @@ pub type Growth = growth.Growth
 //
 // `measure` runs the routine on one input, and has to stop it at the cap, as a Meter does. If it
 // fails, the search stops and passes the failure on.
+//
+// Given `digits`, the search goes on to number its repeats with the trials that are left, which
+// finds faults that need many different names. The first digit is zero.
 pub fn search<Token: Owned + Copy + Key, E>(
   samples: [List<Token>],
   measure: fn([Token], Cap) -> Cost fails E,
   options: Options = Options {},
+  digits: [Token] = [],
 ) -> Report<Token> fails SampleError | E {
   // A run is one call of `measure`, on the input that a recipe has with so many repeats.
   claim if succeeds { result.trials == series.run.calls.size <= options.max_trials }
@@ -107,7 +111,7 @@ pub fn search<Token: Owned + Copy + Key, E>(
     }
   }
 
-  searching.search(samples, measure, options)
+  searching.search(samples, measure, options, digits)
 }
 
 // Writes a finding's recipe, its growth and a table of its runs. `show` writes one part of the

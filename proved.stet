@@ -18,8 +18,9 @@ fn measure(input: [u8], cap: Cap) -> Cost { Routine.measure(input, cap) }
 claim before Routine.measure(_, _) inside series.run { not Routine.measure called }
 
 // These are exports because that rule can only be stated of a whole program.
-export fn search(samples: [List<u8>], options: Options) -> Report<u8> fails Crashed | SampleError {
-  costly.search(samples, measure, options)
+export fn search(samples: [List<u8>], options: Options, digits: [u8]) -> Report<u8>
+    fails Crashed | SampleError {
+  costly.search(samples, measure, options, digits)
 }
 
 // A run gives the routine exactly its recipe's input, and returns what the routine reported.

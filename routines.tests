@@ -99,3 +99,14 @@ pub fn levels(items: Int, width: Int) -> Int {
 
   height
 }
+
+// Reads a query such as a=1&b=2, and compares each name with the different ones before it.
+pub fn query(input: [u8], cap: Cap) -> Cost {
+  var work = input.size, names = Set<List<u8>>()
+  for piece in input.split('&') {
+    work += names.size
+    names.add(copy piece.cut('=').0)
+  }
+
+  Cost { work: min(work, cap.work) }
+}

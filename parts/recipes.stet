@@ -39,6 +39,17 @@ pub fn Recipe.fragment_length(self) -> Int { @opener.size + @closer.size }
 // The number of tokens that appear once, whatever the number of repeats.
 pub fn Recipe.frame_length(self) -> Int { @prefix.size + @middle.size + @ending.size }
 
+// Just what's repeated, with its numbers.
+internal fn Recipe.without_frame(self) -> Recipe<Token> {
+  Recipe {
+    opener: @opener,
+    closer: @closer,
+    opener_number_at: @opener_number_at,
+    closer_number_at: @closer_number_at,
+    digits: @digits,
+  }
+}
+
 // The number of tokens in the input with this many repeats, including its digits.
 pub fn Recipe.length(self, repeats: Size) -> Int {
   own_tokens = @frame_length() + repeats * @fragment_length()

@@ -1,10 +1,12 @@
 // The search gives every candidate a few small runs. It then follows up the steepest ones and the
-// shortest fragments at full size, and shortens those that prove harmful.
+// shortest fragments at full size, and shortens those that prove harmful. Given digits, it then
+// does it all again with numbered candidates.
 
 import ./candidates { Candidates }
 import ./costs { Cap, Cost, Limit }
 import ./findings { CappedRecipe, Finding }
 import ./growth { Metric, Ordinary }
+import ./numerals
 import ./recipes { Recipe }
 import ./series { Budget, Measurement, Series }
 import ./shortening
@@ -38,7 +40,11 @@ pub data Report<Token: Owned + Copy + Key> {
   ran_out_of_trials: Bool,  // If so, follow-ups may have been cut short, and findings lost.
 }
 
-pub type SampleError = no_tokens | too_long(index: Int, needed_length: Int)
+pub type SampleError =
+  | no_tokens
+  | too_long(index: Int, needed_length: Int)
+  | one_digit
+  | repeated_digit(index: Int)
 
 SampleError is Shown {
   fn text(self) -> Text {
@@ -46,6 +52,8 @@ SampleError is Shown {
       :no_tokens => "the samples have no tokens to repeat"
       :too_long(index, needed) =>
         "sample {index} needs a max_length of {needed} to have room to grow"
+      :one_digit => "it takes at least two digits to write different numbers"
+      :repeated_digit(index) => "digit {index} is the same as an earlier one"
     }
   }
 }
@@ -128,12 +136,18 @@ pub fn search<Token: Owned + Copy + Key, E>(
   samples: [List<Token>],
   measure: fn([Token], Cap) -> Cost fails E,
   options: Options,
+  digits: [Token] = [],
 ) -> Report<Token> fails SampleError | E {
   check_samples(samples, options.max_length)
+  check_digits(digits)
   var search = Search<Token>.new(options)
   var candidates = Candidates.new(samples, options.max_fragment)
   search.explore(edit candidates, measure)
-  search.report(candidates.remaining)
+  if digits.is_empty() { return search.report(candidates.remaining) }
+
+  var numbered = Candidates.new(samples, options.max_fragment, digits)
+  search.explore(edit numbered, measure)
+  search.report(candidates.remaining + numbered.remaining)
 }
 
 // Either mistake would otherwise give an empty report, which looks like good news.
@@ -145,10 +159,18 @@ fn check_samples<Token: Owned + Copy + Key>(samples: [List<Token>], max_length: 
   }
 }
 
+// Either mistake would give two openers the same number.
+fn check_digits<Token: Owned + Copy + Key>(digits: [Token]) {
+  if digits.size == 1 { fail SampleError.one_digit }
+  if numerals.first_repeated(digits) is some(index) { fail SampleError.repeated_digit(index) }
+}
+
 fn Search.new(options: Options) -> Search<Token> {
   Search { options, budget: Budget.new(options.cap, options.max_trials) }
 }
 
+// Searches these candidates with the trials that are left, and with misses of their own. The series
+// from an earlier call have had their turns, so only shortening can give them more runs.
 fn Search.explore<Token: Owned + Copy + Key, E>(
   edit self,
   edit candidates: Candidates<Token>,
@@ -157,11 +179,13 @@ fn Search.explore<Token: Owned + Copy + Key, E>(
   claim @follows(old self)
   claim before series.run<Token>(recipe, n, cap, _) { (old self).may_run(recipe, n, cap) }
 
+  first_id = @all_series.size
+  was_judged = @all_series.map(each => each.is_complete())
   @screen(edit candidates, measure)
-  for each in @all_series { @ordinary.learn(each.measurements()) }
-  @follow_up_steepest(measure)
-  @follow_up_fragments(measure)
-  @judge_the_rest(measure)
+  for each in @all_series[first_id..] { @ordinary.learn(each.measurements()) }
+  @follow_up_steepest(first_id, measure)
+  @follow_up_fragments(first_id, measure)
+  @judge_the_rest(was_judged, measure)
 }
 
 fn Search.report(self, candidates_left: Int) -> Report<Token> {
@@ -223,7 +247,7 @@ fn Search.advance<Token: Owned + Copy + Key, E>(
   @all_series[id].advance(edit @budget, measure)
 }
 
-// Spends up to half of the trials on small runs.
+// Spends up to half of the trials that are left on small runs.
 fn Search.screen<Token: Owned + Copy + Key, E>(
   edit self,
   edit candidates: Candidates<Token>,
@@ -232,10 +256,12 @@ fn Search.screen<Token: Owned + Copy + Key, E>(
   claim @follows(old self)
   claim before series.run<Token>(recipe, n, cap, _) { (old self).may_run(recipe, n, cap) }
 
+  for_follow_ups = @budget.trials_left / 2
+
   // A candidate that repeats an earlier one costs no trial, but a long run of one token has
   // millions.
   for _ in 0..@options.max_trials {
-    if @budget.trials_left <= @options.max_trials / 2 { return }
+    if @budget.trials_left <= for_follow_ups { return }
     candidate = candidates.next() else return
     recipe = tidy(candidate) else panic("every candidate has a fragment")
     id = @give_small_runs(finest(recipe), measure)
@@ -265,17 +291,18 @@ fn Search.give_small_runs<Token: Owned + Copy + Key, E>(
 // The metrics take turns, so that one can't use up the other's trials.
 fn Search.follow_up_steepest<Token: Owned + Copy + Key, E>(
   edit self,
+  first_id: Size,
   measure: fn([Token], Cap) -> Cost fails E,
 ) fails E {
   claim @follows(old self)
   claim before series.run<Token>(recipe, n, cap, _) { (old self).may_run(recipe, n, cap) }
 
-  var queues = Metric.all.map(metric => @queue(metric))
-  for _ in 0..@all_series.size {
+  var queues = Metric.all.map(metric => @queue(first_id, metric))
+  for _ in first_id..@all_series.size {
     for edit queue in queues {
       if queue.misses >= @options.max_misses { continue }
       if queue.metric == :work { @set_lumps_back(edit queue, measure) }
-      id = queue.ids.pop() else panic("each queue starts with every series")
+      id = queue.ids.pop() else panic("each queue starts with every new series")
       if not @follow_up(id, queue.metric, measure) { queue.misses += 1 }
     }
   }
@@ -285,13 +312,14 @@ fn Search.follow_up_steepest<Token: Owned + Copy + Key, E>(
 // real fault. So the shortest fragments are also followed up, however flat they look.
 fn Search.follow_up_fragments<Token: Owned + Copy + Key, E>(
   edit self,
+  first_id: Size,
   measure: fn([Token], Cap) -> Cost fails E,
 ) fails E {
   claim @follows(old self)
   claim before series.run<Token>(recipe, n, cap, _) { (old self).may_run(recipe, n, cap) }
 
   var misses = 0
-  for id in @one_for_each_fragment() {
+  for id in @one_for_each_fragment(first_id) {
     if misses >= @options.max_misses / 2 { return }
     if not @all_series[id].is_complete() and not @follow_up(id, :work, measure) { misses += 1 }
   }
@@ -299,11 +327,12 @@ fn Search.follow_up_fragments<Token: Owned + Copy + Key, E>(
 
 // Slices come before pairs, and then the shortest first. Of a fragment's recipes this picks the one
 // with the most work for each token, since the routine may reject the others before reading them.
-fn Search.one_for_each_fragment(self) -> List<Size> {
-  var chosen = Map<(List<Token>, List<Token>), (Size, F64)>()
-  for id, series in @all_series {
+fn Search.one_for_each_fragment(self, first_id: Size) -> List<Size> {
+  var chosen = Map<Recipe<Token>, (Size, F64)>()
+  for id in first_id..@all_series.size {
+    series = @all_series[id]
     cost = growth.cost_per_token(series.measurements(), :work)
-    edit best = chosen.get_or_insert((series.recipe.opener, series.recipe.closer), (id, cost))
+    edit best = chosen.get_or_insert(series.recipe.without_frame(), (id, cost))
     if cost > best.1 { best = (id, cost) }
   }
 
@@ -315,8 +344,10 @@ fn Search.one_for_each_fragment(self) -> List<Size> {
 
 // A recipe can be measured in full without having its turn, as when it's followed up for the other
 // metric. It isn't counted as left out, so the harm that its runs show has to be reported.
+// Judging one again could report it a second time, unshortened, if the trials have since run out.
 fn Search.judge_the_rest<Token: Owned + Copy + Key, E>(
   edit self,
+  was_judged: [Bool],
   measure: fn([Token], Cap) -> Cost fails E,
 ) fails E {
   claim @follows(old self)
@@ -324,7 +355,7 @@ fn Search.judge_the_rest<Token: Owned + Copy + Key, E>(
 
   var id = 0
   while id < @all_series.size {  // Shortening adds to them.
-    if @all_series[id].is_complete() {
+    if was_judged.get(id) != true and @all_series[id].is_complete() {
       for metric in Metric.all { _ = @follow_up(id, metric, measure) }
     }
 
@@ -332,11 +363,12 @@ fn Search.judge_the_rest<Token: Owned + Copy + Key, E>(
   }
 }
 
-fn Search.queue(self, metric: Metric) -> Queue {
+fn Search.queue(self, first_id: Size, metric: Metric) -> Queue {
   ranks = @all_series.map(series => @rank(series, metric))
 
   // Of those that are equal, the one that was screened first has its turn first.
-  Queue { metric, ids: ranks.sorted_indexes((a, b) => a > b).reversed().map(id => Size(id)), ranks }
+  ids = ranks.sorted_indexes((a, b) => a > b).filter(id => id >= first_id)
+  Queue { metric, ids: ids.reversed().map(id => Size(id)), ranks }
 }
 
 fn Search.rank(self, series: Series<Token>, metric: Metric) -> Rank {
