@@ -2,6 +2,7 @@
 
 import costly { Cap, Cost, Options, Recipe, Report, SampleError }
 import /routines
+import ./json_parser
 
 const decimal = "0123456789"
 
@@ -56,4 +57,96 @@ test "numbered candidates that there's no trial for are counted as left" {
   }, one_trial, decimal)
 
   expect calls == 1 and report.ran_out_of_trials and report.candidates_left > 2309
+}
+
+// The names in a run of tags such as <a><b>, or none if there's anything else.
+fn tag_names(tags: [u8], start: [u8]) -> List<List<u8>>? {
+  var names = List<List<u8>>(), rest = tags
+  while not rest.is_empty() {
+    (name, after) = (try rest.strip_prefix(start)).cut('>')
+    if name.is_empty() or name.has('<') or name.has('/') { return none }
+    names.push(copy name)
+    rest = try after
+  }
+
+  names
+}
+
+// The number of tags, if they all have different names and are closed in reverse order.
+fn different_tags(input: [u8]) -> Int? {
+  turn = try input.find_bytes("</")
+  opened = try tag_names(input[..turn], "<")
+  closed = try tag_names(input[turn..], "</")
+  if closed == opened.reversed() and Set.of(opened).size == opened.size {
+    opened.size
+  } else {
+    none
+  }
+}
+
+fn matches_tags(input: [u8], cap: Cap) -> Cost {
+  Cost { work: min(input.size + (different_tags(input) else 0).pow(2), cap.work) }
+}
+
+test "a fault that needs each closer to match its opener is found" {
+  set_time_limit(120s)
+  expect is_clean(costly.search(["<a></a>"], matches_tags))
+  report = costly.search(["<a></a>"], matches_tags, digits: decimal)
+  expect report.findings.any(found => {
+    found.metric == :work
+      and found.recipe.opener_number_at is not none
+      and found.recipe.closer_number_at is not none
+  })
+}
+
+// Whether the input with 12 repeats has the last of its numbers in a key.
+fn numbers_a_key(recipe: Recipe<u8>) -> Bool {
+  pieces = recipe.expand(12).split('"').list()
+  for index in 1..pieces.size - 1 by 2 {
+    if pieces[index].contains("11") and pieces[index + 1].starts_with(":") { return true }
+  }
+
+  false
+}
+
+test "a JSON parser's comparisons of keys are found, and its nesting limit isn't blamed" {
+  set_time_limit(120s)
+  sample: List<u8> = `{"a":[1,2,{"b":"c"}],"d":7}`
+  expect is_clean(costly.search([sample], json_parser.measure))
+  report = costly.search([sample], json_parser.measure, digits: decimal)
+  expect report.findings.any(found => found.recipe.is_numbered() and numbers_a_key(found.recipe))
+  expect report.findings.all(found => found.metric == :work)
+}
+
+test "digits count in the length, so work that's in proportion to them isn't blamed" {
+  set_time_limit(120s)
+  report = costly.search<u8>(["a=1&b=2"], (input, cap) => {
+    expect input.size <= 4096
+    Cost { work: min(input.size + 99 * input.count(byte => byte.is_digit()), cap.work) }
+  }, digits: decimal)
+
+  expect is_clean(report)
+}
+
+test "a fault that doesn't need numbers is reported once, without them" {
+  set_time_limit(120s)
+  report = costly.search<u8>(["a b"], (input, cap) => {
+    Cost { work: min(input.size + input.count(byte => byte == 'b').pow(2), cap.work) }
+  }, digits: decimal)
+
+  expect report.findings.map(found => found.recipe) == [Recipe<u8> { opener: "b" }]
+  expect report.findings[0].alike.is_empty() and report.capped.is_empty()
+}
+
+fn stops_at_100_pieces(input: [u8], _cap: Cap) -> Cost {
+  pieces = Set.of(input.split(',').map(piece => copy piece))
+  Cost { work: input.size, was_stopped: pieces.size >= 100 }
+}
+
+test "numbered recipes that hit the cap and weren't blamed are listed" {
+  set_time_limit(120s)
+  expect is_clean(costly.search(["a,"], stops_at_100_pieces))
+  report = costly.search(["a,"], stops_at_100_pieces, digits: decimal)
+  expect report.findings.is_empty() and not report.capped.is_empty()
+  expect report.capped.all(entry => entry.recipe.is_numbered() and repeats(entry.recipe, ','))
 }
