@@ -45,3 +45,4 @@ None.
 - Every slice, pair and ending is a candidate with a number in each place that it can have one. The number doesn't count against `max_fragment`, and each place makes a fragment of its own.
 - Shortening a numbered recipe first tries leaving out both numbers, and then the closer's. An opener or a closer that loses all of its own tokens loses its number too. A closer that's left alone becomes the opener, and counts up.
 - In deciding whether a finding accounts for a recipe, or is the same fault again, the number is one more repeated token, unlike any other and wherever it stands. So a numbered recipe never accounts for a plain one.
+- Work isn't blamed in a numbered recipe if the work for each added digit never rises, since digits that cost more than other tokens would account for that.

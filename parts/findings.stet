@@ -98,7 +98,7 @@ fn harmful_growth<Token: Owned + Copy + Key>(
   // A cost that hit the cap may have been far from ordinary.
   may_have_hit_cap = series.capped.any(run => metric == :work or run.work < cap.work)
   if not may_have_hit_cap and ordinary.accounts_for(runs, metric) { return none }
-  if harm_in(runs, metric) is some(harm) { return harm }
+  if harm_in(series.recipe, runs, metric) is some(harm) { return harm }
 
   // Runs that are all close to the cap can look like a straight line, or like lumps. But the way up
   // to them started from no repeats, and counting that as free can only understate the growth.
@@ -106,17 +106,33 @@ fn harmful_growth<Token: Owned + Copy + Key>(
   if smallest_capped.length >= room_to_show * runs[0].length { return none }
   length = Size(series.recipe.frame_length())
   start = Measurement { repeats: 0, length, work: 0, depth: 0, is_lower_bound: false }
-  harm_in([start].list() + runs, metric)
+  harm_in(series.recipe, [start].list() + runs, metric)
 }
 
-fn harm_in(runs: [Measurement], metric: Metric) -> Growth? {
+fn harm_in<Token: Owned + Copy + Key>(
+  recipe: Recipe<Token>,
+  runs: [Measurement],
+  metric: Metric,
+) -> Growth? {
   estimate = growth.estimate(runs, metric)
   is_harmful = estimate.steepness() >= metric.harmful_degree and match metric {
-    :work => not growth.may_be_lumps(runs)
+    :work => not growth.may_be_lumps(runs) and not may_be_dear_digits(recipe, runs)
     :depth => not growth.has_stopped_deepening(runs)
   }
 
   if is_harmful { estimate } else { none }
+}
+
+// Later numbers are longer, so digits make up more and more of the input. If they cost more than
+// other tokens, linear work looks as if it grew. But its work for each added digit never rises.
+fn may_be_dear_digits<Token: Owned + Copy + Key>(
+  recipe: Recipe<Token>,
+  runs: [Measurement],
+) -> Bool {
+  recipe.is_numbered() and growth.never_gets_dearer(runs.map(run => Measurement {
+    ..run,
+    length: Size(recipe.digit_count(run.repeats)),
+  }))
 }
 
 // The degree that a series seems to be heading for.

@@ -256,6 +256,78 @@ test "a run that hit the cap can show that depth rose, but not that it stopped" 
   expect cut_short is not none
 }
 
+type DigitCount = Int where 2 <= it <= 36
+
+// Its digits are the bytes below `base`. A second number needs a second token.
+fn numbered(frame: Int, fragment: Int, base: DigitCount, is_nested: Bool) -> Recipe<u8> {
+  Recipe {
+    ..shaped(frame, fragment),
+    closer: if is_nested { "c" } else { "" },
+    opener_number_at: 0,
+    closer_number_at: if is_nested { 0 } else { none },
+    digits: List.filled_by(base, digit => u8(digit)),
+  }
+}
+
+// Judges the work of a routine whose cost depends on the input's length and its repeats.
+fn numbered_finding(
+  recipe: Recipe<u8>,
+  max_length: Limit,
+  work_at: fn(Int, Int) -> Int,
+) -> Finding<u8>? {
+  finding_for(recipe, :work, max_length, Cap {}, length => {
+    Cost { work: work_at(length, recipe.repeats_within(length)) }
+  })
+}
+
+fn is_blamed_for_dear_digits(recipe: Recipe<u8>, max_length: Limit, extra: Int) -> Bool {
+  numbered_finding(recipe, max_length, (length, repeats) => {
+    length + extra * (length - recipe.frame_length() - repeats * recipe.fragment_length())
+  }) is not none
+}
+
+test "digits that are dear aren't blamed for making up more of a longer input" {
+  (frame, fragment, base, max_length) =
+    each((1000, 6, 16, 4096), (1000, 8, 2, 4096), (25, 8, 4, 256))
+  expect not is_blamed_for_dear_digits(
+    numbered(frame, fragment, DigitCount(base), false),
+    max_length,
+    99,
+  )
+}
+
+test "nor are they in any base, however little room there is" (
+  base: DigitCount,
+  frame: AnyFrameLength,
+  is_nested: Bool,
+  extra: u8,
+  spare_length: u16,
+) {
+  for fragment in 1..=8 {
+    max_length = 4 * (frame + fragment + 8) + spare_length % 4096
+    expect not is_blamed_for_dear_digits(
+      numbered(frame, fragment, base, is_nested),
+      max_length,
+      extra,
+    )
+  }
+}
+
+test "work that really grows is blamed in a numbered recipe too" (
+  base: DigitCount,
+  frame: FrameLength,
+  fragment: FragmentLength,
+  is_nested: Bool,
+) {
+  recipe = numbered(frame, fragment, base, is_nested)
+  for fault in Fault.all {
+    expect numbered_finding(recipe, 4096, (length, _) => fault.work(length)) is not none
+  }
+
+  expect numbered_finding(recipe, 4096, (length, n) => length + n * n / 2) is not none
+  expect numbered_finding(recipe, 4096, (length, n) => length + (1 << min(n, 20))) is not none
+}
+
 fn finding_with(metric: Metric, degree: F64, cost: Size) -> Finding<u8> {
   run = Measurement { repeats: 10, length: 10, work: cost, depth: cost, is_lower_bound: false }
   Finding {

@@ -95,6 +95,17 @@ fn rises_far(runs: [Measurement]) -> Bool {
   runs[early + 1..].any(run => marginal_cost(runs[0], run, :work) > limit)
 }
 
+// Whether the runs show that the work for each added token didn't rise at any step.
+pub fn never_gets_dearer(runs: [Measurement]) -> Bool {
+  usable = up_to_the_cap(runs)
+  for index in 2..usable.size {
+    before = marginal_cost(usable[index - 2], usable[index - 1], :work)
+    if marginal_cost(usable[index - 1], usable[index], :work) > before { return false }
+  }
+
+  usable.size >= 3
+}
+
 // The most that a routine has been seen to cost in small runs that were in proportion.
 pub data Ordinary { work: Size = 0, work_per_token: F64 = 0.0, depth: Size = 1 }
 

@@ -50,12 +50,16 @@ internal fn Recipe.without_frame(self) -> Recipe<Token> {
   }
 }
 
-// The number of tokens in the input with this many repeats, including its digits.
+// The number of tokens that the numbers take, in the input with this many repeats.
+internal fn Recipe.digit_count(self, repeats: Size) -> Int {
+  if not @is_numbered() { return 0 }
+  in_openers = numerals.total_digits(repeats, @digits.size)
+  if @closer_number_at is none { in_openers } else { 2 * in_openers }
+}
+
+// The number of tokens in the input with this many repeats.
 pub fn Recipe.length(self, repeats: Size) -> Int {
-  own_tokens = @frame_length() + repeats * @fragment_length()
-  if not @is_numbered() { return own_tokens }
-  digits = numerals.total_digits(repeats, @digits.size)
-  own_tokens + if @closer_number_at is none { digits } else { 2 * digits }
+  @frame_length() + repeats * @fragment_length() + @digit_count(repeats)
 }
 
 // The most repeats that fit in this length. It's 0 or less if not even one does.
