@@ -549,12 +549,20 @@ fn Behavior.cost(self, input: [Word]) -> Cost {
   }
 }
 
+const word_digits: List<Word> = [:name, :close, :open]
+
+fn part_written_out(part: [Word], number_at: Size?, number: Int) -> List<Word> {
+  at = number_at else return copy part
+  numeral = number.to_radix(3, 1).bytes.map(figure => word_digits[figure - '0'])
+  part[..at] + numeral + part[at..]
+}
+
 fn written_out(recipe: Recipe<Word>, repeats: Int) -> List<Word> {
-  recipe.prefix
-    + recipe.opener.repeat(repeats)
-    + recipe.middle
-    + recipe.closer.repeat(repeats)
-    + recipe.ending
+  openers =
+    List.filled_by(repeats, n => part_written_out(recipe.opener, recipe.opener_number_at, n))
+  closers =
+    List.filled_by(repeats, n => part_written_out(recipe.closer, recipe.closer_number_at, n))
+  recipe.prefix + openers.flatten() + recipe.middle + closers.reversed().flatten() + recipe.ending
 }
 
 test "a report matches the calls that were made" (
@@ -569,11 +577,16 @@ test "a report matches the calls that were made" (
   }
 
   var calls = List<List<Word>>()
-  report = search<Word>([sample, [:open, :close]], (input, cap) => {
-    expect cap == options.cap and input.size <= options.max_length
-    calls.push(copy input)
-    behavior.cost(input)
-  }, options)
+  report = search<Word>(
+    [sample, [:open, :close]],
+    (input, cap) => {
+      expect cap == options.cap and input.size <= options.max_length
+      calls.push(copy input)
+      behavior.cost(input)
+    },
+    options,
+    each<List<Word>>([], word_digits),
+  )
 
   expect report.trials == calls.size and calls.size <= options.max_trials
   var shown =

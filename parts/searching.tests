@@ -1,7 +1,7 @@
 // Generated searches, compared with a log of the calls that they made. A call doesn't say which
 // recipe it's for, so these tests look inside the search for the recipes.
 
-import ./cuts { all_cuts }
+import ./cuts { all_cuts, all_numbered_cuts }
 
 type Word = open | close | name | comma
 type Sample = List<Word> where it.size <= 4
@@ -11,15 +11,17 @@ type Trials = Int where 1 <= it <= 3000
 type FragmentLength = Int where 1 <= it <= 4
 
 // A routine that can be slow, deep or both. It may give up on long inputs, and on scattered shorter
-// ones, so that a larger run can finish where a smaller one didn't.
-data Behavior { rate: u8, square: u8, patience: u8, scatter: u8 }
+// ones, so that a larger run can finish where a smaller one didn't. Names and commas are also the
+// digits, so the work that takes both often needs numbers.
+data Behavior { rate: u8, square: u8, patience: u8, scatter: u8, is_slow_on_lists: Bool }
 
 fn Behavior.cost(self, input: [Word]) -> Cost {
   opens = input.count(word => word == :open)
   closes = input.count(word => word == :close)
   names = input.count(word => word == :name)
+  listing = if @is_slow_on_lists { names * input.count(word => word == :comma) } else { 0 }
   Cost {
-    work: @rate * input.size + @square * opens * closes,
+    work: @rate * input.size + @square * opens * closes + listing,
     depth: max(opens - closes, 0),
     was_stopped: (@patience > 0 and names > @patience)
       or (@scatter > 1 and input.size % @scatter == 0),
@@ -53,6 +55,8 @@ fn Setup.hits_cap(self, input: [Word]) -> Bool {
   cost.was_stopped or cost.work > @cap.0 or cost.depth > @cap.1
 }
 
+fn with_and_without_digits() -> List<Word> { each<List<Word>>([], [:name, :comma]) }
+
 data Outcome {
   report: Report<Word>,
   all_series: List<Series<Word>>,
@@ -61,16 +65,21 @@ data Outcome {
 }
 
 // Returns the real search's report and calls, with the series that the same steps leave behind.
-fn Setup.outcome(self) -> Outcome {
+fn Setup.outcome(self, digits: [Word]) -> Outcome {
   var calls = List<List<Word>>()
   report = search<Word>(@samples(), (input, _) => {
     calls.push(copy input)
     @behavior.cost(input)
-  }, @options())
+  }, @options(), digits)
 
   var opened = Search<Word>.new(@options())
   var candidates = Candidates.new(@samples(), @max_fragment)
   opened.explore(edit candidates, (input, _) => @behavior.cost(input))
+  if not digits.is_empty() {
+    var numbered = Candidates.new(@samples(), @max_fragment, digits)
+    opened.explore(edit numbered, (input, _) => @behavior.cost(input))
+  }
+
   Outcome { report, all_series: opened.all_series, ordinary: opened.ordinary, calls }
 }
 
@@ -86,7 +95,7 @@ fn tally(inputs: [List<Word>]) -> Map<List<Word>, Int> {
 
 test "a recipe that hit the cap is never run at that size or a larger one" (setup: Setup) {
   set_time_limit(120s)
-  Outcome { all_series, calls, .. } = setup.outcome()
+  Outcome { all_series, calls, .. } = setup.outcome(with_and_without_digits())
 
   // Each call is one run of one recipe, and no recipe gets a fresh start.
   expect tally(calls) == tally(all_series.flat_map(series => inputs_of(series)))
@@ -123,7 +132,7 @@ fn Setup.was_run_to_the_end(self, series: Series<Word>) -> Bool {
 
 test "a report counts the recipes that only had small runs, and the trials" (setup: Setup) {
   set_time_limit(120s)
-  Outcome { report, all_series, calls, .. } = setup.outcome()
+  Outcome { report, all_series, calls, .. } = setup.outcome(with_and_without_digits())
   expect report.recipes_left_small
     == all_series.count(series => series.run_count() > 0 and not setup.was_run_to_the_end(series))
   expect report.trials == calls.size
@@ -140,7 +149,7 @@ fn Setup.hits_cap_early(self, recipe: Recipe<Word>) -> Bool {
 
 test "a report counts the cuts that weren't tried" (setup: Setup) {
   set_time_limit(120s)
-  Outcome { report, all_series, .. } = setup.outcome()
+  Outcome { report, all_series, .. } = setup.outcome([])
   run_counts = Map.of(all_series, series => (series.recipe, series.run_count()))
   cuts = all_cuts(setup.samples(), setup.max_fragment)
 
@@ -171,13 +180,60 @@ test "a report counts the cuts that weren't tried" (setup: Setup) {
   expect report.candidates_left == cuts.size - tried
 }
 
+test "a report counts the numbered cuts that weren't tried" (setup: Setup) {
+  set_time_limit(120s)
+  digits: List<Word> = [:name, :comma, :close]
+  plain = setup.outcome([]).report
+  Outcome { report, all_series, .. } = setup.outcome(digits)
+  run_counts = Map.of(all_series, series => (series.recipe, series.run_count()))
+  cuts = all_numbered_cuts(setup.samples(), setup.max_fragment, digits)
+  left = report.candidates_left - plain.candidates_left
+  expect cuts.count(cut => not run_counts.has(cut)) <= left
+
+  // Screening takes them in order, with half of the trials that the plain search left.
+  var candidates = Candidates.new(setup.samples(), setup.max_fragment, digits)
+  var screened = Set<Recipe<Word>>(), tried = 0, spent = 0
+  while tried < setup.max_trials
+      and 2 * spent < setup.max_trials - plain.trials
+      and candidates.next() is some(cut) {
+    if not screened.has(cut) { spent += min(run_counts[cut], 3) }
+    screened.add(cut)
+    tried += 1
+  }
+
+  expect left == cuts.size - tried
+}
+
+fn blamed(report: Report<Word>) -> List<Recipe<Word>> {
+  report.findings.flat_map(finding => finding.alike + [finding.recipe])
+}
+
+test "giving digits loses no call and no finding" (setup: Setup) {
+  set_time_limit(120s)
+  (plain, numbered) = (setup.outcome([]), setup.outcome([:name, :comma]))
+  expect numbered.calls.starts_with(plain.calls)
+  for finding in plain.report.findings {
+    expect numbered.report.findings.any(kept => {
+      kept.alike.starts_with(finding.alike) and Finding { ..kept, alike: finding.alike } == finding
+    })
+  }
+}
+
+// A number is a token of its own, which is none here.
+fn repeated_words(recipe: Recipe<Word>) -> Set<Word?> {
+  var words = Set<Word?>()
+  for word in recipe.opener + recipe.closer { words.add(word) }
+  if recipe.opener_number_at is not none { words.add(none) }
+  words
+}
+
 // What isn't counted as left out has been looked at, so an empty report can be trusted that far.
 test "harm in a recipe that was run to the end is reported, by it or by one with its tokens" (
   setup: Setup,
 ) {
   set_time_limit(120s)
-  Outcome { report, all_series, ordinary, .. } = setup.outcome()
-  reported = report.findings.flat_map(finding => finding.alike + [finding.recipe])
+  Outcome { report, all_series, ordinary, .. } = setup.outcome(with_and_without_digits())
+  reported = blamed(report)
   for series in all_series {
     if Metric.all.all(
       metric => findings.judge(series, metric, setup.options().cap, ordinary) is none
@@ -185,21 +241,19 @@ test "harm in a recipe that was run to the end is reported, by it or by one with
       continue
     }
 
-    repeated = series.recipe.opener + series.recipe.closer
-    expect reported.any(recipe => (recipe.opener + recipe.closer).all(word => repeated.has(word)))
+    words = repeated_words(series.recipe)
+    expect reported.any(recipe => words.has_all(repeated_words(recipe)))
   }
 }
 
-fn repeated_words(recipe: Recipe<Word>) -> Set<Word> { Set.of(recipe.opener + recipe.closer) }
-
 test "a recipe that hit the cap is listed, unless a finding accounts for it" (setup: Setup) {
   set_time_limit(120s)
-  Outcome { report, all_series, .. } = setup.outcome()
-  blamed = report.findings.flat_map(finding => finding.alike + [finding.recipe])
+  Outcome { report, all_series, .. } = setup.outcome(with_and_without_digits())
+  reported = blamed(report)
   for series in all_series {
     has_hit_cap = inputs_of(series).any(input => setup.hits_cap(input))
     words = repeated_words(series.recipe)
-    is_accounted_for = blamed.any(recipe => words.has_all(repeated_words(recipe)))
+    is_accounted_for = reported.any(recipe => words.has_all(repeated_words(recipe)))
     expect report.capped.count(entry => entry.recipe == series.recipe)
       == if has_hit_cap and not is_accounted_for { 1 } else { 0 }
   }
@@ -207,12 +261,13 @@ test "a recipe that hit the cap is listed, unless a finding accounts for it" (se
 
 test "the list goes by the shortest input that hit the cap, and then by first runs" (setup: Setup) {
   set_time_limit(120s)
-  Outcome { report, all_series, calls, .. } = setup.outcome()
+  Outcome { report, all_series, calls, .. } = setup.outcome(with_and_without_digits())
 
   // The calls bear out that the series are kept in the order of their first runs.
   var places = Map<Recipe<Word>, (Int, Int)>(), time = 0
   for series in all_series {
-    first_repeats = max((8 - series.recipe.frame_length()) / series.recipe.fragment_length(), 1)
+    first_repeats =
+      max(List.filled_by(8, n => series.recipe.expand(n + 1)).count(input => input.size <= 8), 1)
     time += calls[time..].find(series.recipe.expand(first_repeats)) else panic("it ran too early")
     hits = inputs_of(series).filter(input => setup.hits_cap(input))
     if hits.map(input => input.size).min() is some(length) {
