@@ -97,7 +97,11 @@ fn harmful_growth<Token: Owned + Copy + Key>(
 
   // A cost that hit the cap may have been far from ordinary.
   may_have_hit_cap = series.capped.any(run => metric == :work or run.work < cap.work)
-  if not may_have_hit_cap and ordinary.accounts_for(runs, metric) { return none }
+  if not may_have_hit_cap
+      and ordinary.accounts_for(runs, metric, longest_repeat(series.recipe, runs)) {
+    return none
+  }
+
   if harm_in(series.recipe, runs, metric) is some(harm) { return harm }
 
   // Runs that are all close to the cap can look like a straight line, or like lumps. But the way up
@@ -116,11 +120,17 @@ fn harm_in<Token: Owned + Copy + Key>(
 ) -> Growth? {
   estimate = growth.estimate(runs, metric)
   is_harmful = estimate.steepness() >= metric.harmful_degree and match metric {
-    :work => not growth.may_be_lumps(runs) and not may_be_dear_digits(recipe, runs)
+    :work => not growth.may_be_lumps(runs, longest_repeat(recipe, runs))
+      and not may_be_dear_digits(recipe, runs)
     :depth => not growth.has_stopped_deepening(runs)
   }
 
   if is_harmful { estimate } else { none }
+}
+
+// The most tokens that a repeat adds, up to the largest run that finished.
+fn longest_repeat<Token: Owned + Copy + Key>(recipe: Recipe<Token>, runs: [Measurement]) -> Int {
+  recipe.repeat_length(runs.last_where(run => not run.is_lower_bound)?.repeats else 0)
 }
 
 // Later numbers are longer, so digits make up more and more of the input. If they cost more than

@@ -328,6 +328,77 @@ test "work that really grows is blamed in a numbered recipe too" (
   expect numbered_finding(recipe, 4096, (length, n) => length + (1 << min(n, 20))) is not none
 }
 
+test "a buffer isn't blamed because numbered runs fall just short of doubling" {
+  (frame, base, room) = each((1, 22, 97), (7, 2, 118))
+  recipe = numbered(frame, 1, DigitCount(base), false)
+  expect numbered_finding(recipe, 4096, (length, _) => length + routines.copying(length, room))
+    is none
+}
+
+test "lumps aren't blamed in a numbered recipe, wherever they fall" (
+  room: Room,
+  frame: FrameLength,
+  long_frame: LongFrameLength,
+  max_length: InputLimit,
+  base: DigitCount,
+  is_nested: Bool,
+) {
+  for fragment in 1..=8 {
+    for (prefix, longest) in [(Int(frame), Int(max_length)), (Int(long_frame), 4096)] {
+      for free in [0, prefix] {
+        found = numbered_finding(
+          numbered(prefix, fragment, base, is_nested),
+          longest,
+          (length, _) => { length - free + routines.copying(length - free, room) },
+        )
+
+        expect found is none
+      }
+    }
+  }
+}
+
+test "work that's exponential in the numbered repeats is blamed, wherever it meets the cap" (
+  power: Base,
+  multiplier: Multiplier,
+  repeats_a_step: RepeatsAStep,
+  frame: AnyFrameLength,
+  base: DigitCount,
+  is_nested: Bool,
+) {
+  for fragment in 1..=8 {
+    recipe = numbered(frame, fragment, base, is_nested)
+    series = measured(recipe, 4096, Cap {}, length => {
+      steps = recipe.repeats_within(length) / repeats_a_step
+      Cost { work: length + multiplier * min(power.checked_pow(steps) else 1_000_000, 1_000_000) }
+    })
+
+    expect judge(series, :work, Cap {}, Ordinary {}) is not none or series.finished.size == 1
+  }
+}
+
+test "a numbered recipe's depth is blamed if it has no limit, and not once two runs have met one" (
+  limit: NestingLimit,
+  frame: FrameLength,
+  fragment: FragmentLength,
+  base: DigitCount,
+  is_nested: Bool,
+) {
+  recipe = numbered(frame, fragment, base, is_nested)
+  expect finding_for(recipe, :depth, 4096, Cap {}, length => {
+    Cost { work: length, depth: recipe.repeats_within(length) }
+  }) is not none
+
+  enough = max(2 * recipe.length(limit), 128)
+  for max_length in [4096, enough] {
+    found = finding_for(recipe, :depth, max_length, Cap {}, length => {
+      Cost { work: length, depth: min(recipe.repeats_within(length), limit) }
+    }) else continue
+
+    expect found.measurements.count(run => run.depth == limit) < 2 and max_length < enough
+  }
+}
+
 fn finding_with(metric: Metric, degree: F64, cost: Size) -> Finding<u8> {
   run = Measurement { repeats: 10, length: 10, work: cost, depth: cost, is_lower_bound: false }
   Finding {

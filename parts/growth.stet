@@ -68,21 +68,34 @@ pub fn estimate(runs: [Measurement], metric: Metric) -> Growth {
 
 // Whether occasional lumps could account for the work, however steep they make its estimate. They
 // can unless the work for each added token rose steadily, or rose further than lumps would take it.
-pub fn may_be_lumps(runs: [Measurement]) -> Bool {
+// `longest_repeat` is the most tokens that a repeat adds, and so how roughly the lengths double.
+pub fn may_be_lumps(runs: [Measurement], longest_repeat: Int = 1) -> Bool {
   usable = up_to_the_cap(runs)
-  not rises_steadily(usable.filter(run => not run.is_lower_bound)) and not rises_far(usable)
+  not rises_steadily(usable.filter(run => not run.is_lower_bound), longest_repeat)
+    and not rises_far(usable)
 }
 
 // A doubling buffer can make a token dearer twice in a row, but not the three times that four steps
 // can show. If the cap left fewer steps, a rise at each of those is enough.
-fn rises_steadily(finished: [Measurement]) -> Bool {
+fn rises_steadily(finished: [Measurement], longest_repeat: Int) -> Bool {
   latest = finished.last_items(series.fewest_steps + 1)
   for index in 2..latest.size {
-    before = marginal_cost(latest[index - 2], latest[index - 1], :work)
-    if marginal_cost(latest[index - 1], latest[index], :work) <= before { return false }
+    (first, middle, last) = (latest[index - 2], latest[index - 1], latest[index])
+    tokens = rounded_step(first.length, middle.length, last.length, longest_repeat)
+    after = F64(last.work - middle.work) / F64(tokens)
+    if after <= marginal_cost(first, middle, :work) { return false }
   }
 
   true
+}
+
+// The tokens that the last of three lengths adds. Numbered repeats vary in length, so a doubling
+// can add just under twice what the one before did. That counts as twice, or a lump that's twice
+// the size would pass for a rise. A plain recipe is only ever short by whole repeats.
+fn rounded_step(first: Int, middle: Int, last: Int, longest_repeat: Int) -> Int {
+  (step, twice) = (last - middle, 2 * (middle - first))
+  is_doubling = last + longest_repeat > 2 * middle
+  if is_doubling and step < twice < step + min(longest_repeat, step / 2) { twice } else { step }
 }
 
 // This counts from the first run, so that neither a fixed cost nor a free prefix sways it.
@@ -122,14 +135,19 @@ pub fn Ordinary.learn(edit self, runs: [Measurement]) {
 
 // Whether the cost only stepped up once, and to little more than is ordinary. That's how it looks
 // when a routine accepts the largest input and rejects those before it, or a tree gains a level.
-pub fn Ordinary.accounts_for(self, runs: [Measurement], metric: Metric) -> Bool {
+pub fn Ordinary.accounts_for(
+  self,
+  runs: [Measurement],
+  metric: Metric,
+  longest_repeat: Int,
+) -> Bool {
   usable = up_to_the_cap(runs)
   if usable.size < 3 { return false }
   last = usable[usable.size - 1]
   match metric {
     :work => {
       first_half = usable[..halfway_down(usable, usable.size - 1, 1) + 1]
-      not rises_steadily(usable)
+      not rises_steadily(usable, longest_repeat)
         and degree(first_half, :work) < metric.harmful_degree
         and F64(last.work - @work) <= ordinary_work_margin * @work_per_token * F64(last.length)
     }

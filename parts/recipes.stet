@@ -62,6 +62,11 @@ pub fn Recipe.length(self, repeats: Size) -> Int {
   @frame_length() + repeats * @fragment_length() + @digit_count(repeats)
 }
 
+// The number of tokens that the repeat with this number adds, including its digits.
+internal fn Recipe.repeat_length(self, number: Size) -> Int {
+  @length(number + 1) - @length(number)
+}
+
 // The most repeats that fit in this length. It's 0 or less if not even one does.
 internal fn Recipe.repeats_within(self, length: Int) -> Int {
   var most = (length - @frame_length()) / @fragment_length()

@@ -87,8 +87,7 @@ fn Series.next_repeats(self) -> Size? {
   }
 
   repeats = if @finished.first() is some(first) and not @has_room_to_double(first) {
-    most = @recipe.repeats_within(@max_length)
-    min(reached + (most - first.repeats).ceil_div(fewest_steps), most)
+    @after_equal_step(first, reached)
   } else {
     @recipe.repeats_within(min(wanted, @max_length))
   }
@@ -96,11 +95,23 @@ fn Series.next_repeats(self) -> Size? {
   if repeats > reached { repeats } else { none }
 }
 
+// The steps are equal in length, so a numbered recipe's later ones have fewer repeats. They're
+// rounded up, or three steps in a row could each catch one of a doubling buffer's lumps.
+fn Series.after_equal_step(self, first: Measurement, reached: Size) -> Int {
+  most = @recipe.repeats_within(@max_length)
+  if not @recipe.is_numbered() {
+    return min(reached + (most - first.repeats).ceil_div(fewest_steps), most)
+  }
+
+  step = (@recipe.length(most) - first.length).ceil_div(fewest_steps)
+  too_few = @recipe.repeats_within(first.length + @finished.size * step - 1)
+  min(max(too_few, reached) + 1, most)
+}
+
 // Every step but the last is a whole doubling, and the last adds at least one repeat.
 fn Series.has_room_to_double(self, first: Measurement) -> Bool {
   doubled = first.length * (1 << (fewest_steps - 1))
-  repeats = @recipe.repeats_within(doubled)
-  doubled + @recipe.length(repeats + 1) - @recipe.length(repeats) <= @max_length
+  doubled + @recipe.repeat_length(@recipe.repeats_within(doubled)) <= @max_length
 }
 
 // Measures the next size. Returns false if the series is complete, or there are no trials left.

@@ -44,6 +44,18 @@ test "a number's digits count in the lengths that double, and against the longes
     == [(4, 8), (8, 16), (14, 32), (24, 62), (44, 122), (84, 242), (148, 482), (152, 498)]
 }
 
+test "a numbered series with little room takes steps that are equal in length" {
+  recipe = Recipe<u8> {
+    prefix: "p".repeat(98).bytes,
+    opener: ",",
+    opener_number_at: 1,
+    digits: "01",
+  }
+
+  expect completed(recipe, Cap {}, 500).measurements().map(run => run.length)
+    == [100, 200, 302, 400, 500]
+}
+
 type Base = Int where 2 <= it <= 12
 type Frame = Int where 0 <= it <= 200
 
