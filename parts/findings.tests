@@ -76,6 +76,12 @@ test "lumps aren't blamed behind the longest frames either" (room: Room, frame: 
   }
 }
 
+test "nor are they when one doubling holds two of them" {
+  expect finding_for(shaped(301, 7), :work, 4096, Cap {}, length => {
+    Cost { work: length - 301 + routines.copying(length - 301, 466) }
+  }) is none
+}
+
 type Fault =
   | squared
   | faintly_squared   // This stays under 3 steps a token.

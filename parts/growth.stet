@@ -78,6 +78,7 @@ pub fn may_be_lumps(runs: [Measurement], longest_repeat: Int = 1) -> Bool {
 // A doubling buffer can make a token dearer twice in a row, but not the three times that four steps
 // can show. If the cap left fewer steps, a rise at each of those is enough.
 fn rises_steadily(finished: [Measurement], longest_repeat: Int) -> Bool {
+  if may_follow_two_lumps(finished) { return false }
   latest = finished.last_items(series.fewest_steps + 1)
   for index in 2..latest.size {
     (first, middle, last) = (latest[index - 2], latest[index - 1], latest[index])
@@ -87,6 +88,15 @@ fn rises_steadily(finished: [Measurement], longest_repeat: Int) -> Bool {
   }
 
   true
+}
+
+// Behind a frame that's free, a doubling can hold two lumps, and the next lump is only a third more
+// than those. So it passes for a rise in a last step that's under a third longer. That step has to
+// be about a quarter longer to reach it, and with more than five runs, it has to be longer still.
+fn may_follow_two_lumps(finished: [Measurement]) -> Bool {
+  [_, _, first, middle, last] = finished else return false
+  5 * (last.length - middle.length) > 6 * (middle.length - first.length)
+    and 3 * (last.work - middle.work) <= 4 * (middle.work - first.work)
 }
 
 // The tokens that the last of three lengths adds. Numbered repeats vary in length, so a doubling
