@@ -150,3 +150,67 @@ test "numbered recipes that hit the cap and weren't blamed are listed" {
   expect report.findings.is_empty() and not report.capped.is_empty()
   expect report.capped.all(entry => entry.recipe.is_numbered() and repeats(entry.recipe, ','))
 }
+
+test "a fault that only a numbered recipe showed is still reported without its number" {
+  // No cut leaves out the p, and behind a p the fault needs a digit.
+  report = costly.search<u8>(["pb"], (input, cap) => {
+    is_slow = not input.has('p') or input.has('0')
+    count = if is_slow and not input.starts_with("pp") {
+      input.count(byte => byte == 'b')
+    } else {
+      0
+    }
+
+    Cost { work: min(input.size + count * count, cap.work) }
+  }, Options { max_fragment: 1 }, decimal)
+
+  expect report.findings.map(found => found.recipe) == [Recipe<u8> { opener: "b" }]
+}
+
+test "numbered recipes get as many misses again" {
+  max_misses = each(2, 7, 20)
+  var plain = 0, numbered = 0
+  _ = costly.search<u8>(
+    ["let x = f(y, b) + 12;"],
+    (input, _) => {
+      if input.size > 490 {
+        if input.has('B') { numbered += 1 } else { plain += 1 }
+      }
+
+      Cost {
+        work: input.count(byte => byte == 'x'),
+        depth: min(input.count(byte => byte == 'y'), 40),
+      }
+    },
+    Options { max_length: 504, max_fragment: 3, max_misses },
+    "AB",
+  )
+
+  expect plain > 0 and numbered == plain
+}
+
+type Window = Int where 1 <= it <= 100
+
+// README.md gives this length.
+test "work that levels off isn't blamed, given room for the digits too" (
+  window: Window,
+  spare: u8,
+) {
+  set_time_limit(120s)
+  sample: List<u8> = "a b "
+  max_fragment = 2
+  longest_repeat = max_fragment + 2 * "{window}".size
+  options = Options {
+    cap: Cap { work: 100_000_000 },
+    max_length: 8 * (window * longest_repeat + sample.size + 1) + spare,
+    max_fragment,
+    max_misses: 20,
+  }
+
+  report = costly.search<u8>([sample], (input, _) => {
+    spaces = input.count(byte => byte == ' ')
+    Cost { work: input.size + List.filled_by(spaces, later => min(later, window)).sum() }
+  }, options, decimal)
+
+  expect report.findings.is_empty()
+}

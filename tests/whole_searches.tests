@@ -53,11 +53,15 @@ fn Fault.add_to(self, cost: Cost, count: Int, cap: Cap) -> Cost {
   }
 }
 
-fn search_for(cost_of: fn([u8]) -> Cost) -> Report<u8> {
+fn search_for(
+  cost_of: fn([u8]) -> Cost,
+  digits: [u8] = [],
+  options: Options = crowded,
+) -> Report<u8> {
   costly.search<u8>([copy sample.bytes], (input, cap) => {
     cost = cost_of(input)
     Cost { work: min(cost.work, cap.work), depth: min(cost.depth, cap.depth) }
-  }, crowded)
+  }, options, digits)
 }
 
 fn repeats(recipe: Recipe<u8>, token: u8) -> Bool { (recipe.opener + recipe.closer).has(token) }
@@ -126,6 +130,60 @@ test "a fault is found behind any healthy cost, and nothing else is blamed" (
   expect report.findings.first()?.metric == fault.metric
   for finding in report.findings {
     expect (finding.alike + [finding.recipe]).all(recipe => repeats(recipe, token))
+  }
+}
+
+type Base = Int where 2 <= it <= 26
+
+// The sample has no capitals.
+fn capitals(base: Base) -> List<u8> { List.filled_by(base, digit => 'A' + u8(digit)) }
+
+// The search without digits takes most of `crowded`'s trials. The length is what README.md asks for
+// to show a nesting limit of 200, which takes eight binary digits to write.
+const crowded_with_digits = Options {
+  ..crowded,
+  max_trials: 12_000,
+  max_length: 2 * (200 * (8 + 2 * 8) + sample.size + 1),
+}
+
+test "a routine whose cost is in proportion gets no findings with digits either" (
+  healthy: Healthy,
+  choosy: Choosy,
+  base: Base,
+) {
+  set_time_limit(120s)
+  expect search_for(input => healthy.cost(input), capitals(base), crowded_with_digits).findings
+    .is_empty()
+  expect search_for(input => choosy.cost(input), capitals(base), crowded_with_digits).findings
+    .is_empty()
+}
+
+// Counts the different runs of capitals that come straight after the token.
+fn names_after(input: [u8], token: u8) -> Int {
+  var names = Set<List<u8>>()
+  for piece in input.split(token) {
+    names.add(copy piece[..piece.find_where(byte => byte is not 'A'..='Z') else piece.size])
+  }
+
+  names.size
+}
+
+test "a fault that needs different names is found behind any healthy cost" (
+  healthy: Healthy,
+  place: Place,
+  base: Base,
+) {
+  set_time_limit(120s)
+  (fault, token) = (each(Fault.squared, :cubed, :deep), sample[place])
+  report = search_for(input => {
+    fault.add_to(healthy.cost(input), names_after(input, token), crowded.cap)
+  }, capitals(base), crowded_with_digits)
+
+  expect report.findings.first()?.metric == fault.metric
+  for finding in report.findings {
+    for recipe in finding.alike + [finding.recipe] {
+      expect recipe.is_numbered() and repeats(recipe, token)
+    }
   }
 }
 
