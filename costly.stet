@@ -58,6 +58,11 @@ pub fn search<Token: Owned + Copy + Key, E>(
     recipe.input(repeats).size <= options.max_length and cap == options.cap
   }
 
+  // Digits that can't write different numbers are refused before any run.
+  spec can_count = digits.size != 1 and digits.all_distinct(digit => digit)
+  claim if succeeds { can_count }
+  claim before series.run<Token>(_, _, _, _) { can_count }
+
   // Once a run has hit the cap, its recipe is never run at that size or a larger one.
   claim before series.run<Token>(recipe, repeats, _, _) {
     every series.run<Token>(other, _, _, _) returned earlier {

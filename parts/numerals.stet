@@ -3,8 +3,14 @@
 
 // Returns the position of the first digit that's the same as an earlier one.
 pub fn first_repeated<Token: Owned + Copy + Key>(digits: [Token]) -> Int? {
+  claim if result is none { digits.all_distinct(digit => digit) }
+  claim if result is some(at) { 0 <= at < digits.size and digits[..at].has(digits[at]) }
+
   var seen = Set<Token>()
   for index, digit in digits {
+    invariant every each: Token { seen.has(each) == digits[..index].has(each) }
+    invariant digits[..index].all_distinct(each => each)
+
     if seen.has(digit) { return index }
     seen.add(digit)
   }
@@ -20,6 +26,7 @@ pub fn add_numeral<Token: Owned + Copy + Key>(
 ) {
   require digits.size >= 2
   decreases number
+  claim input == old input + numeral(digits, number)
 
   if number >= digits.size { add_numeral(edit input, digits, number / digits.size) }
   input.push(digits[number % digits.size])
@@ -28,10 +35,14 @@ pub fn add_numeral<Token: Owned + Copy + Key>(
 // The digits that it takes to write all of the first `count` numbers, starting from 0.
 pub fn total_digits(count: Size, base: Size) -> Int {
   require base >= 2
+  claim result == count + extra_digits(count, base, base)
 
   // Every number has one digit, and one more for each higher power of the base that it reaches.
   var total = Int(count), power = Int(base)
   while power < count {
+    invariant power >= 1
+      and total + extra_digits(count, power, base) == count + extra_digits(count, base, base)
+
     total += count - power
     power *= base
   }
@@ -41,7 +52,83 @@ pub fn total_digits(count: Size, base: Size) -> Int {
 
 // How a number is written, for claims to use.
 pub spec fn numeral<Token: Exact>(digits: [Token], number: Int) -> [Token] {
+  claim if digits.size >= 2 and number >= 0 { result.size >= 1 }
+
   if digits.size < 2 or number < 0 { return [] }
   if number < digits.size { return [digits[number]] }
   numeral(digits, number / digits.size) + [digits[number % digits.size]]
+}
+
+// Different numbers are written differently.
+pub proof fn numerals_differ<Token: Exact>(digits: [Token], a: Int, b: Int) {
+  require digits.size >= 2 and digits.all_distinct(digit => digit) and 0 <= a < b
+  decreases b
+  claim numeral(digits, a) != numeral(digits, b)
+
+  base = digits.size
+  if a >= base and a / base < b / base { numerals_differ(digits, a / base, b / base) }
+  prove numeral(digits, a).last() == digits[a % base]
+    and numeral(digits, b).last() == digits[b % base]
+}
+
+// How many powers of the base a number reaches, from this one on.
+spec fn powers_reached(number: Int, power: Int, base: Int) -> Int {
+  decreases number - power
+  claim result >= 0
+
+  if base < 2 or power < 1 or power > number {
+    0
+  } else {
+    1 + powers_reached(number, power * base, base)
+  }
+}
+
+// The same for all of the first `count` numbers together.
+pub spec fn extra_digits(count: Int, power: Int, base: Int) -> Int {
+  decreases count - power
+  claim result >= 0
+
+  if base < 2 or power < 1 or power >= count {
+    0
+  } else {
+    count - power + extra_digits(count, power * base, base)
+  }
+}
+
+// Counting one more number adds the digits that it's written with.
+pub proof fn total_takes_numeral<Token: Exact>(digits: [Token], number: Int) {
+  require digits.size >= 2 and number >= 0
+  claim extra_digits(number + 1, digits.size, digits.size) + 1
+    == extra_digits(number, digits.size, digits.size) + numeral(digits, number).size
+
+  extra_takes_powers(number, digits.size, digits.size)
+  a_digit_for_each_power(digits, number)
+}
+
+proof fn extra_takes_powers(number: Int, power: Int, base: Int) {
+  require base >= 2 and power >= 1
+  decreases number - power
+  claim extra_digits(number + 1, power, base)
+    == extra_digits(number, power, base) + powers_reached(number, power, base)
+
+  if power <= number { extra_takes_powers(number, power * base, base) }
+}
+
+proof fn a_digit_for_each_power<Token: Exact>(digits: [Token], number: Int) {
+  require digits.size >= 2 and number >= 0
+  decreases number
+  claim numeral(digits, number).size == 1 + powers_reached(number, digits.size, digits.size)
+
+  if number >= digits.size {
+    a_digit_for_each_power(digits, number / digits.size)
+    dividing_drops_a_power(number, digits.size, digits.size)
+  }
+}
+
+proof fn dividing_drops_a_power(number: Int, power: Int, base: Int) {
+  require base >= 2 and power >= 1 and number >= 0
+  decreases number - power
+  claim powers_reached(number / base, power, base) == powers_reached(number, power * base, base)
+
+  if power * base <= number { dividing_drops_a_power(number, power * base, base) }
 }

@@ -59,6 +59,9 @@ internal fn Recipe.digit_count(self, repeats: Size) -> Int {
 
 // The number of tokens in the input with this many repeats.
 pub fn Recipe.length(self, repeats: Size) -> Int {
+  claim result == @input(repeats).size
+
+  proof sizes_of_repeats(self, repeats)
   @frame_length() + repeats * @fragment_length() + @digit_count(repeats)
 }
 
@@ -69,13 +72,17 @@ internal fn Recipe.repeat_length(self, number: Size) -> Int {
 
 // The most repeats that fit in this length. It's 0 or less if not even one does.
 internal fn Recipe.repeats_within(self, length: Int) -> Int {
+  claim if result > 0 { @input(result).size <= length }
+
   var most = (length - @frame_length()) / @fragment_length()
+  proof sizes_of_repeats(self, max(most, 0))
   if not @is_numbered() { return most }
 
   // That left no room for digits, so the answer lies between it and none.
   var fitting = 0
   while fitting < most {
     decreases most - fitting
+    invariant fitting == 0 or @input(fitting).size <= length
 
     halfway = most - (most - fitting) / 2
     if @length(halfway) <= length { fitting = halfway } else { most = halfway - 1 }
@@ -93,11 +100,15 @@ pub fn Recipe.expand(self, repeats: Size) -> List<Token> {
   input.reserve(@length(repeats))
   input.extend(@prefix)
   for number in 0..repeats {
+    invariant input == @prefix + @openers(number)
+
     add_part(edit input, @opener, @opener_number_at, @digits, number)
   }
 
   input.extend(@middle)
   for number in reverse 0..repeats {
+    invariant input + @closers(number) == @prefix + @openers(repeats) + @middle + @closers(repeats)
+
     add_part(edit input, @closer, @closer_number_at, @digits, number)
   }
 
@@ -112,6 +123,8 @@ fn add_part<Token: Owned + Copy + Key>(
   digits: [Token],
   number: Size,
 ) {
+  claim input == old input + written(part, number_at, numeral(digits, number))
+
   at = number_at else return input.extend(part)
   input.extend(part[..at])
   numerals.add_numeral(edit input, digits, number)
@@ -120,6 +133,8 @@ fn add_part<Token: Owned + Copy + Key>(
 
 // What a recipe means, for claims to use.
 pub spec fn Recipe.input(self, repeats: Int) -> [Token] {
+  opaque
+
   @prefix + @openers(repeats) + @middle + @closers(repeats) + @ending
 }
 
@@ -143,4 +158,37 @@ spec fn written<Token: Exact>(part: [Token], number_at: Size?, number: [Token]) 
 pub spec fn Recipe.repeats_all_of(self, other: Recipe<Token>) -> Bool {
   (other.opener_number_at is none or @opener_number_at is not none)
     and every token in other.opener + other.closer { @opener.has(token) or @closer.has(token) }
+}
+
+proof fn sizes_of_repeats<Token: Owned + Copy + Key>(recipe: Recipe<Token>, count: Int) {
+  require count >= 0
+  decreases count
+
+  spec digits = count + numerals.extra_digits(count, recipe.digits.size, recipe.digits.size)
+  claim recipe.openers(count).size
+    == count * recipe.opener.size + if recipe.opener_number_at is none { 0 } else { digits }
+  claim recipe.closers(count).size
+    == count * recipe.closer.size + if recipe.closer_number_at is none { 0 } else { digits }
+
+  if count > 0 {
+    sizes_of_repeats(recipe, count - 1)
+    if recipe.is_numbered() { numerals.total_takes_numeral(recipe.digits, count - 1) }
+  }
+}
+
+// No two openers of a numbered recipe are the same, at any size.
+pub proof fn openers_differ<Token: Owned + Copy + Key>(recipe: Recipe<Token>, a: Int, b: Int) {
+  require recipe.is_numbered() and 0 <= a < b
+  claim written(recipe.opener, recipe.opener_number_at, numeral(recipe.digits, a))
+    != written(recipe.opener, recipe.opener_number_at, numeral(recipe.digits, b))
+
+  numerals.numerals_differ(recipe.digits, a, b)
+}
+
+// More repeats never make a shorter input.
+pub proof fn input_grows<Token: Owned + Copy + Key>(recipe: Recipe<Token>, fewer: Int, more: Int) {
+  decreases more - fewer
+  claim if fewer <= more { recipe.input(fewer).size <= recipe.input(more).size }
+
+  if fewer < more { input_grows(recipe, fewer, more - 1) }
 }

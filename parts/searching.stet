@@ -161,6 +161,8 @@ fn check_samples<Token: Owned + Copy + Key>(samples: [List<Token>], max_length: 
 
 // Either mistake would give two openers the same number.
 fn check_digits<Token: Owned + Copy + Key>(digits: [Token]) {
+  claim if succeeds { digits.size != 1 and digits.all_distinct(digit => digit) }
+
   if digits.size == 1 { fail SampleError.one_digit }
   if numerals.first_repeated(digits) is some(index) { fail SampleError.repeated_digit(index) }
 }
@@ -299,7 +301,11 @@ fn Search.follow_up_steepest<Token: Owned + Copy + Key, E>(
 
   var queues = Metric.all.map(metric => @queue(first_id, metric))
   for _ in first_id..@all_series.size {
+    invariant @follows(old self)
+
     for edit queue in queues {
+      invariant @follows(old self)
+
       if queue.misses >= @options.max_misses { continue }
       if queue.metric == :work { @set_lumps_back(edit queue, measure) }
       id = queue.ids.pop() else panic("each queue starts with every new series")
@@ -320,6 +326,8 @@ fn Search.follow_up_fragments<Token: Owned + Copy + Key, E>(
 
   var misses = 0
   for id in @one_for_each_fragment(first_id) {
+    invariant @follows(old self)
+
     if misses >= @options.max_misses / 2 { return }
     if not @all_series[id].is_complete() and not @follow_up(id, :work, measure) { misses += 1 }
   }
@@ -355,8 +363,14 @@ fn Search.judge_the_rest<Token: Owned + Copy + Key, E>(
 
   var id = 0
   while id < @all_series.size {  // Shortening adds to them.
+    invariant @follows(old self)
+
     if was_judged.get(id) != true and @all_series[id].is_complete() {
-      for metric in Metric.all { _ = @follow_up(id, metric, measure) }
+      for metric in Metric.all {
+        invariant @follows(old self)
+
+        _ = @follow_up(id, metric, measure)
+      }
     }
 
     id += 1
@@ -416,6 +430,8 @@ fn Search.follow_up<Token: Owned + Copy + Key, E>(
 
   // One fault tends to show in hundreds of candidates, and their runs are the most expensive ones.
   loop {
+    invariant @follows(old self)
+
     if @is_explained(id, metric) { return true }
     if not @advance(id, measure) { break }
   }

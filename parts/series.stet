@@ -34,6 +34,7 @@ pub type Series<Token: Owned + Copy + Key> {
   pub readonly max_length: Limit,
   pub readonly finished: List<Measurement>,
   pub readonly capped: List<Measurement>,
+  next: Size?,  // The repeats for the next run, if there's a size left that's worth one.
 }
   claim @recipe.opener.size > 0
   claim every run in @finished {
@@ -45,11 +46,20 @@ pub type Series<Token: Owned + Copy + Key> {
   claim every run in @finished { run.repeats <= @finished[@finished.size - 1].repeats }
   claim every run in @capped { run.repeats >= @capped[@capped.size - 1].repeats }
   claim every run in @capped { run.length <= @max_length }
+  claim if @next is some(repeats) { @may_run(repeats) }
+
+spec fn Series.may_run(self, repeats: Int) -> Bool {
+  @recipe.input(repeats).size <= @max_length
+    and (every run in @finished { run.repeats < repeats })
+    and every run in @capped { repeats < run.repeats }
+}
 
 pub fn Series.new(take recipe: Recipe<Token>, max_length: Limit) -> Series<Token> {
   require recipe.opener.size > 0
 
-  Series { recipe, max_length, finished: [], capped: [] }
+  var series = Series { recipe, max_length, finished: [], capped: [], next: none }
+  series.next = series.next_repeats()
+  series
 }
 
 pub fn Series.run_count(self) -> Int { @finished.size + @capped.size }
@@ -69,14 +79,17 @@ pub fn Series.largest_within_budget(self) -> Measurement? {
 }
 
 // Whether there's no size left that's worth a run.
-pub fn Series.is_complete(self) -> Bool { @next_repeats() is none }
+pub fn Series.is_complete(self) -> Bool { @next is none }
 
 // Doubles the input's length until a run hits the cap, and then closes in on the cap from both
 // sides. If there's too little room to double for `fewest_steps`, it takes equal steps instead.
 fn Series.next_repeats(self) -> Size? {
+  claim if result is some(next) { @may_run(next) }
+
   reached = @finished.last()?.repeats else 0
   if @capped.last() is some(smallest) {
     gap = smallest.repeats - reached
+    proof recipes.input_grows(@recipe, reached + gap / 2, smallest.repeats)
     return if gap > max(1, reached / closeness) { reached + gap / 2 } else { none }
   }
 
@@ -98,7 +111,13 @@ fn Series.next_repeats(self) -> Size? {
 // The steps are equal in length, so a numbered recipe's later ones have fewer repeats. They're
 // rounded up, or three steps in a row could each catch one of a doubling buffer's lumps.
 fn Series.after_equal_step(self, first: Measurement, reached: Size) -> Int {
+  claim if result > 0 { @recipe.input(result).size <= @max_length }
+
   most = @recipe.repeats_within(@max_length)
+  prove every fewer in 1..=most { @recipe.input(fewer).size <= @max_length } by {
+    recipes.input_grows(@recipe, fewer, most)
+  }
+
   if not @recipe.is_numbered() {
     return min(reached + (most - first.repeats).ceil_div(fewest_steps), most)
   }
@@ -152,11 +171,13 @@ pub fn Series.advance<Token: Owned + Copy + Key, E>(
     self == old self
   }
 
-  repeats = @next_repeats() else return false
+  repeats = @next else return false
   if budget.trials_left == 0 { return false }
   budget.trials_left -= 1
   measurement = run(@recipe, repeats, budget.cap, measure)
+  @next = none
   if measurement.is_lower_bound { @capped.push(measurement) } else { @finished.push(measurement) }
+  @next = @next_repeats()
   true
 }
 
