@@ -40,6 +40,7 @@ pub fn total_digits(count: Size, base: Size) -> Int {
   // Every number has one digit, and one more for each higher power of the base that it reaches.
   var total = Int(count), power = Int(base)
   while power < count {
+    // What's counted and what the remaining powers add always come to the whole.
     invariant power >= 1
       and total + extra_digits(count, power, base) == count + extra_digits(count, base, base)
 
@@ -67,8 +68,6 @@ pub proof fn numerals_differ<Token: Exact>(digits: [Token], a: Int, b: Int) {
 
   base = digits.size
   if a >= base and a / base < b / base { numerals_differ(digits, a / base, b / base) }
-  prove numeral(digits, a).last() == digits[a % base]
-    and numeral(digits, b).last() == digits[b % base]
 }
 
 // How many powers of the base a number reaches, from this one on.

@@ -82,7 +82,6 @@ internal fn Recipe.repeats_within(self, length: Int) -> Int {
   var fitting = 0
   while fitting < most {
     decreases most - fitting
-    invariant fitting == 0 or @input(fitting).size <= length
 
     halfway = most - (most - fitting) / 2
     if @length(halfway) <= length { fitting = halfway } else { most = halfway - 1 }

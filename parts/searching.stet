@@ -304,8 +304,6 @@ fn Search.follow_up_steepest<Token: Owned + Copy + Key, E>(
     invariant @follows(old self)
 
     for edit queue in queues {
-      invariant @follows(old self)
-
       if queue.misses >= @options.max_misses { continue }
       if queue.metric == :work { @set_lumps_back(edit queue, measure) }
       id = queue.ids.pop() else panic("each queue starts with every new series")
@@ -366,11 +364,7 @@ fn Search.judge_the_rest<Token: Owned + Copy + Key, E>(
     invariant @follows(old self)
 
     if was_judged.get(id) != true and @all_series[id].is_complete() {
-      for metric in Metric.all {
-        invariant @follows(old self)
-
-        _ = @follow_up(id, metric, measure)
-      }
+      for metric in Metric.all { _ = @follow_up(id, metric, measure) }
     }
 
     id += 1
@@ -430,8 +424,6 @@ fn Search.follow_up<Token: Owned + Copy + Key, E>(
 
   // One fault tends to show in hundreds of candidates, and their runs are the most expensive ones.
   loop {
-    invariant @follows(old self)
-
     if @is_explained(id, metric) { return true }
     if not @advance(id, measure) { break }
   }
@@ -491,9 +483,7 @@ fn Search.first_shorter<Token: Owned + Copy + Key, E>(
     if @budget.trials_left == 0 { break }
     recipe = shortening.without(finding.recipe, omission) else continue
     id = @series_id(recipe)
-    while @advance(id, measure) {
-      invariant @follows(old self)
-    }
+    while @advance(id, measure) {}
 
     shorter = findings.judge(@all_series[id], finding.metric, @options.cap, @ordinary) else continue
     if shorter.cost_per_token() >= least_cost { return shorter }
