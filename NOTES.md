@@ -1,7 +1,7 @@
 # Notes
 
 ## Open questions
-None.
+- The ticket for digits says that a search without them is exactly as before. But a doubling buffer could be blamed behind a free prefix of about a thirteenth of `max_length`, which broke rule 3, so I kept the rule. A recipe with exactly five finished runs no longer counts as rising steadily if its last step is a fifth to a third longer than the one before, and adds at most a third more work. Is that exception all right?
 
 ## Rules that must always hold
 1. A recipe gives me exactly the input that was measured, at each size that's listed, and the numbers are the ones that my function reported.

@@ -52,25 +52,89 @@ test "a long run of a's is rejected quickly" {
 ```
 demo/main.stet searches a recursive parser, and counts its depth with `meter.enter()` and `meter.leave()`.
 
+## Faults that need many different names
+Plain repeats are all the same, so an input never has more than a few different names. **Give the search `digits` if your routine keeps keys, attributes, variables or other names,** and looks them up or compares them. It then goes on to write a different number in each repeat.
+
+Digits are tokens of your own type, and needn't be in the samples. The base is the number of digits, and the first is zero. If a name can't have a figure in it, letters will do, as in `digits: "abcdefghij"`. A single digit is refused with `SampleError.one_digit`, and a list that has one twice with `repeated_digit`.
+
+```stet
+import local/costly { Cap, Cost, Meter }
+
+// Reads a query such as a=1&b=2, and looks each name up in a list of those before it.
+fn read_query(input: [u8], edit meter: Meter) {
+  var names = List<[u8]>()
+  for pair in input.split('&') {
+    meter.step(pair.size + 1 + names.size)
+    names.push_unique(pair.cut('=').0)
+  }
+}
+
+fn measure(input: [u8], cap: Cap) -> Cost {
+  var meter = Meter.new(cap)
+  read_query(input, edit meter) catch costly.CapReached {} {}
+  meter.cost
+}
+
+fn main() {
+  report = costly.search(["a=1&b=2"], measure, digits: "0123456789")
+  for finding in report.findings { Console.print(costly.describe(finding, costly.quote)) }
+  for entry in report.capped { Console.print(costly.describe_capped(entry, costly.quote)) }
+}
+```
+Without digits, that report is clean. With them it prints:
+```text
+Recipe { opener: "&", opener_number_at: 1, digits: "0123456789" }
+  work grows like length^1.9
+      repeats       length         work        depth
+            4            8           19            0
+            8           16           53            0
+           14           32          138            0
+           24           62          363            0
+           44          122        1,113            0
+           84          242        3,813            0
+          148          482       11,509            0
+          268          962       37,009            0
+          508        1,922      131,209            0
+          988        3,842      492,409            0
+        1,041        4,095      546,457            0  largest within budget
+```
+Its inputs are `&0`, `&0&1`, `&0&1&2` and so on. Paste the recipe into a test, which fails until the routine is mended:
+```stet
+test "many different names are read quickly" {
+  input = costly.Recipe<u8> { opener: "&", opener_number_at: 1, digits: "0123456789" }.expand(1000)
+  cap = Cap { work: 10 * input.size }
+  expect not measure(input, cap).hits(cap)
+}
+```
+`opener_number_at` is how many of the opener's tokens come before the number. A closer can have one too, at `closer_number_at`. The openers count up from 0 and the closers count down to 0, so with the digits `"ab"`, tags nest as `<a><b><ba>x</ba></b></a>`. A recipe that you write by hand panics if its digits would be refused, if it has digits or a closer's number but no number in its opener, or if a number's place is past the end of its part or that part is empty.
+
+The search without digits comes first, call for call, so every recipe that it blames is still blamed. Numbered recipes get the trials that it leaves, and as many misses again. There are about ten to twenty times as many of them, so keep the samples short, or raise `max_trials`. Shortening tries leaving the numbers out, so a fault that doesn't need them is reported without them.
+
+**Numbering still can't find:**
+- Names that have to be chosen, such as keys whose hashes collide, or that have to come in another order, be padded to one width or be long.
+- A repeat that needs two numbers, such as `x2=x1;`, or names that are used again anywhere but in the matching closer.
+- A fault whose repeat isn't a slice or a pair from a sample, within `max_fragment`. Give a sample with two entries, so that one slice has a whole entry and its separator, as `,"d":7` does.
+- Mild growth in the number of names. Digits count in the length, so work that's quadratic in the names shows as about length^1.5 to length^1.9, and milder growth can fall short of being blamed.
+
 ## What you supply
-- **Samples** are lists of tokens: bytes, words, or your lexer's own type. An input's length is its number of tokens. A few short samples that use all of your syntax work best. The search keeps thousands of recipes, each about as long as its sample, so one of 1,000 words takes about 600 MB, or 850 MB if most of them are listed in `capped`.
+- **Samples** are lists of tokens: bytes, words, or your lexer's own type. An input's length is its number of tokens. A few short samples that use all of your syntax work best. The search keeps thousands of recipes, each about as long as its sample, so one of 1,000 words takes about 600 MB, or 850 MB if most of them are listed in `capped`. With digits it takes about half as much again.
 - **A function** runs your routine on one input and returns its `Cost`. It has to stop at the cap itself, and report the same cost for the same input. The Meter is optional. If you stop short of the cap without one, set `was_stopped`. Growth is only judged by the numbers, so if you refuse a large step, count it in the work. If you pass a closure, name the token's type, as in `search<u8>(…)`.
-- **`Options`** are the optional third argument.
+- **`Options`** are the optional third argument, and **`digits`** are the fourth.
 
 | Option | Default | What it limits |
 |-|-|-|
 | `cap` | work 1,000,000, depth 1,000 | One run, which hits the cap when it reaches either number |
-| `max_length` | 4,096 | The tokens in an input. It has to be at least 4 × (the longest sample + 1), or the search fails |
-| `max_fragment` | 8 | The tokens in a slice, or in a pair of slices together |
+| `max_length` | 4,096 | The tokens in an input, including its digits. It has to be at least 4 × (the longest sample + 1), or the search fails |
+| `max_fragment` | 8 | The tokens in a slice, or in a pair of slices together, not counting digits |
 | `max_trials` | 50,000 | The calls of your function |
-| `max_misses` | 200 | The follow-ups that may turn out harmless, for work and again for depth. Half as many again go to the shortest fragments, however flat they look |
+| `max_misses` | 200 | The follow-ups that may turn out harmless, for work and again for depth. Half as many again go to the shortest fragments, however flat they look. Numbered recipes get all of those again |
 
 ## What you get
-With n repeats, a recipe's input is its `prefix`, n `opener`s, its `middle`, n `closer`s and its `ending`.
+With n repeats, a recipe's input is its `prefix`, n `opener`s, its `middle`, n `closer`s and its `ending`. A numbered recipe also has a number in each opener, and perhaps in each closer.
 
 A finding is a recipe whose work grows at least like length^1.3, or whose depth grows at least like length^0.5, unless a rule in the next section clears it. It has its `measurements`, and the `largest_within_budget`, which is the largest run that finished under the cap. Its `growth` is an estimate from the largest runs, and an exponential shows as a high power.
 
-The report's `capped` lists the recipes that hit the cap and weren't blamed, whether by work, by depth or by being stopped, and whether or not they were followed up to the end. A recipe is only left off if a finding *accounts for* it, which means that it repeats every token that the finding's recipe repeats, or every token that one of its `alike` recipes repeats. An entry has the `recipe`, its `measurements` and its `largest_within_budget`, if any run finished, but no growth. The one with the shortest input that hit the cap comes first, and ties go in the order in which they were first run.
+The report's `capped` lists the recipes that hit the cap and weren't blamed, whether by work, by depth or by being stopped, and whether or not they were followed up to the end. A recipe is only left off if a finding *accounts for* it, which means that it repeats every token that the finding's recipe repeats, or every token that one of its `alike` recipes repeats. A number counts as one more repeated token, unlike any other, so a numbered recipe never accounts for a plain one. An entry has the `recipe`, its `measurements` and its `largest_within_budget`, if any run finished, but no growth. The one with the shortest input that hit the cap comes first, and ties go in the order in which they were first run.
 
 An entry may be a fault that its runs can't show, such as a jump from work that was already dear. Linear work under a low cap is listed too. That isn't a finding, and a higher cap clears it. One cause can fill the list with thousands of recipes, so start with the first.
 
@@ -81,10 +145,13 @@ Lumps, nesting limits and work that levels off all look steep in small runs, and
 ## What isn't blamed
 Runs of limited length can't settle every case, so these rules can be wrong. They only decide what's a finding. A recipe that they clear is still listed in `capped` if it hit the cap, unless a finding accounts for it.
 
-**Work that comes in lumps.** Work is only blamed if the cost of an added token rises steadily or far. It rises steadily if it goes up three times in a row over the last five runs that finished, or every time if there are fewer. It rises far if, counted from the first run, it gets to over four times what it was at about a thirty-second of the largest length. A buffer that doubles does neither.
+**Work that comes in lumps.** Work is only blamed if the cost of an added token rises steadily or far. It rises steadily if it goes up three times in a row over the last five runs that finished, or every time if there are fewer. It rises far if, counted from the first run, it gets to over four times what it was at about a thirty-second of the largest length. A rise doesn't count if it's so slight that the sizes of the steps could make it out of such lumps. A buffer that doubles does neither.
 - It can blame a healthy routine whose lumps are heavier, so that they add over three times its other work, as when a copy takes several steps for each token.
 - It can blame any lump if fewer than five runs finished, or if the cap was hit before the input had grown eightfold. A higher cap or `max_length` clears these.
 - It can miss growth that's uneven or starts late, and hasn't yet made a token four times as dear. So it misses a jump to the cap from work that was already about a quarter of the cap or more. A higher cap shows such a jump, and a higher `max_length` shows the rest.
+
+**Digits that are dear.** Later numbers are longer, so digits make up more and more of an input. A numbered recipe's work isn't blamed if the work for each added digit never rises.
+- It can blame dear digits if there are few repeats, and some digits cost more than others or the work also comes in lumps. A higher `max_length` clears it.
 
 **One step up to an ordinary cost.** A decoder may reject every run but the last for its length, and a wide tree may gain a level there. So a cost that only steps up in the last doubling isn't blamed if it stays ordinary. That's up to twice the work for each token, or four times the depth, that any recipe showed in small runs that were in proportion.
 - It can blame such a routine if a run hit the cap, which a higher cap clears. It can also blame one that accepts so few sizes that no recipe had two small runs accepted in a row.
@@ -98,16 +165,16 @@ Runs of limited length can't settle every case, so these rules can be wrong. The
 
 **Work that rises and then levels off.** A routine that looks ahead over a limited window is quadratic until the window is full, and linear from there on. Growth is estimated from the largest runs, so it's cleared once those are well past that point.
 - It can be blamed until they are, even if its last runs show a steady cost for each token. With the sample `"a b "`, a routine that looks ahead over at most 256 spaces from each space is blamed at the defaults. A work cap of 100,000,000 and a `max_length` of 16,384 clear it.
-- To be sure, let inputs be eight times as long as it takes to level off. A fragment may spend all of its tokens on one place in the window, so set `max_length` to at least 8 × (window × `max_fragment` + the longest sample + 1). The work cap has to let those runs finish.
+- To be sure, let inputs be eight times as long as it takes to level off. A fragment may spend all of its tokens on one place in the window, so set `max_length` to at least 8 × (window × `max_fragment` + the longest sample + 1). With digits, add to `max_fragment` twice as many as it takes to write the window's size. The work cap has to let those runs finish.
 
 **Depth that has stopped rising.** Depth isn't blamed if, after the run that first reached the greatest depth, a longer run finished. The two runs have to be far enough apart to gain a level, at the fastest pace that the recipe showed. One repeat is enough if each adds a level.
 - It reports a limit that fewer than two finished runs have reached, since that looks like no limit.
 - It can miss a depth that pauses over the last two runs, and would rise again beyond them.
 
-**For a nesting limit to show,** let inputs be twice as long as it takes to reach it. A fragment may spend all of its tokens on one level, so set `max_length` to at least 2 × (limit × `max_fragment` + the longest sample + 1). For a limit of 512 and samples of up to 100 tokens, that's 8,394. If a level takes several repeats, allow four times the length that reaches the limit. The depth cap has to be above the limit, and the work cap has to let those runs finish.
+**For a nesting limit to show,** let inputs be twice as long as it takes to reach it. A fragment may spend all of its tokens on one level, so set `max_length` to at least 2 × (limit × `max_fragment` + the longest sample + 1). For a limit of 512 and samples of up to 100 tokens, that's 8,394. With digits, add to `max_fragment` twice as many as it takes to write the limit, which makes that 14,538 in decimal. If a level takes several repeats, allow four times the length that reaches the limit. The depth cap has to be above the limit, and the work cap has to let those runs finish.
 
 ## What's proved
-These are proved of a whole search, for tokens that are bytes, whatever costs your function reports.
+These are proved of a whole search, for tokens that are bytes, with or without digits, whatever costs your function reports.
 - Your function is only ever called by a *run*, and once by each. A run gives it the input that a recipe expands to, as described above, and keeps the work and the depth that it reports. The run is marked as a lower bound exactly when it hit the cap.
 - A finding lists every run that was made of its recipe, and no other. The same goes for each recipe that it lists as `alike`.
 - A finding's largest size within budget is the largest of those runs that finished. It has none only if none did.
@@ -115,26 +182,31 @@ These are proved of a whole search, for tokens that are bytes, whatever costs yo
 - An entry in `capped` lists its recipe's runs and gives its largest size within budget just as a finding does.
 - Once a run has hit the cap, its recipe is never run at that size or a larger one.
 - No run has an input over `max_length`, or any cap but yours. A search that returns or fails has made at most `max_trials`.
+- With a single digit, or a list that has one twice, a search fails before any run.
 - A report's `trials` is the number of runs, and `ran_out_of_trials` is true exactly when that's `max_trials`.
+
+It's proved that a recipe expands as described above at any size, with each closer's number the same as its opener's, that its `length` is that input's, and that no two openers of a numbered recipe are the same.
 
 It's also proved that a Meter's `step` and `enter` fail exactly when the cap has been hit, and count their work and depth until then. An `enter` goes a level deeper even if it fails.
 
 The proofs stop there. A run and the search are proved separately, and that the search hands your function to its runs as it is, with nothing wrapped around it, is only tested. They don't say that a search ends, that it doesn't panic, or that it finds anything.
 
 ## What's only tested
-Generated searches, with tokens that aren't bytes, are compared with a log of their calls. That checks the rules above again, and also these:
+Generated searches, with tokens that aren't bytes and with and without digits, are compared with a log of their calls. That checks the rules above again, and also these:
 - The runs of a finding, and of an entry in `capped`, are listed in rising order.
 - `capped` is in the order given above, and has no recipe twice.
 - `candidates_left` and `recipes_left_small` are exact.
-- With a routine that never hits the cap, each slice, pair and ending is run on inputs of its own.
+- Giving digits keeps every call and every finding of the search without them.
+- With a routine that never hits the cap and no digits, each slice, pair and ending is run on inputs of its own.
 - If a recipe was run to the end and shows harm, it's reported, or else one is that only repeats tokens that it repeats.
 
 These are tested on examples and on generated cases:
 - Work that's quadratic, cubic or like length^1.5, a jump to the cap, and depth with no limit are found, even behind a doubling buffer, a nesting limit and work that levels off. Those three aren't blamed, within the bounds given above. The generated faults depend on one token, and those that need a phrase, a pair or an ending only have examples.
 - Growth is found behind a fixed cost, and exponential work however soon it meets the cap. A routine that only accepts some sizes isn't blamed, and nor is a wide tree. These too hold within the bounds given above.
+- With digits, work that's quadratic or worse in the number of different names is found, and so is depth with no limit. Lumps, limits, work that levels off and dear digits aren't blamed, within the bounds given above.
 - Growth is judged by length and not by repeats, so that a longer fragment gains nothing.
 - Tidying a recipe keeps its inputs.
 
-That every slice, pair and ending is a candidate, the estimates of growth, the ranking, shortening, the time that a long sample takes and what `describe` and `describe_capped` write are tested on examples.
+That every slice, pair and ending is a candidate, with a number in each place, that good digits are accepted, which error bad ones get, the estimates of growth, the ranking, shortening, the time that a long sample takes and what `describe` and `describe_capped` write are tested on examples.
 
-These are checked at run time, and panic: a Meter that's left more often than it was entered, and any index or arithmetic that the compiler couldn't prove safe.
+These are checked at run time, and panic: a Meter that's left more often than it was entered, a recipe whose digits or places aren't valid, and any index or arithmetic that the compiler couldn't prove safe.
