@@ -3,6 +3,7 @@
 // and favors short fragments.
 
 import random
+import ./numerals
 import ./recipes { Recipe }
 
 // What happens to the part of the sample that follows the fragments. A matcher often does its worst
@@ -47,6 +48,8 @@ pub fn Candidates.new(
   max_fragment: Size,
   digits: [Token] = [],
 ) -> Candidates<Token> {
+  require digits.size != 1 and numerals.first_repeated(digits) is none
+
   is_numbered = not digits.is_empty()
   alphabet = Set.of(samples.flatten()).keys()
   var families = List<Family>()
