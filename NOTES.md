@@ -1,7 +1,7 @@
 # Notes
 
 ## Open questions
-- The ticket for digits says that a search without them is exactly as before. But a doubling buffer could be blamed behind a free prefix of about a thirteenth of `max_length`, which broke rule 3, so I kept the rule. A recipe with exactly five finished runs no longer counts as rising steadily if its last step is a fifth to a third longer than the one before, and adds at most a third more work. Is that exception all right?
+- A width only has so many numbers, such as 100 for two decimal digits, and the ticket doesn't say what comes after the last. A wider number would break rule 13, and starting again would break rule 10. So a recipe ends there: the search runs it no larger, and `expand` panics if it's asked for more. Is that all right?
 
 ## Rules that must always hold
 1. A recipe gives me exactly the input that was measured, at each size that's listed, and the numbers are the ones that my function reported.
@@ -15,7 +15,9 @@
 9. If any run hit the cap, the report shows it: its recipe is listed in `capped`, or a finding accounts for it. A listed recipe keeps rules 1, 2 and 4, as a finding's does.
 10. In one input no two openers have the same number, at any size, and each numbered closer has its opener's.
 11. Giving digits loses nothing: the search without them comes first, call for call, and every recipe that it blames is still blamed.
-12. A numbered recipe keeps every one of these rules, as a plain one does. Its digits count in its input's length.
+12. A numbered recipe keeps every one of these rules, as a plain one does. Its digits count in its input's length, and so does their filling.
+13. Given a width, every number in every input has exactly that many digits.
+14. Without a width, no number is filled, and no recipe has a width or shows one in its text.
 
 ## Other rules
 - Depth that keeps rising is harmful even when it only keeps step with the input, since that's what overflows a stack.
@@ -23,6 +25,7 @@
 - Screening gives each candidate three small runs, and uses at most about half of the trials.
 - A fragment such as "aa" is screened both as "a" and as itself, since a routine may only accept it in pairs. If "a" hits the cap in those runs, "aa" isn't run.
 - A recipe's runs double in length. If that would give it fewer than five within `max_length`, they rise in four equal steps instead.
+- A recipe with exactly five finished runs doesn't count as rising steadily if its last step is a fifth to a third longer than the one before, and adds at most a third more work. That keeps a doubling buffer behind a long, free prefix from being blamed.
 - A candidate whose work looks harmful in screening, but stops looking so by its fifth run, waits for a later turn and doesn't count against `max_misses`.
 - After the steepest candidates, each fragment gets one follow-up, until half of `max_misses` have shown no harmful work. Slices come before pairs, and the shortest first. The recipe that's used is the fragment's costliest for each token.
 - Spare trials don't go to more follow-ups. Only a higher `max_misses` gets those.
@@ -41,8 +44,9 @@
 - `recipes_left_small` counts the recipes that had a run but weren't run to the end, including those that a finding accounts for.
 - Samples with no tokens at all are refused, since an empty report would look like good news.
 - A single digit, or a list that has a digit twice, is refused before any call.
+- A width with no digits is refused before any call. So is a `max_length` under 4 × (the longest sample + 1 + twice the width).
 - Numbered recipes get the trials that the plain search leaves, and `max_misses` again. Screening uses at most about half of those trials.
-- Every slice, pair and ending is a candidate with a number in each place that it can have one. The number doesn't count against `max_fragment`, and each place makes a fragment of its own.
-- Shortening a numbered recipe first tries leaving out both numbers, and then the closer's. An opener or a closer that loses all of its own tokens loses its number too. A closer that's left alone becomes the opener, and counts up.
+- Every slice, pair and ending is a candidate with a number in each place that it can have one. The number and its filling don't count against `max_fragment`, and each place makes a fragment of its own.
+- Shortening a numbered recipe first tries leaving out both numbers, and then the closer's. An opener or a closer that loses all of its own tokens loses its number too. A closer that's left alone becomes the opener, and counts up. The width stays as long as there's a number.
 - In deciding whether a finding accounts for a recipe, or is the same fault again, the number is one more repeated token, unlike any other and wherever it stands. So a numbered recipe never accounts for a plain one.
 - Work isn't blamed in a numbered recipe if the work for each added digit never rises, since digits that cost more than other tokens would account for that.
