@@ -35,6 +35,7 @@ pub fn recipe_text<Token: Owned + Copy + Key>(
   if recipe.opener_number_at is some(at) { fields.push("opener_number_at: {at}") }
   if recipe.closer_number_at is some(at) { fields.push("closer_number_at: {at}") }
   if recipe.is_numbered() { fields.push("digits: {show(recipe.digits)}") }
+  if recipe.width is some(width) { fields.push("width: {width}") }
   "Recipe \{ {fields.join(", ")} }"
 }
 

@@ -27,6 +27,13 @@ test "a numbered recipe's text is what would be written in a test" {
     == `Recipe { opener: "(", closer: ")", opener_number_at: 1, closer_number_at: 0, digits: "ab" }`
 }
 
+test "so is the text of one with a width" {
+  expect recipe_text(
+    Recipe<u8> { opener: "&", opener_number_at: 1, digits: "01", width: 12 },
+    quote,
+  ) == `Recipe { opener: "&", opener_number_at: 1, digits: "01", width: 12 }`
+}
+
 test "a finding shows its lower bounds, and its largest size within budget" {
   finished = Measurement { repeats: 1, length: 2, work: 250, depth: 1, is_lower_bound: false }
   capped = Measurement { repeats: 2, length: 4, work: 1000, depth: 3, is_lower_bound: true }

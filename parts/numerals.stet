@@ -32,7 +32,24 @@ pub fn add_numeral<Token: Owned + Copy + Key>(
   input.push(digits[number % digits.size])
 }
 
-// The digits that it takes to write all of the first `count` numbers, starting from 0.
+// Adds a number with exactly `width` digits, filled on the left with zeros.
+pub fn add_filled<Token: Owned + Copy + Key>(
+  edit input: List<Token>,
+  digits: [Token],
+  number: Size,
+  width: Size,
+) {
+  require digits.size >= 2 and (width > 0 or number == 0)
+  decreases width
+  claim input == old input + filled(digits, number, width)
+
+  if number == 0 { return input.grow_by(width, digits[0]) }
+  add_filled(edit input, digits, number / digits.size, width - 1)
+  input.push(digits[number % digits.size])
+}
+
+// The digits that it takes to write all of the first `count` numbers, starting from 0, with no
+// filling.
 pub fn total_digits(count: Size, base: Size) -> Int {
   require base >= 2
   claim result == count + extra_digits(count, base, base)
@@ -58,6 +75,15 @@ pub spec fn numeral<Token: Exact>(digits: [Token], number: Int) -> [Token] {
   if digits.size < 2 or number < 0 { return [] }
   if number < digits.size { return [digits[number]] }
   numeral(digits, number / digits.size) + [digits[number % digits.size]]
+}
+
+// The same, with exactly `width` digits.
+pub spec fn filled<Token: Exact>(digits: [Token], number: Int, width: Int) -> [Token] {
+  decreases width
+  claim if digits.size >= 2 and number >= 0 and width >= 0 { result.size == width }
+
+  if digits.size < 2 or number < 0 or width <= 0 { return [] }
+  filled(digits, number / digits.size, width - 1) + [digits[number % digits.size]]
 }
 
 // Different numbers are written differently.

@@ -1,12 +1,16 @@
 // A recipe is a short description of a family of inputs that grow without limit.
 
-import ./numerals { numeral }
+import ./costs { Limit }
+import ./numerals
 
 // With n repeats, the input is the prefix, n openers, the middle, n closers and the ending. A
 // recipe that only repeats one fragment has it as the opener, and has no middle or closer.
 //
 // A numbered recipe writes a number in each opener, counting up from 0. It may write one in each
 // closer too, counting down to 0. A number's place is how many of the part's tokens come before it.
+//
+// With a width, every number has exactly that many digits. Only so many numbers can be written that
+// way, and the recipe has no input with more repeats than that.
 pub data Recipe<Token: Owned + Copy + Key> {
   prefix: List<Token> = [],
   opener: List<Token>,
@@ -16,11 +20,12 @@ pub data Recipe<Token: Owned + Copy + Key> {
   opener_number_at: Size? = none,
   closer_number_at: Size? = none,
   digits: List<Token> = [],  // The first is zero. A plain recipe has none.
+  width: Limit? = none,      // Numbers are filled on the left with zeros, up to this many digits.
 }
   where is_place_in(opener, opener_number_at)
     and is_place_in(closer, closer_number_at)
     and if opener_number_at is none {
-      closer_number_at is none and digits.is_empty()
+      closer_number_at is none and digits.is_empty() and width is none
     } else {
       digits.size >= 2 and numerals.first_repeated(digits) is none
     }
@@ -32,6 +37,14 @@ fn is_place_in<Token: Owned + Copy + Key>(part: [Token], number_at: Size?) -> Bo
 }
 
 pub fn Recipe.is_numbered(self) -> Bool { @opener_number_at is not none }
+
+// How many numbers the width has. It's none if there's no width, or more than any input could use.
+pub fn Recipe.most_repeats(self) -> Int? { @digits.size.checked_pow(try @width) }
+
+internal fn Recipe.has_numbers_for(self, repeats: Int) -> Bool {
+  most = @most_repeats() else return true
+  repeats <= most
+}
 
 // The number of tokens that each repeat adds, apart from the digits of its numbers.
 pub fn Recipe.fragment_length(self) -> Int { @opener.size + @closer.size }
@@ -47,13 +60,19 @@ internal fn Recipe.without_frame(self) -> Recipe<Token> {
     opener_number_at: @opener_number_at,
     closer_number_at: @closer_number_at,
     digits: @digits,
+    width: @width,
   }
 }
 
 // The number of tokens that the numbers take, in the input with this many repeats.
 internal fn Recipe.digit_count(self, repeats: Size) -> Int {
   if not @is_numbered() { return 0 }
-  in_openers = numerals.total_digits(repeats, @digits.size)
+  in_openers = if @width is some(width) {
+    repeats * width
+  } else {
+    numerals.total_digits(repeats, @digits.size)
+  }
+
   if @closer_number_at is none { in_openers } else { 2 * in_openers }
 }
 
@@ -90,8 +109,9 @@ internal fn Recipe.repeats_within(self, length: Int) -> Int {
   fitting
 }
 
-// Returns the input with this many repeats.
+// Returns the input with this many repeats, which can't be more than `most_repeats`.
 pub fn Recipe.expand(self, repeats: Size) -> List<Token> {
+  require @has_numbers_for(repeats)
   claim result == @input(repeats)
   claim result.size == @length(repeats)
 
@@ -101,32 +121,31 @@ pub fn Recipe.expand(self, repeats: Size) -> List<Token> {
   for number in 0..repeats {
     invariant input == @prefix + @openers(number)
 
-    add_part(edit input, @opener, @opener_number_at, @digits, number)
+    @add_part(edit input, @opener, @opener_number_at, number)
   }
 
   input.extend(@middle)
   for number in reverse 0..repeats {
     invariant input + @closers(number) == @prefix + @openers(repeats) + @middle + @closers(repeats)
 
-    add_part(edit input, @closer, @closer_number_at, @digits, number)
+    @add_part(edit input, @closer, @closer_number_at, number)
   }
 
   input.extend(@ending)
   input
 }
 
-fn add_part<Token: Owned + Copy + Key>(
-  edit input: List<Token>,
-  part: [Token],
-  number_at: Size?,
-  digits: [Token],
-  number: Size,
-) {
-  claim input == old input + written(part, number_at, numeral(digits, number))
+fn Recipe.add_part(self, edit input: List<Token>, part: [Token], number_at: Size?, number: Size) {
+  claim input == old input + written(part, number_at, @numeral(number))
 
   at = number_at else return input.extend(part)
   input.extend(part[..at])
-  numerals.add_numeral(edit input, digits, number)
+  if @width is some(width) {
+    numerals.add_filled(edit input, @digits, number, width)
+  } else {
+    numerals.add_numeral(edit input, @digits, number)
+  }
+
   input.extend(part[at..])
 }
 
@@ -140,13 +159,18 @@ pub spec fn Recipe.input(self, repeats: Int) -> [Token] {
 // The openers count up from 0.
 spec fn Recipe.openers(self, count: Int) -> [Token] {
   if count <= 0 { return [] }
-  @openers(count - 1) + written(@opener, @opener_number_at, numeral(@digits, count - 1))
+  @openers(count - 1) + written(@opener, @opener_number_at, @numeral(count - 1))
 }
 
 // The closers count down to 0, so each has the number of the opener that it pairs with.
 spec fn Recipe.closers(self, count: Int) -> [Token] {
   if count <= 0 { return [] }
-  written(@closer, @closer_number_at, numeral(@digits, count - 1)) + @closers(count - 1)
+  written(@closer, @closer_number_at, @numeral(count - 1)) + @closers(count - 1)
+}
+
+spec fn Recipe.numeral(self, number: Int) -> [Token] {
+  width = @width else return numerals.numeral(@digits, number)
+  numerals.filled(@digits, number, width)
 }
 
 spec fn written<Token: Exact>(part: [Token], number_at: Size?, number: [Token]) -> [Token] {
@@ -163,7 +187,12 @@ proof fn sizes_of_repeats<Token: Owned + Copy + Key>(recipe: Recipe<Token>, coun
   require count >= 0
   decreases count
 
-  spec digits = count + numerals.extra_digits(count, recipe.digits.size, recipe.digits.size)
+  spec digits = if recipe.width is some(width) {
+    count * width
+  } else {
+    count + numerals.extra_digits(count, recipe.digits.size, recipe.digits.size)
+  }
+
   claim recipe.openers(count).size
     == count * recipe.opener.size + if recipe.opener_number_at is none { 0 } else { digits }
   claim recipe.closers(count).size
@@ -175,11 +204,11 @@ proof fn sizes_of_repeats<Token: Owned + Copy + Key>(recipe: Recipe<Token>, coun
   }
 }
 
-// No two openers of a numbered recipe are the same, at any size.
+// No two openers of a numbered recipe are the same, at any size that it has.
 pub proof fn openers_differ<Token: Owned + Copy + Key>(recipe: Recipe<Token>, a: Int, b: Int) {
-  require recipe.is_numbered() and 0 <= a < b
-  claim written(recipe.opener, recipe.opener_number_at, numeral(recipe.digits, a))
-    != written(recipe.opener, recipe.opener_number_at, numeral(recipe.digits, b))
+  require recipe.is_numbered() and 0 <= a < b and recipe.has_numbers_for(b + 1)
+  claim written(recipe.opener, recipe.opener_number_at, recipe.numeral(a))
+    != written(recipe.opener, recipe.opener_number_at, recipe.numeral(b))
 
   numerals.numerals_differ(recipe.digits, a, b)
 }

@@ -80,3 +80,74 @@ test "a recipe can't be written with numbers that could repeat, or that have no 
   sim.allow_panics(1)
   expect tasks.isolated(() => Recipe { opener, opener_number_at: at, digits }) fails _
 }
+
+test "with a width, numbers are filled on the left with the zero digit" {
+  recipe = Recipe<u8> {
+    prefix: "\{",
+    opener: "k:1,",
+    ending: "}",
+    opener_number_at: 1,
+    digits: "0123456789",
+    width: 3,
+  }
+
+  expect recipe.expand(2) == "\{k000:1,k001:1,}"
+  expect recipe.length(12) == 86 and recipe.expand(12).size == 86
+  expect recipe.expand(12).ends_with("k009:1,k010:1,k011:1,}")
+}
+
+fn filled_tags(digits: [u8], width: Limit) -> Recipe<u8> {
+  Recipe {
+    opener: "<>",
+    middle: "x",
+    closer: "</>",
+    opener_number_at: 1,
+    closer_number_at: 2,
+    digits: copy digits,
+    width,
+  }
+}
+
+test "closers are filled as openers are" {
+  expect filled_tags("ab", 3).expand(3) == "<aaa><aab><aba>x</aba></aab></aaa>"
+}
+
+type Width = Int where 1 <= it <= 70
+
+test "filled numbers are written as usual in any base, and count in the length" (
+  base: Base,
+  width: Width,
+  spare: u8,
+) {
+  recipe = filled_tags("0123456789abcdefghijklmnopqrstuvwxyz".bytes[..base], width)
+  for wanted in [Int(spare), base, base + 1, base * base, base * base + 1] {
+    names = List
+      .filled_by(wanted, number => number.to_radix(base, 1).pad_start(width, '0'))
+      .filter(name => name.size == width)
+    expected = names.map(name => "<{name}>") + ["x"] + names.reversed().map(name => "</{name}>")
+    expect recipe.expand(names.size) == expected.join("")
+    expect recipe.length(names.size) == expected.join("").size
+    if names.size < wanted { expect recipe.most_repeats() == names.size }
+  }
+}
+
+test "a recipe has no input with more repeats than its width has numbers" {
+  recipe = filled_tags("ab", 2)
+  expect recipe.most_repeats() == 4
+  expect recipe.expand(4) == "<aa><ab><ba><bb>x</bb></ba></ab></aa>"
+  sim.allow_panics(1)
+  expect tasks.isolated(() => recipe.expand(each(5, 1000))) fails _
+}
+
+test "a width may have more numbers than an Int can count" {
+  recipe = filled_tags("ab", 100_000)
+  expect recipe.most_repeats() is none and recipe.expand(2).size == 400_011
+}
+
+test "a recipe can't have a width without a number, or a width of 0" {
+  (at, digits, width) = each<(Size?, List<u8>, Int)>((none, "", 3), (1, "01", 0))
+  sim.allow_panics(1)
+  expect tasks.isolated(() => {
+    Recipe { opener: "a", opener_number_at: at, digits, width: Limit(width) }
+  }) fails _
+}

@@ -1,3 +1,5 @@
+import ./costs { Limit }
+
 test "every way to cut a run out of a sample has one finest recipe" {
   recipe = each(
     Recipe<u8> { prefix: "x", opener: "ab", ending: "ab!" },
@@ -27,7 +29,9 @@ test "a nest that's out of balance stays so" {
 }
 
 // With two tokens, parts often overlap.
-test "a tidy recipe is no longer, and makes the same inputs" (recipe: Recipe<Bool>) {
+test "a tidy recipe is no longer, and makes the same inputs" (drawn: Recipe<Bool>) {
+  // The inputs have to fit in memory.
+  recipe = Recipe { ..drawn, width: drawn.width.map(width => Limit(min(width, 1000))) }
   tidied = tidy(recipe) else {
     expect recipe.opener.is_empty() and recipe.closer.is_empty()
     return
@@ -36,7 +40,7 @@ test "a tidy recipe is no longer, and makes the same inputs" (recipe: Recipe<Boo
   expect tidied.fragment_length() == recipe.fragment_length()
   for form in [tidied, finest(tidied)] {
     expect form.length(1) <= recipe.length(1)
-    for repeats in 1..=3 {
+    for repeats in 1..=min(recipe.most_repeats() else 3, 3) {
       input = recipe.expand(repeats)
       without_digits = recipe.frame_length() + repeats * recipe.fragment_length()
       expect form.expand((without_digits - form.frame_length()) / form.fragment_length()) == input
