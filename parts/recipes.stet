@@ -89,15 +89,17 @@ internal fn Recipe.repeat_length(self, number: Size) -> Int {
   @length(number + 1) - @length(number)
 }
 
-// The most repeats that fit in this length. It's 0 or less if not even one does.
+// The most repeats that fit in this length, and that there are numbers for. It's 0 or less if not
+// even one fits.
 internal fn Recipe.repeats_within(self, length: Int) -> Int {
-  claim if result > 0 { @input(result).size <= length }
+  claim if result > 0 { @input(result).size <= length and @has_numbers_for(result) }
 
   var most = (length - @frame_length()) / @fragment_length()
   proof sizes_of_repeats(self, max(most, 0))
   if not @is_numbered() { return most }
 
   // That left no room for digits, so the answer lies between it and none.
+  if @most_repeats() is some(numbers) { most = min(most, numbers) }
   var fitting = 0
   while fitting < most {
     decreases most - fitting

@@ -45,11 +45,14 @@ pub type Series<Token: Owned + Copy + Key> {
   }
   claim every run in @finished { run.repeats <= @finished[@finished.size - 1].repeats }
   claim every run in @capped { run.repeats >= @capped[@capped.size - 1].repeats }
-  claim every run in @capped { run.length <= @max_length }
+  claim every run in @capped {
+    run.length <= @max_length and @recipe.has_numbers_for(run.repeats)
+  }
   claim if @next is some(repeats) { @may_run(repeats) }
 
 spec fn Series.may_run(self, repeats: Int) -> Bool {
   @recipe.input(repeats).size <= @max_length
+    and @recipe.has_numbers_for(repeats)
     and (every run in @finished { run.repeats < repeats })
     and every run in @capped { repeats < run.repeats }
 }
@@ -81,6 +84,12 @@ pub fn Series.largest_within_budget(self) -> Measurement? {
 // Whether there's no size left that's worth a run.
 pub fn Series.is_complete(self) -> Bool { @next is none }
 
+// Whether it stopped short of both the cap and `max_length`, because its width has no more numbers.
+pub fn Series.ran_out_of_numbers(self) -> Bool {
+  largest = @finished.last() else return false
+  @recipe.most_repeats() == largest.repeats and @recipe.length(largest.repeats + 1) <= @max_length
+}
+
 // Doubles the input's length until a run hits the cap, and then closes in on the cap from both
 // sides. If there's too little room to double for `fewest_steps`, it takes equal steps instead.
 fn Series.next_repeats(self) -> Size? {
@@ -111,7 +120,9 @@ fn Series.next_repeats(self) -> Size? {
 // The steps are equal in length, so a numbered recipe's later ones have fewer repeats. They're
 // rounded up, or three steps in a row could each catch one of a doubling buffer's lumps.
 fn Series.after_equal_step(self, first: Measurement, reached: Size) -> Int {
-  claim if result > 0 { @recipe.input(result).size <= @max_length }
+  claim if result > 0 {
+    @recipe.input(result).size <= @max_length and @recipe.has_numbers_for(result)
+  }
 
   most = @recipe.repeats_within(@max_length)
   prove every fewer in 1..=most { @recipe.input(fewer).size <= @max_length } by {
@@ -130,7 +141,8 @@ fn Series.after_equal_step(self, first: Measurement, reached: Size) -> Int {
 // Every step but the last is a whole doubling, and the last adds at least one repeat.
 fn Series.has_room_to_double(self, first: Measurement) -> Bool {
   doubled = first.length * (1 << (fewest_steps - 1))
-  doubled + @recipe.repeat_length(@recipe.repeats_within(doubled)) <= @max_length
+  repeats = @recipe.repeats_within(doubled)
+  doubled + @recipe.repeat_length(repeats) <= @max_length and @recipe.has_numbers_for(repeats + 1)
 }
 
 // Measures the next size. Returns false if the series is complete, or there are no trials left.
@@ -145,7 +157,9 @@ pub fn Series.advance<Token: Owned + Copy + Key, E>(
   }
 
   claim before run<Token>(recipe, repeats, cap, _) {
-    recipe.input(repeats).size <= old @max_length and cap == old budget.cap
+    recipe.input(repeats).size <= old @max_length
+      and recipe.has_numbers_for(repeats)
+      and cap == old budget.cap
   }
 
   claim run.calls.size == old budget.trials_left - budget.trials_left

@@ -85,3 +85,31 @@ test "a numbered series gets five runs, and ends at the longest input that fits"
     if most - runs[0].repeats >= 10 { expect runs.size >= 5 }
   }
 }
+
+fn with_width(digits: [u8], width: Limit) -> Recipe<u8> {
+  Recipe { opener: ",", opener_number_at: 1, digits: copy digits, width }
+}
+
+test "a series ends with the last number that its width has" {
+  series = completed(with_width("0123456789", 2), Cap {}, 4096)
+  expect series.measurements().map(run => run.repeats) == [2, 4, 8, 16, 32, 64, 100]
+  expect series.ran_out_of_numbers()
+}
+
+test "one with too few numbers to double takes equal steps" {
+  series = completed(with_width("0123456789abcdefghij", 1), Cap {}, 4096)
+  expect series.measurements().map(run => run.repeats) == [4, 8, 12, 16, 20]
+  expect completed(with_width("01", 1), Cap {}, 4096).measurements().map(run => run.repeats) == [2]
+}
+
+test "a series hasn't run out of numbers if the cap or the longest input stopped it" {
+  (cap, max_length, has_run_out) = each(
+    (Cap {}, 303, true),
+    (Cap {}, 302, false),
+    (Cap {}, 299, false),
+    (Cap { work: 300 * 300 }, 4096, false),
+  )
+
+  expect completed(with_width("0123456789", 2), cap, Limit(max_length)).ran_out_of_numbers()
+    == has_run_out
+}
