@@ -79,10 +79,20 @@ pub fn without<Token: Owned + Copy + Key>(
     recipe.closer_number_at.map(at => place_outside(at, omission.closer))
   }
 
-  digits = recipe.digits
+  (digits, width) = (recipe.digits, recipe.width)
   tidy(
     if opener_number_at is not none {
-      Recipe { prefix, opener, middle, closer, ending, opener_number_at, closer_number_at, digits }
+      Recipe {
+        prefix,
+        opener,
+        middle,
+        closer,
+        ending,
+        opener_number_at,
+        closer_number_at,
+        digits,
+        width,
+      }
     } else if closer_number_at is not none {
       // The opener has gone, so the closer takes its place.
       Recipe {
@@ -91,6 +101,7 @@ pub fn without<Token: Owned + Copy + Key>(
         ending,
         opener_number_at: closer_number_at,
         digits,
+        width,
       }
     } else {
       Recipe { prefix, opener, middle, closer, ending }

@@ -60,6 +60,15 @@ test "a number goes with the last of its part's tokens" {
   ]
 }
 
+test "a shorter recipe keeps the width for as long as it has a number" {
+  wide = shorter_recipes(Recipe { ..tags(), width: 3 })
+  expect wide == shorter_recipes(tags()).map(recipe => {
+    if recipe.is_numbered() { Recipe { ..recipe, width: 3 } } else { recipe }
+  })
+
+  expect wide.any(recipe => recipe.expand(2) == "x</a000></a001>") and wide[0].width is none
+}
+
 // The search relies on this to stop shortening.
 test "each is shorter, and still grows" (recipe: Recipe<Bool>) {
   expect shorter_recipes(recipe)
