@@ -24,7 +24,7 @@
 - A changed ending is the rest of the sample dropped, less its last token, replaced by one token, or with one token added.
 - Screening gives each candidate three small runs, and uses at most about half of the trials.
 - A fragment such as "aa" is screened both as "a" and as itself, since a routine may only accept it in pairs. If "a" hits the cap in those runs, "aa" isn't run.
-- A recipe's runs double in length. If that would give it fewer than five within `max_length`, they rise in four equal steps instead.
+- A recipe's runs double in length. If that would give it fewer than five within `max_length` and its width's numbers, they rise in four equal steps instead.
 - A recipe with exactly five finished runs doesn't count as rising steadily if its last step is a fifth to a third longer than the one before, and adds at most a third more work. That keeps a doubling buffer behind a long, free prefix from being blamed.
 - A candidate whose work looks harmful in screening, but stops looking so by its fifth run, waits for a later turn and doesn't count against `max_misses`.
 - After the steepest candidates, each fragment gets one follow-up, until half of `max_misses` have shown no harmful work. Slices come before pairs, and the shortest first. The recipe that's used is the fragment's costliest for each token.
@@ -36,7 +36,8 @@
 - A recipe that hits the cap while its work is linear and its depth is bounded isn't a finding. It's listed in `capped`.
 - A recipe that hits the cap with a single repeat is a finding, with unknown growth and no size within budget.
 - A recipe whose work and depth are both harmful is reported once, for its work.
-- A recipe is only a finding if it was followed up to the cap or to `max_length`. One that's listed in `capped` needn't have been, and then it also counts in `recipes_left_small`.
+- A recipe is only a finding if it was followed up to the cap, to `max_length` or to the last number that its width has. One that's listed in `capped` needn't have been, and then it also counts in `recipes_left_small`.
+- A recipe that runs out of numbers, short of the cap and of `max_length`, is only blamed for work, and only if it had five runs and the last was at least four times as long as the first. Its depth isn't blamed, since it can go no deeper and the routine may have a limit beyond it.
 - A shorter recipe replaces a longer one if it's still harmful, and at least half as costly for each token. It's measured afresh. The largest omissions are tried first, and shortening stops when the trials run out.
 - Findings about work come before those about depth. Then the steepest come first, to the nearest half degree and up to degree 4, and then the costliest for each token.
 - Recipes with identical measurements share a finding, which lists the others as `alike`.
@@ -49,4 +50,4 @@
 - Every slice, pair and ending is a candidate with a number in each place that it can have one. The number and its filling don't count against `max_fragment`, and each place makes a fragment of its own.
 - Shortening a numbered recipe first tries leaving out both numbers, and then the closer's. An opener or a closer that loses all of its own tokens loses its number too. A closer that's left alone becomes the opener, and counts up. The width stays as long as there's a number.
 - In deciding whether a finding accounts for a recipe, or is the same fault again, the number is one more repeated token, unlike any other and wherever it stands. So a numbered recipe never accounts for a plain one.
-- Work isn't blamed in a numbered recipe if the work for each added digit never rises, since digits that cost more than other tokens would account for that.
+- Work isn't blamed in a numbered recipe if the work for each added digit never rises, since digits that cost more than other tokens would account for that. Once five runs have finished, filling isn't counted as a digit here, since a routine may skip it.

@@ -8,6 +8,10 @@ import ./series { Measurement, Series }
 // Runs show their own growth if the input gets this many times as long before it hits the cap.
 const room_to_show = 8
 
+// A recipe that runs out of numbers is only judged if its input got this many times as long, which
+// is the least room that `max_length` may leave.
+const least_stretch = 4
+
 // A recipe whose cost is out of proportion to its input's length.
 pub data Finding<Token: Owned + Copy + Key> {
   recipe: Recipe<Token>,
@@ -139,9 +143,15 @@ fn may_be_dear_digits<Token: Owned + Copy + Key>(
   recipe: Recipe<Token>,
   runs: [Measurement],
 ) -> Bool {
-  recipe.is_numbered() and growth.never_gets_dearer(runs.map(run => Measurement {
+  if not recipe.is_numbered() { return false }
+
+  // With a width, those digits take the place of filling, which a routine may skip. It takes five
+  // runs to tell that from growth: the first 1, 3 and 5 binary numbers have 1, 4 and 9 digits.
+  can_tell = runs.count(run => not run.is_lower_bound) > series.fewest_steps
+  counted = if can_tell { Recipe { ..recipe, width: none } } else { recipe }
+  growth.never_gets_dearer(runs.map(run => Measurement {
     ..run,
-    length: Size(recipe.digit_count(run.repeats)),
+    length: Size(counted.digit_count(run.repeats)),
   }))
 }
 
@@ -154,15 +164,21 @@ pub fn promise<Token: Owned + Copy + Key>(series: Series<Token>, metric: Metric,
   }
 }
 
-// Until some run has finished, all that's known is which limit stopped the runs.
+// Until some run has finished, all that's known is which limit stopped the runs. A recipe that ran
+// out of numbers can go no deeper, and no longer input could show whether the routine has a limit.
 fn says_something_of<Token: Owned + Copy + Key>(
   series: Series<Token>,
   metric: Metric,
   cap: Cap,
 ) -> Bool {
+  if series.ran_out_of_numbers() { return metric == :work and has_grown_enough(series.finished) }
   if not series.finished.is_empty() { return true }
   smallest = series.capped.last() else return false
   metric == if smallest.depth >= cap.depth { :depth } else { :work }
+}
+
+fn has_grown_enough(runs: [Measurement]) -> Bool {
+  runs.size > series.fewest_steps and runs[runs.size - 1].length >= least_stretch * runs[0].length
 }
 
 internal fn Finding.cost_per_token(self) -> F64 { growth.cost_per_token(@measurements, @metric) }

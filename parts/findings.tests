@@ -405,6 +405,93 @@ test "a numbered recipe's depth is blamed if it has no limit, and not once two r
   }
 }
 
+type Width = Int where 1 <= it <= 12
+
+fn filled(frame: Int, fragment: Int, base: DigitCount, is_nested: Bool, width: Int) -> Recipe<u8> {
+  Recipe { ..numbered(frame, fragment, base, is_nested), width: Limit(width) }
+}
+
+test "lumps aren't blamed with a width, however few numbers it has" (
+  room: Room,
+  frame: FrameLength,
+  long_frame: LongFrameLength,
+  fragment: FragmentLength,
+  base: DigitCount,
+  is_nested: Bool,
+) {
+  for width in 1..=6 {
+    for prefix in [Int(frame), long_frame / 10, min(long_frame, 1000)] {
+      for free in [0, prefix] {
+        recipe = filled(prefix, fragment, base, is_nested, width)
+        expect numbered_finding(recipe, 4096, (length, _) => {
+          length - free + routines.copying(length - free, room)
+        }) is none
+      }
+    }
+  }
+}
+
+test "dear digits aren't blamed with a width, whether its filling is as dear or is skipped" (
+  base: DigitCount,
+  frame: AnyFrameLength,
+  width: Width,
+  is_nested: Bool,
+  extra: u8,
+) {
+  for fragment in 1..=8 {
+    recipe = filled(frame, fragment, base, is_nested, width)
+    max_length = max(4 * recipe.length(1), 4096)
+    expect not is_blamed_for_dear_digits(recipe, max_length, extra)
+    expect numbered_finding(recipe, max_length, (length, repeats) => {
+      length + extra * List.filled_by(repeats, number => number.to_radix(base, 1).size).sum()
+    }) is none
+  }
+}
+
+test "work and depth that really grow are blamed with a width that has numbers enough" (
+  base: DigitCount,
+  frame: FrameLength,
+  fragment: FragmentLength,
+  width: Width,
+  is_nested: Bool,
+) {
+  recipe = filled(frame, fragment, base, is_nested, max(width, 1000.to_radix(base, 1).size))
+  for fault in Fault.all {
+    expect numbered_finding(recipe, 4096, (length, _) => fault.work(length)) is not none
+  }
+
+  expect numbered_finding(recipe, 4096, (length, n) => length + n * n) is not none
+  expect finding_for(recipe, :depth, 4096, Cap {}, length => {
+    Cost { work: length, depth: recipe.repeats_within(length) }
+  }) is not none
+}
+
+test "steep growth that soon hits the cap isn't taken for digits that replace the filling" {
+  expect numbered_finding(filled(15, 5, 2, false, 10), 4096, (length, _) => 100 * length * length)
+    is not none
+}
+
+test "work is blamed when the numbers run out, if five runs made the input four times as long" {
+  // Each repeat has two tokens.
+  (frame, base, is_blamed) =
+    each((0, 16, true), (0, 15, false), (10, 19, true), (10, 18, false), (0, 2, false))
+  found = numbered_finding(filled(frame, 1, DigitCount(base), false, 1), 4096, (length, n) => {
+    length + n * n
+  })
+
+  expect found?.largest_within_budget?.repeats == if is_blamed { base } else { none }
+}
+
+test "depth isn't blamed when the numbers run out, but it is if it hits the cap first" {
+  recipe = filled(0, 1, 10, false, 2)
+  (limit, is_blamed) = each((101, false), (100, true))
+  found = finding_for(recipe, :depth, 4096, Cap { depth: Limit(limit) }, length => {
+    Cost { work: length, depth: recipe.repeats_within(length) }
+  })
+
+  expect (found is not none) == is_blamed
+}
+
 fn finding_with(metric: Metric, degree: F64, cost: Size) -> Finding<u8> {
   run = Measurement { repeats: 10, length: 10, work: cost, depth: cost, is_lower_bound: false }
   Finding {
