@@ -42,7 +42,7 @@
 - Findings about work come before those about depth. Then the steepest come first, to the nearest half degree and up to degree 4, and then the costliest for each token.
 - Recipes with identical measurements share a finding, which lists the others as `alike`.
 - A candidate isn't followed up if it has all of a finding's tokens, repeats those that the finding repeats, and is at most half a degree steeper.
-- `recipes_left_small` counts the recipes that had a run but weren't run to the end, including those that a finding accounts for.
+- `recipes_left_small` counts the recipes that had a run but weren't run to the end, including those that a finding accounts for. It also counts those that ran out of numbers short of the cap and of `max_length`, whether or not they were blamed.
 - Samples with no tokens at all are refused, since an empty report would look like good news.
 - A single digit, or a list that has a digit twice, is refused before any call.
 - A width with no digits is refused before any call. So is a `max_length` under 4 × (the longest sample + 1 + twice the width).

@@ -40,12 +40,14 @@ pub type Growth = growth.Growth
 // fails, the search stops and passes the failure on.
 //
 // Given `digits`, the search goes on to number its repeats with the trials that are left, which
-// finds faults that need many different names. The first digit is zero.
+// finds faults that need many different names. The first digit is zero. Given a `width` too, it
+// writes every number with exactly that many digits, and a recipe ends when those numbers run out.
 pub fn search<Token: Owned + Copy + Key, E>(
   samples: [List<Token>],
   measure: fn([Token], Cap) -> Cost fails E,
   options: Options = Options {},
   digits: [Token] = [],
+  width: Limit? = none,
 ) -> Report<Token> fails SampleError | E {
   // A run is one call of `measure`, on the input that a recipe has with so many repeats.
   claim if succeeds { result.trials == series.run.calls.size <= options.max_trials }
@@ -116,7 +118,7 @@ pub fn search<Token: Owned + Copy + Key, E>(
     }
   }
 
-  searching.search(samples, measure, options, digits)
+  searching.search(samples, measure, options, digits, width)
 }
 
 // Writes a finding's recipe, its growth and a table of its runs. `show` writes one part of the

@@ -1,7 +1,7 @@
 // Generic code is proved for the types and functions that it's given, so this file gives it some.
 // It has no "pub module" line, so the package's users can't import it.
 
-import ./costly { Cap, Cost, Measurement, Options, Recipe, Report, SampleError }
+import ./costly { Cap, Cost, Limit, Measurement, Options, Recipe, Report, SampleError }
 import ./parts/series
 
 // Stands for any routine at all: it may report any cost for any input, or fail.
@@ -18,9 +18,9 @@ fn measure(input: [u8], cap: Cap) -> Cost { Routine.measure(input, cap) }
 claim before Routine.measure(_, _) inside series.run { not Routine.measure called }
 
 // These are exports because that rule can only be stated of a whole program.
-export fn search(samples: [List<u8>], options: Options, digits: [u8]) -> Report<u8>
+export fn search(samples: [List<u8>], options: Options, digits: [u8], width: Limit?) -> Report<u8>
     fails Crashed | SampleError {
-  costly.search(samples, measure, options, digits)
+  costly.search(samples, measure, options, digits, width)
 }
 
 // A run gives the routine exactly its recipe's input, and returns what the routine reported.

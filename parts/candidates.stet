@@ -3,6 +3,7 @@
 // and favors short fragments.
 
 import random
+import ./costs { Limit }
 import ./numerals
 import ./recipes { Recipe }
 
@@ -36,6 +37,7 @@ pub type Candidates<Token: Owned + Copy + Key> {
   samples: List<List<Token>>,
   alphabet: List<Token>,
   digits: List<Token>,
+  width: Limit?,
   families: List<Family>,
   pub readonly remaining: Int,
   turn: Size,
@@ -47,6 +49,7 @@ pub fn Candidates.new(
   samples: [List<Token>],
   max_fragment: Size,
   digits: [Token] = [],
+  width: Limit? = none,
 ) -> Candidates<Token> {
   require digits.size != 1 and numerals.first_repeated(digits) is none
 
@@ -82,7 +85,15 @@ pub fn Candidates.new(
   for edit family in families { family.rounds_to_wait = rng.below(family.rarity()) }
 
   remaining = families.sum(family => family.size)
-  Candidates { samples: copy samples, alphabet, digits: copy digits, families, remaining, turn: 0 }
+  Candidates {
+    samples: copy samples,
+    alphabet,
+    digits: copy digits,
+    width,
+    families,
+    remaining,
+    turn: 0,
+  }
 }
 
 // Returns the next recipe as it was cut, which may make the same inputs as an earlier one.
@@ -109,7 +120,8 @@ pub fn Candidates.next(edit self) -> Recipe<Token>? {
     sample = @samples[family.sample]
     if not family.is_numbered { return cut(sample, @alphabet, family, index) }
     numberings = count_numberings(family.opener_length, family.closer_length)
-    return numbered(cut(sample, @alphabet, family, index / numberings), @digits, index % numberings)
+    plain = cut(sample, @alphabet, family, index / numberings)
+    return numbered(plain, @digits, @width, index % numberings)
   }
 }
 
@@ -136,6 +148,7 @@ fn count_numberings(opener_length: Size, closer_length: Size) -> Int {
 fn numbered<Token: Owned + Copy + Key>(
   take plain: Recipe<Token>,
   digits: [Token],
+  width: Limit?,
   way: Int,
 ) -> Recipe<Token> {
   opener_places = plain.opener.size + 1
@@ -144,6 +157,7 @@ fn numbered<Token: Owned + Copy + Key>(
     opener_number_at: Size(way % opener_places),
     closer_number_at: Size.of(way / opener_places - 1),
     digits: copy digits,
+    width,
   }
 }
 

@@ -1,3 +1,4 @@
+import ./costs { Limit }
 import ./cuts { all_cuts, all_numbered_cuts }
 
 fn first_candidates(
@@ -5,8 +6,9 @@ fn first_candidates(
   max_fragment: Size,
   count: Size,
   digits: [u8] = [],
+  width: Limit? = none,
 ) -> Set<Recipe<u8>> {
-  var candidates = Candidates.new(samples, max_fragment, digits), recipes = Set<Recipe<u8>>()
+  var candidates = Candidates.new(samples, max_fragment, digits, width), recipes = Set<Recipe<u8>>()
   for _ in 0..count { recipes.add(candidates.next() else break) }
   recipes
 }
@@ -25,6 +27,11 @@ test "with digits, each is listed with a number in every place, and nothing else
   cuts = all_numbered_cuts(samples, max_fragment, "01")
   expect first_candidates(samples, max_fragment, 100_000, "01") == Set.of(cuts)
   expect Candidates.new(samples, max_fragment, "01").remaining == cuts.size
+}
+
+test "with a width, each of those has it, and its filling doesn't count in the fragment" {
+  cuts = all_numbered_cuts<u8>(["(x,y)"], 3, "01").map(cut => Recipe { ..cut, width: 5 })
+  expect first_candidates(["(x,y)"], 3, 100_000, "01", 5) == Set.of(cuts)
 }
 
 test "a long sample doesn't starve a later one" {

@@ -36,7 +36,7 @@ pub data Report<Token: Owned + Copy + Key> {
   capped: List<CappedRecipe<Token>>,
   trials: Int,
   candidates_left: Int,     // The cuts of the samples that there was no room to try.
-  recipes_left_small: Int,  // Those that had small runs, but weren't followed up to the end.
+  recipes_left_small: Int,  // Those that had runs, but reached neither the cap nor `max_length`.
   ran_out_of_trials: Bool,  // If so, follow-ups may have been cut short, and findings lost.
 }
 
@@ -45,6 +45,7 @@ pub type SampleError =
   | too_long(index: Int, needed_length: Int)
   | one_digit
   | repeated_digit(index: Int)
+  | width_without_digits
 
 SampleError is Shown {
   fn text(self) -> Text {
@@ -54,6 +55,7 @@ SampleError is Shown {
         "sample {index} needs a max_length of {needed} to have room to grow"
       :one_digit => "it takes at least two digits to write different numbers"
       :repeated_digit(index) => "digit {index} is the same as an earlier one"
+      :width_without_digits => "a width was given, but no digits to write numbers with"
     }
   }
 }
@@ -137,24 +139,27 @@ pub fn search<Token: Owned + Copy + Key, E>(
   measure: fn([Token], Cap) -> Cost fails E,
   options: Options,
   digits: [Token] = [],
+  width: Limit? = none,
 ) -> Report<Token> fails SampleError | E {
-  check_samples(samples, options.max_length)
+  if width is not none and digits.is_empty() { fail SampleError.width_without_digits }
+  check_samples(samples, options.max_length, width else 0)
   check_digits(digits)
   var search = Search<Token>.new(options)
   var candidates = Candidates.new(samples, options.max_fragment)
   search.explore(edit candidates, measure)
   if digits.is_empty() { return search.report(candidates.remaining) }
 
-  var numbered = Candidates.new(samples, options.max_fragment, digits)
+  var numbered = Candidates.new(samples, options.max_fragment, digits, width)
   search.explore(edit numbered, measure)
   search.report(candidates.remaining + numbered.remaining)
 }
 
 // Either mistake would otherwise give an empty report, which looks like good news.
-fn check_samples<Token: Owned + Copy + Key>(samples: [List<Token>], max_length: Size) {
+fn check_samples<Token: Owned + Copy + Key>(samples: [List<Token>], max_length: Size, width: Size) {
   if samples.all(sample => sample.is_empty()) { fail SampleError.no_tokens }
   for index, sample in samples {
-    needed_length = screening_stretch * (sample.size + 1)  // A changed ending may add a token.
+    // A changed ending may add a token, and a repeat may have two numbers.
+    needed_length = screening_stretch * (sample.size + 1 + 2 * width)
     if needed_length > max_length { fail SampleError.too_long(index, needed_length) }
   }
 }
@@ -223,7 +228,9 @@ fn Search.report(self, candidates_left: Int) -> Report<Token> {
     capped: findings.unblamed(@all_series, ranked),
     trials: @options.max_trials - @budget.trials_left,
     candidates_left,
-    recipes_left_small: @all_series.count(each => not each.is_complete()),
+    recipes_left_small: @all_series.count(
+      each => not each.is_complete() or each.ran_out_of_numbers()
+    ),
     ran_out_of_trials: @budget.trials_left == 0,
   }
 }

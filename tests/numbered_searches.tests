@@ -4,9 +4,11 @@ import costly { Cap, Cost, Options, Recipe, Report, SampleError }
 import /routines
 import ./json_parser
 
-const decimal = "0123456789"
+pub const decimal = "0123456789"
 
-fn is_clean(report: Report<u8>) -> Bool { report.findings.is_empty() and report.capped.is_empty() }
+pub fn is_clean(report: Report<u8>) -> Bool {
+  report.findings.is_empty() and report.capped.is_empty()
+}
 
 fn repeats(recipe: Recipe<u8>, token: u8) -> Bool { (recipe.opener + recipe.closer).has(token) }
 
@@ -72,20 +74,16 @@ fn tag_names(tags: [u8], start: [u8]) -> List<List<u8>>? {
   names
 }
 
-// The number of tags, if they all have different names and are closed in reverse order.
-fn different_tags(input: [u8]) -> Int? {
+// The tags' names, if they're all different and are closed in reverse order.
+pub fn different_tags(input: [u8]) -> List<List<u8>>? {
   turn = try input.find_bytes("</")
   opened = try tag_names(input[..turn], "<")
   closed = try tag_names(input[turn..], "</")
-  if closed == opened.reversed() and Set.of(opened).size == opened.size {
-    opened.size
-  } else {
-    none
-  }
+  if closed == opened.reversed() and Set.of(opened).size == opened.size { opened } else { none }
 }
 
 fn matches_tags(input: [u8], cap: Cap) -> Cost {
-  Cost { work: min(input.size + (different_tags(input) else 0).pow(2), cap.work) }
+  Cost { work: min(input.size + (different_tags(input)?.size else 0).pow(2), cap.work) }
 }
 
 test "a fault that needs each closer to match its opener is found" {
