@@ -51,3 +51,4 @@
 - Shortening a numbered recipe first tries leaving out both numbers, and then the closer's. An opener or a closer that loses all of its own tokens loses its number too. A closer that's left alone becomes the opener, and counts up. The width stays as long as there's a number.
 - In deciding whether a finding accounts for a recipe, or is the same fault again, the number is one more repeated token, unlike any other and wherever it stands. So a numbered recipe never accounts for a plain one.
 - Work isn't blamed in a numbered recipe if the work for each added digit never rises, since digits that cost more than other tokens would account for that. Once five runs have finished, filling isn't counted as a digit here, since a routine may skip it.
+- Nor is work blamed in a recipe with a width and five finished runs if, counted from the first run, the work for each digit other than zero doesn't rise in the last doubling of those digits. Zeros that cost less than other digits would account for that.

@@ -2,6 +2,7 @@
 
 import ./costs { Cap }
 import ./growth { Growth, Metric, Ordinary }
+import ./numerals
 import ./recipes { Recipe }
 import ./series { Measurement, Series }
 
@@ -126,6 +127,7 @@ fn harm_in<Token: Owned + Copy + Key>(
   is_harmful = estimate.steepness() >= metric.harmful_degree and match metric {
     :work => not growth.may_be_lumps(runs, longest_repeat(recipe, runs))
       and not may_be_dear_digits(recipe, runs)
+      and not may_be_cheap_zeros(recipe, runs)
     :depth => not growth.has_stopped_deepening(runs)
   }
 
@@ -147,12 +149,28 @@ fn may_be_dear_digits<Token: Owned + Copy + Key>(
 
   // With a width, those digits take the place of filling, which a routine may skip. It takes five
   // runs to tell that from growth: the first 1, 3 and 5 binary numbers have 1, 4 and 9 digits.
-  can_tell = runs.count(run => not run.is_lower_bound) > series.fewest_steps
-  counted = if can_tell { Recipe { ..recipe, width: none } } else { recipe }
+  counted = if has_five_finished(runs) { Recipe { ..recipe, width: none } } else { recipe }
   growth.never_gets_dearer(runs.map(run => Measurement {
     ..run,
     length: Size(counted.digit_count(run.repeats)),
   }))
+}
+
+// Filled numbers start as zeros, which other digits then replace. If those cost more, linear work
+// looks as if it grew. But its work for each of those digits doesn't rise over a doubling.
+fn may_be_cheap_zeros<Token: Owned + Copy + Key>(
+  recipe: Recipe<Token>,
+  runs: [Measurement],
+) -> Bool {
+  if recipe.width is none or runs[0].repeats == 0 or not has_five_finished(runs) { return false }
+  growth.ends_no_dearer(runs.map(run => Measurement {
+    ..run,
+    length: Size(numerals.nonzero_digits(run.repeats, recipe.digits.size)),
+  }))
+}
+
+fn has_five_finished(runs: [Measurement]) -> Bool {
+  runs.count(run => not run.is_lower_bound) > series.fewest_steps
 }
 
 // The degree that a series seems to be heading for.
@@ -178,7 +196,7 @@ fn says_something_of<Token: Owned + Copy + Key>(
 }
 
 fn has_grown_enough(runs: [Measurement]) -> Bool {
-  runs.size > series.fewest_steps and runs[runs.size - 1].length >= least_stretch * runs[0].length
+  has_five_finished(runs) and runs[runs.size - 1].length >= least_stretch * runs[0].length
 }
 
 internal fn Finding.cost_per_token(self) -> F64 { growth.cost_per_token(@measurements, @metric) }

@@ -431,7 +431,7 @@ test "lumps aren't blamed with a width, however few numbers it has" (
   }
 }
 
-test "dear digits aren't blamed with a width, whether its filling is as dear or is skipped" (
+test "dear digits aren't blamed with a width, even if its filling or all zeros are cheap" (
   base: DigitCount,
   frame: AnyFrameLength,
   width: Width,
@@ -444,6 +444,10 @@ test "dear digits aren't blamed with a width, whether its filling is as dear or 
     expect not is_blamed_for_dear_digits(recipe, max_length, extra)
     expect numbered_finding(recipe, max_length, (length, repeats) => {
       length + extra * List.filled_by(repeats, number => number.to_radix(base, 1).size).sum()
+    }) is none
+
+    expect numbered_finding(recipe, max_length, (length, repeats) => {
+      length + extra * recipe.expand(repeats).count(byte => 0 < byte < base)
     }) is none
   }
 }
@@ -467,8 +471,8 @@ test "work and depth that really grow are blamed with a width that has numbers e
 }
 
 test "steep growth that soon hits the cap isn't taken for digits that replace the filling" {
-  expect numbered_finding(filled(15, 5, 2, false, 10), 4096, (length, _) => 100 * length * length)
-    is not none
+  recipe = each(filled(15, 5, 2, false, 10), filled(0, 1, 6, false, 8), filled(20, 4, 6, false, 4))
+  expect numbered_finding(recipe, 4096, (length, _) => 100 * length * length) is not none
 }
 
 test "work is blamed when the numbers run out, if five runs made the input four times as long" {

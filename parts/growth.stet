@@ -129,6 +129,15 @@ pub fn never_gets_dearer(runs: [Measurement]) -> Bool {
   usable.size >= 3
 }
 
+// Whether the work for each token, counted from the first run, didn't rise in the last doubling
+// that finished, or after it.
+pub fn ends_no_dearer(runs: [Measurement]) -> Bool {
+  usable = up_to_the_cap(runs)
+  halfway = halfway_down(usable, usable.count(run => not run.is_lower_bound) - 1, 1)
+  limit = marginal_cost(usable[0], usable[halfway], :work)
+  usable[halfway + 1..].all(run => marginal_cost(usable[0], run, :work) <= limit)
+}
+
 // The most that a routine has been seen to cost in small runs that were in proportion.
 pub data Ordinary { work: Size = 0, work_per_token: F64 = 0.0, depth: Size = 1 }
 

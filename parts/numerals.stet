@@ -68,6 +68,21 @@ pub fn total_digits(count: Size, base: Size) -> Int {
   total
 }
 
+// How many of those digits aren't zeros.
+pub fn nonzero_digits(count: Size, base: Size) -> Int {
+  require base >= 2
+
+  // In each place, the digits go round in cycles that start with `power` zeros.
+  var total = 0, power = 1
+  while power < count {
+    cycle = power * base
+    total += count - count / cycle * power - min(count % cycle, power)
+    power = cycle
+  }
+
+  total
+}
+
 // How a number is written, for claims to use.
 pub spec fn numeral<Token: Exact>(digits: [Token], number: Int) -> [Token] {
   claim if digits.size >= 2 and number >= 0 { result.size >= 1 }

@@ -92,6 +92,16 @@ test "filling counts in the length, so work that's in proportion to it isn't bla
   expect lengths.max() == 4096
 }
 
+test "nor is a routine whose zeros are cheap, though the first numbers have little else" {
+  set_time_limit(120s)
+  (digits, width) = each((decimal, 6), ("01", 3), ("01", 6))
+  report = costly.search<u8>(["a=1&b=2"], (input, cap) => {
+    Cost { work: min(input.size + 99 * input.count(byte => byte is '1'..='9'), cap.work) }
+  }, digits: digits, width: Limit(width))
+
+  expect is_clean(report)
+}
+
 test "a fault that doesn't need numbers is reported once, with no width" {
   set_time_limit(120s)
   report = costly.search<u8>(["a b"], (input, cap) => {
