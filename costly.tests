@@ -533,6 +533,7 @@ test "the steepest candidate is the first to be run at full length, and flat one
 }
 
 type Word = open | close | name
+type Width = Int where 1 <= it <= 5
 type Sample = List<Word> where it.size <= 6
 
 // A routine whose work is a polynomial in the counts of its words, with some noise, and which may
@@ -551,17 +552,23 @@ fn Behavior.cost(self, input: [Word]) -> Cost {
 
 const word_digits: List<Word> = [:name, :close, :open]
 
-fn part_written_out(part: [Word], number_at: Size?, number: Int) -> List<Word> {
+fn part_written_out(part: [Word], number_at: Size?, number: Int, width: Limit?) -> List<Word> {
   at = number_at else return copy part
-  numeral = number.to_radix(3, 1).bytes.map(figure => word_digits[figure - '0'])
+  numeral = number.to_radix(3, 1)
+    .pad_start(width else 1, '0').bytes
+    .map(figure => word_digits[figure - '0'])
   part[..at] + numeral + part[at..]
 }
 
 fn written_out(recipe: Recipe<Word>, repeats: Int) -> List<Word> {
-  openers =
-    List.filled_by(repeats, n => part_written_out(recipe.opener, recipe.opener_number_at, n))
-  closers =
-    List.filled_by(repeats, n => part_written_out(recipe.closer, recipe.closer_number_at, n))
+  openers = List.filled_by(
+    repeats,
+    n => part_written_out(recipe.opener, recipe.opener_number_at, n, recipe.width),
+  )
+  closers = List.filled_by(
+    repeats,
+    n => part_written_out(recipe.closer, recipe.closer_number_at, n, recipe.width),
+  )
   recipe.prefix + openers.flatten() + recipe.middle + closers.reversed().flatten() + recipe.ending
 }
 
@@ -569,24 +576,22 @@ test "a report matches the calls that were made" (
   sample: Sample,
   behavior: Behavior,
   limits: (u16, u8, u8, u8),
+  drawn_width: Width,
 ) {
+  (digits, width) =
+    each<(List<Word>, Limit?)>(([], none), (word_digits, none), (word_digits, drawn_width))
   options = Options {
     cap: Cap { work: Int(limits.0) + 1, depth: Int(limits.1) + 1 },
-    max_length: Int(limits.2) + 32,
+    max_length: Int(limits.2) + 32 + 8 * (width else 0),
     max_trials: Int(limits.3) * 4 + 1,
   }
 
   var calls = List<List<Word>>()
-  report = search<Word>(
-    [sample, [:open, :close]],
-    (input, cap) => {
-      expect cap == options.cap and input.size <= options.max_length
-      calls.push(copy input)
-      behavior.cost(input)
-    },
-    options,
-    each<List<Word>>([], word_digits),
-  )
+  report = search<Word>([sample, [:open, :close]], (input, cap) => {
+    expect cap == options.cap and input.size <= options.max_length
+    calls.push(copy input)
+    behavior.cost(input)
+  }, options, digits, width)
 
   expect report.trials == calls.size and calls.size <= options.max_trials
   var shown =
@@ -598,6 +603,7 @@ test "a report matches the calls that were made" (
   }
 
   for (recipe, runs, largest) in shown {
+    expect recipe.width == if recipe.is_numbered() { width } else { none }
     for run in runs {
       input = written_out(recipe, run.repeats)
       expect calls.has(input) and recipe.expand(run.repeats) == input and run.length == input.size

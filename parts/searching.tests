@@ -7,6 +7,7 @@ type Word = open | close | name | comma
 type Sample = List<Word> where it.size <= 4
 type Bits = List<Bool> where it.size <= 5
 type Misses = Int where 1 <= it <= 150
+type Width = Int where 1 <= it <= 6
 type Trials = Int where 1 <= it <= 3000
 type FragmentLength = Int where 1 <= it <= 4
 
@@ -36,6 +37,7 @@ data Setup {
   max_fragment: FragmentLength,
   max_trials: Trials,
   max_misses: Misses,
+  width: Width?,  // This is for the searches that have digits.
 }
 
 fn Setup.samples(self) -> List<List<Word>> { [@sample, [:open, :close]] }
@@ -43,7 +45,7 @@ fn Setup.samples(self) -> List<List<Word>> { [@sample, [:open, :close]] }
 fn Setup.options(self) -> Options {
   Options {
     cap: Cap { work: Int(@cap.0) + 1, depth: Int(@cap.1) + 1 },
-    max_length: Int(@spare_length) + 32,
+    max_length: Int(@spare_length) + 32 + 8 * (@width else 0),
     max_fragment: @max_fragment,
     max_trials: @max_trials,
     max_misses: @max_misses,
@@ -66,17 +68,18 @@ data Outcome {
 
 // Returns the real search's report and calls, with the series that the same steps leave behind.
 fn Setup.outcome(self, digits: [Word]) -> Outcome {
+  width: Limit? = if digits.is_empty() { none } else { @width }
   var calls = List<List<Word>>()
   report = search<Word>(@samples(), (input, _) => {
     calls.push(copy input)
     @behavior.cost(input)
-  }, @options(), digits)
+  }, @options(), digits, width)
 
   var opened = Search<Word>.new(@options())
   var candidates = Candidates.new(@samples(), @max_fragment)
   opened.explore(edit candidates, (input, _) => @behavior.cost(input))
   if not digits.is_empty() {
-    var numbered = Candidates.new(@samples(), @max_fragment, digits)
+    var numbered = Candidates.new(@samples(), @max_fragment, digits, width)
     opened.explore(edit numbered, (input, _) => @behavior.cost(input))
   }
 
@@ -127,7 +130,7 @@ fn Setup.was_run_to_the_end(self, series: Series<Word>) -> Bool {
     return capped - reached == 1 or 16 * (capped - reached) <= reached
   }
 
-  series.recipe.expand(reached + 1).size > @options().max_length
+  series.recipe.length(reached + 1) > @options().max_length
 }
 
 test "a report counts the recipes that only had small runs, and the trials" (setup: Setup) {
@@ -187,11 +190,12 @@ test "a report counts the numbered cuts that weren't tried" (setup: Setup) {
   Outcome { report, all_series, .. } = setup.outcome(digits)
   run_counts = Map.of(all_series, series => (series.recipe, series.run_count()))
   cuts = all_numbered_cuts(setup.samples(), setup.max_fragment, digits)
+    .map(cut => Recipe { ..cut, width: setup.width })
   left = report.candidates_left - plain.candidates_left
   expect cuts.count(cut => not run_counts.has(cut)) <= left
 
   // Screening takes them in order, with half of the trials that the plain search left.
-  var candidates = Candidates.new(setup.samples(), setup.max_fragment, digits)
+  var candidates = Candidates.new(setup.samples(), setup.max_fragment, digits, setup.width)
   var screened = Set<Recipe<Word>>(), tried = 0, spent = 0
   while tried < setup.max_trials
       and 2 * spent < setup.max_trials - plain.trials
@@ -202,6 +206,31 @@ test "a report counts the numbered cuts that weren't tried" (setup: Setup) {
   }
 
   expect left == cuts.size - tried
+}
+
+// The sample has no digit, and no opener is without a token of its own, so the numbers can be
+// read from the calls alone.
+test "every number in every call has the width, and no two openers have the same one" (
+  setup: Setup,
+  width: Width,
+) {
+  set_time_limit(120s)
+  _ = search<Word>(
+    [[:open, :close, :open]],
+    (input, _) => {
+      // The last opener's number may touch the first closer's.
+      runs = input.split_where(word => word is :open | :close).filter(run => not run.is_empty())
+      expect runs.all(run => run.size == width or run.size == 2 * width)
+
+      numbers = runs.flat_map(run => run.chunks(width).map(number => copy number))
+      different = numbers[..Set.of(numbers).size]
+      expect numbers == different or numbers == different + different.reversed()
+      setup.behavior.cost(input)
+    },
+    Setup { ..setup, width }.options(),
+    [:name, :comma],
+    width,
+  )
 }
 
 fn blamed(report: Report<Word>) -> List<Recipe<Word>> {
@@ -266,8 +295,12 @@ test "the list goes by the shortest input that hit the cap, and then by first ru
   // The calls bear out that the series are kept in the order of their first runs.
   var places = Map<Recipe<Word>, (Int, Int)>(), time = 0
   for series in all_series {
-    first_repeats =
-      max(List.filled_by(8, n => series.recipe.expand(n + 1)).count(input => input.size <= 8), 1)
+    first_repeats = max(
+      List
+        .filled_by(min(series.recipe.most_repeats() else 8, 8), n => series.recipe.expand(n + 1))
+        .count(input => input.size <= 8),
+      1,
+    )
     time += calls[time..].find(series.recipe.expand(first_repeats)) else panic("it ran too early")
     hits = inputs_of(series).filter(input => setup.hits_cap(input))
     if hits.map(input => input.size).min() is some(length) {

@@ -1,7 +1,7 @@
 // Rules 3, 7 and 8 on whole searches, where the order of the follow-ups can lose a fault that one
 // recipe's runs would show.
 
-import costly { Cap, Cost, Options, Recipe, Report }
+import costly { Cap, Cost, Limit, Options, Recipe, Report }
 import /routines
 
 const sample = "let x = f(y, b) + 12;"
@@ -57,11 +57,12 @@ fn search_for(
   cost_of: fn([u8]) -> Cost,
   digits: [u8] = [],
   options: Options = crowded,
+  width: Limit? = none,
 ) -> Report<u8> {
   costly.search<u8>([copy sample.bytes], (input, cap) => {
     cost = cost_of(input)
     Cost { work: min(cost.work, cap.work), depth: min(cost.depth, cap.depth) }
-  }, options, digits)
+  }, options, digits, width)
 }
 
 fn repeats(recipe: Recipe<u8>, token: u8) -> Bool { (recipe.opener + recipe.closer).has(token) }
@@ -183,6 +184,56 @@ test "a fault that needs different names is found behind any healthy cost" (
   for finding in report.findings {
     for recipe in finding.alike + [finding.recipe] {
       expect recipe.is_numbered() and repeats(recipe, token)
+    }
+  }
+}
+
+type NameLength = Int where 1 <= it <= 8
+
+// README.md says that work which levels off needs numbers enough, so the lookahead is cut to fit.
+test "a routine whose cost is in proportion gets no findings with a width" (
+  healthy: Healthy,
+  choosy: Choosy,
+  base: Base,
+  width: NameLength,
+) {
+  set_time_limit(120s)
+  fitting = Healthy { ..healthy, lookahead: min(healthy.lookahead, base.pow(width) / 8) }
+  expect search_for(
+    input => fitting.cost(input),
+    capitals(base),
+    crowded_with_digits,
+    width,
+  ).findings.is_empty()
+  expect search_for(
+    input => choosy.cost(input),
+    capitals(base),
+    crowded_with_digits,
+    width,
+  ).findings.is_empty()
+}
+
+test "a fault that needs different names is found with a width that has numbers enough" (
+  healthy: Healthy,
+  place: Place,
+  base: Base,
+) {
+  set_time_limit(120s)
+  (fault, token) = (each(Fault.squared, :cubed, :deep), sample[place])
+  width = Limit(4000.to_radix(base, 1).size)
+  report = search_for(
+    input => {
+      fault.add_to(healthy.cost(input), names_after(input, token), crowded.cap)
+    },
+    capitals(base),
+    crowded_with_digits,
+    width,
+  )
+
+  expect report.findings.first()?.metric == fault.metric
+  for finding in report.findings {
+    for recipe in finding.alike + [finding.recipe] {
+      expect recipe.width == width and repeats(recipe, token)
     }
   }
 }
