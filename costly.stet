@@ -65,6 +65,22 @@ pub fn search<Token: Owned + Copy + Key, E>(
   claim if succeeds { can_count }
   claim before series.run<Token>(_, _, _, _) { can_count }
 
+  // Every number has the width that was given, if any, and no run needs more numbers than it has.
+  claim before series.run<Token>(recipe, repeats, _, _) {
+    recipe.keeps_to(width) and recipe.has_numbers_for(repeats)
+  }
+
+  // A width is refused before any run if there are no digits, or too little room for it.
+  spec can_fill = if width is some(size) {
+    not digits.is_empty()
+      and every sample in samples { 4 * (sample.size + 1 + 2 * size) <= options.max_length }
+  } else {
+    true
+  }
+
+  claim if succeeds { can_fill }
+  claim before series.run<Token>(_, _, _, _) { can_fill }
+
   // Once a run has hit the cap, its recipe is never run at that size or a larger one.
   claim before series.run<Token>(recipe, repeats, _, _) {
     every series.run<Token>(other, _, _, _) returned earlier {

@@ -96,8 +96,18 @@ pub fn Candidates.new(
   }
 }
 
+// Whether any numbers in these candidates have this width.
+pub spec fn Candidates.keep_to(self, width: Limit?) -> Bool {
+  @digits.is_empty() or @width == width
+}
+
 // Returns the next recipe as it was cut, which may make the same inputs as an earlier one.
 pub fn Candidates.next(edit self) -> Recipe<Token>? {
+  claim @digits == old @digits and @width == old @width
+  claim if result is some(recipe) and recipe.is_numbered() {
+    recipe.digits == @digits and recipe.width == @width
+  }
+
   if @remaining == 0 { return none }
   loop {
     if @turn == @families.size {

@@ -43,7 +43,12 @@ pub fn add_filled<Token: Owned + Copy + Key>(
   decreases width
   claim input == old input + filled(digits, number, width)
 
-  if number == 0 { return input.grow_by(width, digits[0]) }
+  if number == 0 {
+    proof zero_is_all_filling(digits, width)
+    return input.grow_by(width, digits[0])
+  }
+
+  // allow(deep-input): each level takes a digit off the number, so there are at most 57.
   add_filled(edit input, digits, number / digits.size, width - 1)
   input.push(digits[number % digits.size])
 }
@@ -96,6 +101,7 @@ pub spec fn numeral<Token: Exact>(digits: [Token], number: Int) -> [Token] {
 pub spec fn filled<Token: Exact>(digits: [Token], number: Int, width: Int) -> [Token] {
   decreases width
   claim if digits.size >= 2 and number >= 0 and width >= 0 { result.size == width }
+  claim every token in result { digits.has(token) }
 
   if digits.size < 2 or number < 0 or width <= 0 { return [] }
   filled(digits, number / digits.size, width - 1) + [digits[number % digits.size]]
@@ -109,6 +115,25 @@ pub proof fn numerals_differ<Token: Exact>(digits: [Token], a: Int, b: Int) {
 
   base = digits.size
   if a >= base and a / base < b / base { numerals_differ(digits, a / base, b / base) }
+}
+
+// So are those that a width has room for, when they're filled.
+pub proof fn filled_differ<Token: Exact>(digits: [Token], a: Int, b: Int, width: Int) {
+  require digits.size >= 2 and digits.all_distinct(digit => digit)
+  require 0 <= a < b < digits.size.power(width)
+  decreases width
+  claim filled(digits, a, width) != filled(digits, b, width)
+
+  base = digits.size
+  if a / base < b / base { filled_differ(digits, a / base, b / base, width - 1) }
+}
+
+proof fn zero_is_all_filling<Token: Exact>(digits: [Token], width: Int) {
+  require digits.size >= 2 and width >= 0
+  decreases width
+  claim every token in filled(digits, 0, width) { token == digits[0] }
+
+  if width > 0 { zero_is_all_filling(digits, width - 1) }
 }
 
 // How many powers of the base a number reaches, from this one on.

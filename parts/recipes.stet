@@ -41,7 +41,8 @@ pub fn Recipe.is_numbered(self) -> Bool { @opener_number_at is not none }
 // How many numbers the width has. It's none if there's no width, or more than any input could use.
 pub fn Recipe.most_repeats(self) -> Int? { @digits.size.checked_pow(try @width) }
 
-internal fn Recipe.has_numbers_for(self, repeats: Int) -> Bool {
+// Whether there's an input with this many repeats.
+pub fn Recipe.has_numbers_for(self, repeats: Int) -> Bool {
   most = @most_repeats() else return true
   repeats <= most
 }
@@ -185,6 +186,11 @@ pub spec fn Recipe.repeats_all_of(self, other: Recipe<Token>) -> Bool {
     and every token in other.opener + other.closer { @opener.has(token) or @closer.has(token) }
 }
 
+// Whether any numbers that it has are written with this width, or are unfilled if that's none.
+pub spec fn Recipe.keeps_to(self, width: Limit?) -> Bool {
+  @opener_number_at is none or @width == width
+}
+
 proof fn sizes_of_repeats<Token: Owned + Copy + Key>(recipe: Recipe<Token>, count: Int) {
   require count >= 0
   decreases count
@@ -212,7 +218,22 @@ pub proof fn openers_differ<Token: Owned + Copy + Key>(recipe: Recipe<Token>, a:
   claim written(recipe.opener, recipe.opener_number_at, recipe.numeral(a))
     != written(recipe.opener, recipe.opener_number_at, recipe.numeral(b))
 
-  numerals.numerals_differ(recipe.digits, a, b)
+  if recipe.width is some(width) {
+    numerals.filled_differ(recipe.digits, a, b, width)
+  } else {
+    numerals.numerals_differ(recipe.digits, a, b)
+  }
+}
+
+// With a width, each number is written with exactly that many tokens, which are all digits.
+pub proof fn numbers_have_the_width<Token: Owned + Copy + Key>(
+  recipe: Recipe<Token>,
+  number: Size,
+) {
+  claim if recipe.width is some(width) {
+    recipe.numeral(number).size == width
+      and every token in recipe.numeral(number) { recipe.digits.has(token) }
+  }
 }
 
 // More repeats never make a shorter input.

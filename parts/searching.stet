@@ -63,6 +63,7 @@ SampleError is Shown {
 // A recipe keeps one series for the whole search, so that a run that hit the cap isn't forgotten.
 type Search<Token: Owned + Copy + Key> {
   options: Options,
+  width: ProofOnly<Limit?>,
   budget: Budget,
   all_series: List<Series<Token>> = [],  // In the order of their first runs.
   ids: Map<Recipe<Token>, Size> = Map(),
@@ -71,10 +72,11 @@ type Search<Token: Owned + Copy + Key> {
 }
   claim @budget.cap == @options.cap
   claim every each in @all_series { each.max_length == @options.max_length }
+  claim every each in @all_series { each.recipe.keeps_to(@width) }
   claim every id, each in @all_series { @ids.get(each.recipe) == id }
   claim every recipe, id in @ids { id < @all_series.size and @all_series[id].recipe == recipe }
   claim every finding in @findings { @backs(finding) }
-  claim every method { @options == old @options }
+  claim every method { @options == old @options and @width == old @width }
   claim every method {
     every id, each in old @all_series {
       if each.is_complete() { @all_series.get(id) == each }
@@ -113,14 +115,18 @@ spec fn Search.follows(self, earlier: Search<Token>) -> Bool {
     }
 }
 
-// Whether a run with n repeats keeps to the options, and is smaller than each of its recipe's runs
-// that hit the cap, whether that's on record here or was made since.
+// Whether a run with n repeats keeps to the options and the width, and is smaller than each of its
+// recipe's runs that hit the cap, whether that's on record here or was made since.
 spec fn Search.may_run(self, recipe: Recipe<Token>, n: Int, cap: Cap) -> Bool {
-  recipe.input(n).size <= @options.max_length and cap == @options.cap and every run: Measurement {
-    if run.is_lower_bound and (@has_run(recipe, run) or series.run<Token>(recipe) returned run) {
-      n < run.repeats
+  recipe.input(n).size <= @options.max_length
+    and cap == @options.cap
+    and recipe.keeps_to(@width)
+    and recipe.has_numbers_for(n)
+    and every run: Measurement {
+      if run.is_lower_bound and (@has_run(recipe, run) or series.run<Token>(recipe) returned run) {
+        n < run.repeats
+      }
     }
-  }
 }
 
 // The series that may be followed up for one metric, with the most promising last.
@@ -144,7 +150,7 @@ pub fn search<Token: Owned + Copy + Key, E>(
   if width is not none and digits.is_empty() { fail SampleError.width_without_digits }
   check_samples(samples, options.max_length, width else 0)
   check_digits(digits)
-  var search = Search<Token>.new(options)
+  var search = Search<Token>.new(options, width)
   var candidates = Candidates.new(samples, options.max_fragment)
   search.explore(edit candidates, measure)
   if digits.is_empty() { return search.report(candidates.remaining) }
@@ -172,8 +178,8 @@ fn check_digits<Token: Owned + Copy + Key>(digits: [Token]) {
   if numerals.first_repeated(digits) is some(index) { fail SampleError.repeated_digit(index) }
 }
 
-fn Search.new(options: Options) -> Search<Token> {
-  Search { options, budget: Budget.new(options.cap, options.max_trials) }
+fn Search.new(options: Options, width: Limit?) -> Search<Token> {
+  Search { options, width: proof_only(width), budget: Budget.new(options.cap, options.max_trials) }
 }
 
 // Searches these candidates with the trials that are left, and with misses of their own. The series
@@ -183,6 +189,7 @@ fn Search.explore<Token: Owned + Copy + Key, E>(
   edit candidates: Candidates<Token>,
   measure: fn([Token], Cap) -> Cost fails E,
 ) fails E {
+  proved require candidates.keep_to(@width)
   claim @follows(old self)
   claim before series.run<Token>(recipe, n, cap, _) { (old self).may_run(recipe, n, cap) }
 
@@ -238,6 +245,8 @@ fn Search.report(self, candidates_left: Int) -> Report<Token> {
 // Returns the id of the recipe's series, which it starts if there's none yet. Every series has a
 // run, so this needs a trial to be left.
 fn Search.series_id(edit self, take recipe: Recipe<Token>) -> Size {
+  proved require recipe.keeps_to(@width)
+
   if @ids.get(recipe) is some(id) { return id }
   id = @all_series.size
   @ids[recipe] = id
@@ -262,6 +271,7 @@ fn Search.screen<Token: Owned + Copy + Key, E>(
   edit candidates: Candidates<Token>,
   measure: fn([Token], Cap) -> Cost fails E,
 ) fails E {
+  proved require candidates.keep_to(@width)
   claim @follows(old self)
   claim before series.run<Token>(recipe, n, cap, _) { (old self).may_run(recipe, n, cap) }
 
@@ -289,6 +299,7 @@ fn Search.give_small_runs<Token: Owned + Copy + Key, E>(
   take recipe: Recipe<Token>,
   measure: fn([Token], Cap) -> Cost fails E,
 ) -> Size fails E {
+  proved require recipe.keeps_to(@width)
   claim @follows(old self)
   claim before series.run<Token>(each, n, cap, _) { (old self).may_run(each, n, cap) }
 
@@ -459,6 +470,7 @@ fn Search.shorten<Token: Owned + Copy + Key, E>(
   take found: Finding<Token>,
   measure: fn([Token], Cap) -> Cost fails E,
 ) -> Finding<Token> fails E {
+  proved require found.recipe.keeps_to(@width)
   claim @follows(old self)
   claim before series.run<Token>(recipe, n, cap, _) { (old self).may_run(recipe, n, cap) }
   claim if succeeds and (old self).backs(old found) { @backs(result) }
@@ -466,6 +478,7 @@ fn Search.shorten<Token: Owned + Copy + Key, E>(
   least_cost = found.cost_per_token() / 2.0
   var shortest = take found
   while @first_shorter(shortest, least_cost, measure) is some(shorter) {
+    invariant shortest.recipe.keeps_to(@width)
     invariant if (old self).backs(old found) { @backs(shortest) }
 
     shortest = shorter
@@ -480,6 +493,7 @@ fn Search.first_shorter<Token: Owned + Copy + Key, E>(
   least_cost: F64,
   measure: fn([Token], Cap) -> Cost fails E,
 ) -> Finding<Token>? fails E {
+  proved require finding.recipe.keeps_to(@width)
   claim @follows(old self)
   claim before series.run<Token>(recipe, n, cap, _) { (old self).may_run(recipe, n, cap) }
   claim if succeeds and result is some(shorter) { @backs(shorter) }

@@ -75,7 +75,7 @@ fn Setup.outcome(self, digits: [Word]) -> Outcome {
     @behavior.cost(input)
   }, @options(), digits, width)
 
-  var opened = Search<Word>.new(@options())
+  var opened = Search<Word>.new(@options(), width)
   var candidates = Candidates.new(@samples(), @max_fragment)
   opened.explore(edit candidates, (input, _) => @behavior.cost(input))
   if not digits.is_empty() {

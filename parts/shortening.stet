@@ -59,6 +59,9 @@ pub fn without<Token: Owned + Copy + Key>(
   omission: Omission,
 ) -> Recipe<Token>? {
   claim if result is some(shorter) { shorter.opener.size > 0 }
+  claim if result is some(shorter) and shorter.is_numbered() {
+    recipe.is_numbered() and shorter.width == recipe.width
+  }
 
   prefix = outside(recipe.prefix, omission.prefix)
   opener = outside(recipe.opener, omission.opener)

@@ -8,6 +8,9 @@ import ./recipes { Recipe }
 pub fn tidy<Token: Owned + Copy + Key>(take recipe: Recipe<Token>) -> Recipe<Token>? {
   claim (result is none) == (old recipe.fragment_length() == 0)
   claim if result is some(tidied) { tidied.opener.size > 0 }
+  claim if result is some(tidied) {
+    tidied.opener_number_at == old recipe.opener_number_at and tidied.width == old recipe.width
+  }
 
   // No two numbered repeats are the same, so they can't be merged with what's around them.
   if recipe.is_numbered() {
@@ -32,6 +35,8 @@ pub fn tidy<Token: Owned + Copy + Key>(take recipe: Recipe<Token>) -> Recipe<Tok
 // Returns the recipe that grows in the smallest steps and can make all of this tidy one's inputs,
 // as "ab" repeated does for "abab" repeated. It makes the inputs between those too.
 pub fn finest<Token: Owned + Copy + Key>(recipe: Recipe<Token>) -> Recipe<Token> {
+  claim result.opener_number_at == recipe.opener_number_at and result.width == recipe.width
+
   if recipe.is_numbered() { return recipe }
   common = copies_of_root(recipe.opener).gcd(copies_of_root(recipe.closer))
   tidy(Recipe {
