@@ -1,7 +1,7 @@
 # Notes
 
 ## Open questions
-- A width only has so many numbers, such as 100 for two decimal digits, and the ticket doesn't say what comes after the last. A wider number would break rule 13, and starting again would break rule 10. So a recipe ends there: the search runs it no larger, and `expand` panics if it's asked for more. Is that all right?
+- A width only has so many numbers, such as 100 for two decimal digits, and the ticket doesn't say what comes after the last. A wider number would break rule 13, and starting again would break rule 10. So a recipe ends there: the search runs it no larger, and `expand` panics if it's asked for more. Such a recipe counts in `recipes_left_small`, and can be blamed for work but not for depth, as the other rules below say. Is that all right?
 
 ## Rules that must always hold
 1. A recipe gives me exactly the input that was measured, at each size that's listed, and the numbers are the ones that my function reported.

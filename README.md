@@ -106,26 +106,46 @@ test "many different names are read quickly" {
   expect not measure(input, cap).hits(cap)
 }
 ```
-`opener_number_at` is how many of the opener's tokens come before the number. A closer can have one too, at `closer_number_at`. The openers count up from 0 and the closers count down to 0, so with the digits `"ab"`, tags nest as `<a><b><ba>x</ba></b></a>`. A recipe that you write by hand panics if its digits would be refused, if it has digits or a closer's number but no number in its opener, or if a number's place is past the end of its part or that part is empty.
+`opener_number_at` is how many of the opener's tokens come before the number. A closer can have one too, at `closer_number_at`. The openers count up from 0 and the closers count down to 0, so with the digits `"ab"`, tags nest as `<a><b><ba>x</ba></b></a>`. A recipe that you write by hand panics if its digits would be refused, if it has digits, a width or a closer's number but no number in its opener, or if a number's place is past the end of its part or that part is empty.
 
 The search without digits comes first, call for call, so every recipe that it blames is still blamed. Numbered recipes get the trials that it leaves, and as many misses again. There are about ten to twenty times as many of them, so keep the samples short, or raise `max_trials`. Shortening tries leaving the numbers out, so a fault that doesn't need them is reported without them.
 
 **Numbering still can't find:**
-- Names that have to be chosen, such as keys whose hashes collide, or that have to come in another order, be padded to one width or be long.
+- Names that have to be chosen, such as keys whose hashes collide, or that have to come in another order.
 - A repeat that needs two numbers, such as `x2=x1;`, or names that are used again anywhere but in the matching closer.
 - A fault whose repeat isn't a slice or a pair from a sample, within `max_fragment`. Give a sample with two entries, so that one slice has a whole entry and its separator, as `,"d":7` does.
 - Mild growth in the number of names. Digits count in the length, so work that's quadratic in the names shows as about length^1.5 to length^1.9, and milder growth can fall short of being blamed.
 
+## Names of a fixed length
+**Give the search a `width` as well as digits if your routine only accepts names of one length,** such as currency codes or the tags of a binary file. Every number is then written with exactly that many digits, filled on the left with the zero digit, so decimal digits and a width of 3 give 000, 001, 002 and so on. The filling counts in an input's length, and not against `max_fragment`.
+
+```stet
+report = costly.search(["USD=1;EUR=2;"], measure, digits: "ABCDEFGHIJKLMNOPQRSTUVWXYZ", width: 3)
+```
+If the routine compares each code with those before it, and stops at one of another length, then that report is clean without the width. With it, the first finding is:
+```text
+Recipe { prefix: "USD", opener: "=1;", opener_number_at: 3, digits: "ABCDEFGHIJKLMNOPQRSTUVWXYZ", width: 3 }
+  work grows like length^2.0
+```
+With two repeats its input is `USD=1;AAA=1;AAB`. A number can be all of a name, or join tokens from the sample, so with the sample `<a></a>` a width of 4 makes names of five tokens. A search has one width, so search again for names of another length.
+
+A width is 1 or more. With no digits it's refused with `SampleError.width_without_digits`. `max_length` has to be at least 4 × (the longest sample + 1 + twice the width), or the search fails with `too_long`.
+
+**A width only has so many numbers,** which is the number of digits to the power of the width. A number is never made wider or used again, so the recipe ends there. Its `most_repeats()` says where, and `expand` panics if you ask for more, so a regression test should use a size from the finding's table. Give all the digits that your format allows. If a recipe runs out of numbers short of both the cap and `max_length`:
+- It's counted in `recipes_left_small`, and only more digits or a greater width take it further.
+- Its work is judged on the runs that it had, if there were five and the last was at least four times as long as the first. Growth is missed if there are fewer numbers than that takes, or if it starts after the last.
+- Its depth isn't blamed, since the routine may have a limit beyond the last number.
+
 ## What you supply
 - **Samples** are lists of tokens: bytes, words, or your lexer's own type. An input's length is its number of tokens. A few short samples that use all of your syntax work best. The search keeps thousands of recipes, each about as long as its sample, so one of 1,000 words takes about 600 MB, or 850 MB if most of them are listed in `capped`. With digits it takes about half as much again.
 - **A function** runs your routine on one input and returns its `Cost`. It has to stop at the cap itself, and report the same cost for the same input. The Meter is optional. If you stop short of the cap without one, set `was_stopped`. Growth is only judged by the numbers, so if you refuse a large step, count it in the work. If you pass a closure, name the token's type, as in `search<u8>(…)`.
-- **`Options`** are the optional third argument, and **`digits`** are the fourth.
+- **`Options`** are the optional third argument, **`digits`** are the fourth, and **`width`** is the fifth.
 
 | Option | Default | What it limits |
 |-|-|-|
 | `cap` | work 1,000,000, depth 1,000 | One run, which hits the cap when it reaches either number |
-| `max_length` | 4,096 | The tokens in an input, including its digits. It has to be at least 4 × (the longest sample + 1), or the search fails |
-| `max_fragment` | 8 | The tokens in a slice, or in a pair of slices together, not counting digits |
+| `max_length` | 4,096 | The tokens in an input, including its digits. It has to be at least 4 × (the longest sample + 1 + twice any width), or the search fails |
+| `max_fragment` | 8 | The tokens in a slice, or in a pair of slices together, not counting digits or their filling |
 | `max_trials` | 50,000 | The calls of your function |
 | `max_misses` | 200 | The follow-ups that may turn out harmless, for work and again for depth. Half as many again go to the shortest fragments, however flat they look. Numbered recipes get all of those again |
 
@@ -150,8 +170,9 @@ Runs of limited length can't settle every case, so these rules can be wrong. The
 - It can blame any lump if fewer than five runs finished, or if the cap was hit before the input had grown eightfold. A higher cap or `max_length` clears these.
 - It can miss growth that's uneven or starts late, and hasn't yet made a token four times as dear. So it misses a jump to the cap from work that was already about a quarter of the cap or more. A higher cap shows such a jump, and a higher `max_length` shows the rest.
 
-**Digits that are dear.** Later numbers are longer, so digits make up more and more of an input. A numbered recipe's work isn't blamed if the work for each added digit never rises.
-- It can blame dear digits if there are few repeats, and some digits cost more than others or the work also comes in lumps. A higher `max_length` clears it.
+**Digits that are dear.** Later numbers are longer, so digits make up more and more of an input. A numbered recipe's work isn't blamed if the work for each added digit never rises. With a width, the first numbers are mostly zeros, which may be cheap. So once five runs have finished, filling isn't counted as a digit here, and nor is work blamed if the work for each digit other than zero doesn't rise in the last doubling.
+- It can blame dear digits if there are few repeats, and some digits cost more than others or the work also comes in lumps. A higher `max_length` clears it, unless the numbers have run out.
+- With a width and few repeats, it can miss growth that's no faster than that of those digits.
 
 **One step up to an ordinary cost.** A decoder may reject every run but the last for its length, and a wide tree may gain a level there. So a cost that only steps up in the last doubling isn't blamed if it stays ordinary. That's up to twice the work for each token, or four times the depth, that any recipe showed in small runs that were in proportion.
 - It can blame such a routine if a run hit the cap, which a higher cap clears. It can also blame one that accepts so few sizes that no recipe had two small runs accepted in a row.
@@ -165,16 +186,16 @@ Runs of limited length can't settle every case, so these rules can be wrong. The
 
 **Work that rises and then levels off.** A routine that looks ahead over a limited window is quadratic until the window is full, and linear from there on. Growth is estimated from the largest runs, so it's cleared once those are well past that point.
 - It can be blamed until they are, even if its last runs show a steady cost for each token. With the sample `"a b "`, a routine that looks ahead over at most 256 spaces from each space is blamed at the defaults. A work cap of 100,000,000 and a `max_length` of 16,384 clear it.
-- To be sure, let inputs be eight times as long as it takes to level off. A fragment may spend all of its tokens on one place in the window, so set `max_length` to at least 8 × (window × `max_fragment` + the longest sample + 1). With digits, add to `max_fragment` twice as many as it takes to write the window's size. The work cap has to let those runs finish.
+- To be sure, let inputs be eight times as long as it takes to level off. A fragment may spend all of its tokens on one place in the window, so set `max_length` to at least 8 × (window × `max_fragment` + the longest sample + 1). With digits, add to `max_fragment` twice as many as it takes to write the window's size, or twice the width if there is one. A width also has to have eight times as many numbers as the window's size. The work cap has to let those runs finish.
 
 **Depth that has stopped rising.** Depth isn't blamed if, after the run that first reached the greatest depth, a longer run finished. The two runs have to be far enough apart to gain a level, at the fastest pace that the recipe showed. One repeat is enough if each adds a level.
 - It reports a limit that fewer than two finished runs have reached, since that looks like no limit.
 - It can miss a depth that pauses over the last two runs, and would rise again beyond them.
 
-**For a nesting limit to show,** let inputs be twice as long as it takes to reach it. A fragment may spend all of its tokens on one level, so set `max_length` to at least 2 × (limit × `max_fragment` + the longest sample + 1). For a limit of 512 and samples of up to 100 tokens, that's 8,394. With digits, add to `max_fragment` twice as many as it takes to write the limit, which makes that 14,538 in decimal. If a level takes several repeats, allow four times the length that reaches the limit. The depth cap has to be above the limit, and the work cap has to let those runs finish.
+**For a nesting limit to show,** let inputs be twice as long as it takes to reach it. A fragment may spend all of its tokens on one level, so set `max_length` to at least 2 × (limit × `max_fragment` + the longest sample + 1). For a limit of 512 and samples of up to 100 tokens, that's 8,394. With digits, add to `max_fragment` twice as many as it takes to write the limit, which makes that 14,538 in decimal. With a width, add twice that width instead. If a level takes several repeats, allow four times the length that reaches the limit. The depth cap has to be above the limit, and the work cap has to let those runs finish.
 
 ## What's proved
-These are proved of a whole search, for tokens that are bytes, with or without digits, whatever costs your function reports.
+These are proved of a whole search, for tokens that are bytes, with or without digits and a width, whatever costs your function reports.
 - Your function is only ever called by a *run*, and once by each. A run gives it the input that a recipe expands to, as described above, and keeps the work and the depth that it reports. The run is marked as a lower bound exactly when it hit the cap.
 - A finding lists every run that was made of its recipe, and no other. The same goes for each recipe that it lists as `alike`.
 - A finding's largest size within budget is the largest of those runs that finished. It has none only if none did.
@@ -182,17 +203,18 @@ These are proved of a whole search, for tokens that are bytes, with or without d
 - An entry in `capped` lists its recipe's runs and gives its largest size within budget just as a finding does.
 - Once a run has hit the cap, its recipe is never run at that size or a larger one.
 - No run has an input over `max_length`, or any cap but yours. A search that returns or fails has made at most `max_trials`.
-- With a single digit, or a list that has one twice, a search fails before any run.
+- With a single digit, or a list that has one twice, a search fails before any run. So it does with a width and no digits, or a width that `max_length` has too little room for.
+- Every numbered recipe that's run has the width that you gave, or none if you gave none. No run has more repeats than that width has numbers.
 - A report's `trials` is the number of runs, and `ran_out_of_trials` is true exactly when that's `max_trials`.
 
-It's proved that a recipe expands as described above at any size, with each closer's number the same as its opener's, that its `length` is that input's, and that no two openers of a numbered recipe are the same.
+It's proved that a recipe expands as described above at any size that it has numbers for, with each closer's number the same as its opener's, that its `length` is that input's, that with a width every number has exactly that many digits, and that no two openers of a numbered recipe are the same.
 
 It's also proved that a Meter's `step` and `enter` fail exactly when the cap has been hit, and count their work and depth until then. An `enter` goes a level deeper even if it fails.
 
 The proofs stop there. A run and the search are proved separately, and that the search hands your function to its runs as it is, with nothing wrapped around it, is only tested. They don't say that a search ends, that it doesn't panic, or that it finds anything.
 
 ## What's only tested
-Generated searches, with tokens that aren't bytes and with and without digits, are compared with a log of their calls. That checks the rules above again, and also these:
+Generated searches, with tokens that aren't bytes and with and without digits and a width, are compared with a log of their calls. That checks the rules above again, and also these:
 - The runs of a finding, and of an entry in `capped`, are listed in rising order.
 - `capped` is in the order given above, and has no recipe twice.
 - `candidates_left` and `recipes_left_small` are exact.
@@ -204,9 +226,10 @@ These are tested on examples and on generated cases:
 - Work that's quadratic, cubic or like length^1.5, a jump to the cap, and depth with no limit are found, even behind a doubling buffer, a nesting limit and work that levels off. Those three aren't blamed, within the bounds given above. The generated faults depend on one token, and those that need a phrase, a pair or an ending only have examples.
 - Growth is found behind a fixed cost, and exponential work however soon it meets the cap. A routine that only accepts some sizes isn't blamed, and nor is a wide tree. These too hold within the bounds given above.
 - With digits, work that's quadratic or worse in the number of different names is found, and so is depth with no limit. Lumps, limits, work that levels off and dear digits aren't blamed, within the bounds given above.
+- The same faults are found with a width that has numbers enough. However few it has, lumps, limits and dear digits aren't blamed, even if the filling or all zeros are cheap, within the bounds given above.
 - Growth is judged by length and not by repeats, so that a longer fragment gains nothing.
 - Tidying a recipe keeps its inputs.
 
-That every slice, pair and ending is a candidate, with a number in each place, that good digits are accepted, which error bad ones get, the estimates of growth, the ranking, shortening, the time that a long sample takes and what `describe` and `describe_capped` write are tested on examples.
+That every slice, pair and ending is a candidate, with a number in each place, that good digits and widths are accepted, which error bad ones get, the estimates of growth, the ranking, shortening, the time that a long sample takes and what `describe` and `describe_capped` write are tested on examples.
 
-These are checked at run time, and panic: a Meter that's left more often than it was entered, a recipe whose digits or places aren't valid, and any index or arithmetic that the compiler couldn't prove safe.
+These are checked at run time, and panic: a Meter that's left more often than it was entered, a recipe whose digits, width or places aren't valid, a recipe that's expanded past its last number, and any index or arithmetic that the compiler couldn't prove safe.

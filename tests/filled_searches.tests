@@ -41,6 +41,22 @@ test "a fault that needs names of one length is found with that width" {
   worst = report.findings[0]
   expect worst.metric == :work and worst.recipe.is_numbered() and worst.recipe.width == 3
   expect worst.growth is :about(degree) and 1.7 <= degree <= 2.1
+
+  // README.md shows this.
+  expect costly.describe(worst, costly.quote).lines()[..2] == [
+    `Recipe { prefix: "USD", opener: "=1;", opener_number_at: 3, digits: "ABCDEFGHIJKLMNOPQRSTUVWXYZ", width: 3 }`,
+    "  work grows like length^2.0",
+  ]
+
+  pasted = Recipe<u8> {
+    prefix: "USD",
+    opener: "=1;",
+    opener_number_at: 3,
+    digits: "ABCDEFGHIJKLMNOPQRSTUVWXYZ",
+    width: 3,
+  }
+
+  expect pasted == worst.recipe and pasted.expand(2) == "USD=1;AAA=1;AAB"
 }
 
 test "it's found even if the numbers run out before the longest input" {
