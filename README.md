@@ -202,16 +202,22 @@ These are proved of a whole search, for tokens that are bytes, with or without d
 - If any run hit the cap, its recipe is listed in `capped`, or a finding accounts for it. A recipe is only listed if it hit the cap and no finding accounts for it.
 - An entry in `capped` lists its recipe's runs and gives its largest size within budget just as a finding does.
 - Once a run has hit the cap, its recipe is never run at that size or a larger one.
-- No run has an input over `max_length`, or any cap but yours. A search that returns or fails has made at most `max_trials`.
-- With a single digit, or a list that has one twice, a search fails before any run. So it does with a width and no digits, or a width that `max_length` has too little room for.
-- Every numbered recipe that's run has the width that you gave, or none if you gave none. No run has more repeats than that width has numbers.
+- Every run has your cap, and an input that's within `max_length`. A search makes at most `max_trials` runs, even if it fails.
+- A search fails before any run if it's given a single digit, the same digit twice, a width with no digits, or a width that `max_length` has too little room for.
+- Every numbered recipe that's run has the width that you gave, or none if you gave none, and is never run past its last number. That it uses the digits that you gave is only tested.
 - A report's `trials` is the number of runs, and `ran_out_of_trials` is true exactly when that's `max_trials`.
 
-It's proved that a recipe expands as described above at any size that it has numbers for, with each closer's number the same as its opener's, that its `length` is that input's, that with a width every number has exactly that many digits, and that no two openers of a numbered recipe are the same.
+These are proved of a recipe, at any size up to its `most_repeats()`. That this limit lets it use all of a width's numbers is only tested.
+- It expands as described above, and its `length` is that input's.
+- If it's numbered, no two openers are the same, and each numbered closer has its opener's number.
+- With a width, every number has exactly that many digits.
 
-It's also proved that a Meter's `step` and `enter` fail exactly when the cap has been hit, and count their work and depth until then. An `enter` goes a level deeper even if it fails.
+These are proved of a Meter:
+- A `step` or an `enter` fails exactly when the meter's `cost` shows that the cap has been hit. That the cost never shows this too soon is only tested.
+- A `step` that succeeds adds its work, and an `enter` that succeeds counts its depth. That nothing else changes those counts is only tested.
+- An `enter` goes a level deeper even if it fails.
 
-The proofs stop there. A run and the search are proved separately, and that the search hands your function to its runs as it is, with nothing wrapped around it, is only tested. They don't say that a search ends, that it doesn't panic, or that it finds anything.
+The proofs stop there. **They don't say that a search finds a fault, or that what it blames is one.** Nor do they say that it ends, or that it doesn't panic. A run and the search are proved separately, so it's only tested that the search passes your function to its runs unchanged.
 
 ## What's only tested
 Generated searches, with tokens that aren't bytes and with and without digits and a width, are compared with a log of their calls. That checks the rules above again, and also these:
