@@ -1,7 +1,7 @@
 # Notes
 
 ## Open questions
-- A width only has so many numbers, such as 100 for two decimal digits, and the ticket doesn't say what comes after the last. A wider number would break rule 13, and starting again would break rule 10. So a recipe ends there: the search runs it no larger, and `expand` panics if it's asked for more. Such a recipe counts in `recipes_left_small`, and can be blamed for work but not for depth, as the other rules below say. Is that all right?
+None.
 
 ## Rules that must always hold
 1. A recipe gives me exactly the input that was measured, at each size that's listed, and the numbers are the ones that my function reported.
@@ -16,7 +16,7 @@
 10. In one input no two openers have the same number, at any size, and each numbered closer has its opener's.
 11. Giving digits loses nothing: the search without them comes first, call for call, and every recipe that it blames is still blamed.
 12. A numbered recipe keeps every one of these rules, as a plain one does. Its digits count in its input's length, and so does their filling.
-13. Given a width, every number in every input has exactly that many digits.
+13. Given a width, every number in every input has exactly that many digits. So a recipe ends at its width's last number, and expanding it further panics.
 14. Without a width, no number is filled, and no recipe has a width or shows one in its text.
 
 ## Other rules
