@@ -1,0 +1,59 @@
+// Searches of routines that refuse some inputs, and do little work on those.
+
+import costly { Cost, Options, Recipe, Report }
+import ./numbered_searches { is_clean }
+
+fn count_of(input: [u8], token: u8) -> Int { input.count(byte => byte == token) }
+
+fn repeats(recipe: Recipe<u8>, token: u8) -> Bool { (recipe.opener + recipe.closer).has(token) }
+
+// The routine refuses input over the limit, and otherwise does extra work for its spaces.
+fn search_limited(limit: Int, extra: fn(Int) -> Int) -> Report<u8> {
+  costly.search<u8>(["a b"], (input, cap) => {
+    if input.size > limit { return Cost { work: 1 } }
+    Cost { work: min(input.size + extra(count_of(input, ' ')), cap.work) }
+  })
+}
+
+test "a limit on size doesn't hide quadratic work" {
+  (limit, divisor) = each((2000, 2), (4000, 10))
+  report = search_limited(limit, k => k * k / divisor)
+  expect not report.findings.is_empty()
+  worst = report.findings[0]
+  expect worst.metric == :work and repeats(worst.recipe, ' ')
+  expect worst.growth is :about(degree) and 1.7 <= degree <= 2.3
+}
+
+test "its finding lists the refused runs, and the largest of them is within budget" {
+  report = search_limited(2000, k => k * k / 2)
+  expect report.findings.map(found => found.recipe) == [Recipe<u8> { opener: " " }]
+  found = report.findings[0]
+  expect found.measurements.last_items(3).map(run => (run.length, run.work))
+    == [(1024, 525_312), (2048, 1), (4096, 1)]
+  expect found.largest_within_budget == found.measurements.last()
+}
+
+test "linear work isn't blamed behind a limit on size" {
+  expect is_clean(search_limited(2000, k => 3 * k))
+}
+
+// The routine does extra work for its b's, but only on whole blocks.
+fn search_blocks(max_length: Int, extra: fn(Int) -> Int) -> Report<u8> {
+  costly.search<u8>(
+    ["aaaaaaaabbbbbbbb"],
+    (input, cap) => {
+      decoding = if input.size % 16 == 0 { extra(count_of(input, 'b')) } else { 0 }
+      Cost { work: min(input.size + decoding, cap.work) }
+    },
+    Options { max_length },
+  )
+}
+
+test "reading whole blocks doesn't hide quadratic work" {
+  report = search_blocks(each(1000, 2000, 3000, 4096, 5000), k => k * k / 50)
+  expect report.findings.any(found => found.metric == :work and repeats(found.recipe, 'b'))
+}
+
+test "linear work on whole blocks isn't blamed" {
+  expect is_clean(search_blocks(each(1000, 3000, 5000), k => 3 * k))
+}
