@@ -115,6 +115,47 @@ test "work that really grows is blamed" (frame: FrameLength, fragment: FragmentL
   }
 }
 
+// The work of refusing an input, either at once or after reading it.
+fn refusal(length: Int, reads_it_first: Bool) -> Int {
+  if reads_it_first { length } else { 1 }
+}
+
+type Accepted = Int where 400 <= it <= 4096
+
+test "quadratic work that shorter runs show is blamed, whichever longer ones are refused" (
+  always_accepted: Accepted,
+  refused_lengths: u64,  // This has a bit for each remainder.
+  reads_it_first: Bool,
+  frame: FrameLength,
+  fragment: FragmentLength,
+  max_length: InputLimit,
+) {
+  for refused in [refused_lengths, ~u64(0)] {
+    found = finding_for(shaped(frame, fragment), :work, max_length, Cap {}, length => {
+      is_refused = length > always_accepted and (refused >> (length % 61)) & 1 == 1
+      Cost { work: if is_refused { refusal(length, reads_it_first) } else { length * length / 4 } }
+    })
+
+    expect found is not none
+  }
+}
+
+test "lumps aren't blamed behind a limit on size, however few runs it accepts" (
+  room: Room,
+  reads_it_first: Bool,
+  frame: FrameLength,
+  fragment: FragmentLength,
+) {
+  for limit in [30, 60, 120, 250, 500, 1000, 2000, 4000] {
+    found = finding_for(shaped(frame, fragment), :work, 4096, Cap {}, length => {
+      if length > limit { return Cost { work: refusal(length, reads_it_first) } }
+      Cost { work: length + routines.copying(length, room % limit + 1) }
+    })
+
+    expect found is none
+  }
+}
+
 type Percent = Int where 0 <= it <= 300
 
 test "work that grows is blamed behind a fixed cost of up to three times as much" (

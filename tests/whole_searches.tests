@@ -134,6 +134,62 @@ test "a fault is found behind any healthy cost, and nothing else is blamed" (
   }
 }
 
+type SizeLimit = Int where 200 <= it <= 5000
+type Doublings = Int where 0 <= it <= 4
+
+// The inputs that a routine accepts, and what it spends on the others.
+data Refusal { limit: SizeLimit, block: Int, reads_all_first: Bool }
+
+fn Refusal.or_else(self, input: [u8], cost: Cost) -> Cost {
+  if input.size <= @limit and input.size % @block == 0 { return cost }
+  Cost { work: if @reads_all_first { input.size } else { 1 } }
+}
+
+// Only accepted runs can show a fault. Lengths double, so they come to a multiple of each of these
+// blocks, and the limit leaves room for three more runs from there.
+test "work that grows is found whatever sizes are refused, and nothing else is blamed" (
+  limit: SizeLimit,
+  doublings: Doublings,
+  reads_all_first: Bool,
+  place: Place,
+) {
+  set_time_limit(120s)
+  block = 1 << doublings
+  refusal = Refusal { limit: max(limit, 200 * block), block, reads_all_first }
+  (fault, token) = (each(Fault.squared, :cubed), sample[place])
+  report = search_for(input => {
+    count = input.count(byte => byte == token)
+    refusal.or_else(input, fault.add_to(Cost { work: input.size }, count, crowded.cap))
+  })
+
+  expect report.findings.first()?.metric == :work
+  for finding in report.findings {
+    expect (finding.alike + [finding.recipe]).all(recipe => repeats(recipe, token))
+  }
+}
+
+test "a recipe doesn't lose its turn because its fifth run was refused" {
+  refusal = Refusal { limit: 200, block: 3, reads_all_first: false }
+  report = search_for(input => {
+    refusal.or_else(input, Cost { work: input.size + input.count(byte => byte == '2').pow(2) })
+  })
+
+  expect report.findings.any(found => found.metric == :work and repeats(found.recipe, '2'))
+}
+
+// README.md says that work which levels off needs room to do so, within the limit.
+test "a routine whose cost is in proportion gets no findings behind a limit on size" (
+  healthy: Healthy,
+  limit: SizeLimit,
+  reads_all_first: Bool,
+) {
+  set_time_limit(120s)
+  room = (limit / 16 - sample.size - 1) / crowded.max_fragment
+  fitting = Healthy { ..healthy, lookahead: healthy.lookahead.clamp(0, max(room, 0)) }
+  refusal = Refusal { limit, block: 1, reads_all_first }
+  expect search_for(input => refusal.or_else(input, fitting.cost(input))).findings.is_empty()
+}
+
 type Base = Int where 2 <= it <= 26
 
 // The sample has no capitals.
