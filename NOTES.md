@@ -18,6 +18,7 @@ None.
 12. A numbered recipe keeps every one of these rules, as a plain one does. Its digits count in its input's length, and so does their filling.
 13. Given a width, every number in every input has exactly that many digits. So a recipe ends at its width's last number, and expanding it further panics.
 14. Without a width, no number is filled, and no recipe has a width or shows one in its text.
+15. Quadratic work that the search's own runs show isn't cleared just because my routine refuses a longer input. This holds within the limits that README.md gives.
 
 ## Other rules
 - Depth that keeps rising is harmful even when it only keeps step with the input, since that's what overflows a stack.
@@ -35,6 +36,7 @@ None.
 - Rule 2 is about one recipe. Another recipe with the same fragment has its own runs, which start small.
 - A recipe that hits the cap while its work is linear and its depth is bounded isn't a finding. It's listed in `capped`.
 - A recipe that hits the cap with a single repeat is a finding, with unknown growth and no size within budget.
+- A recipe's work for each token, which ranks and shortens it, comes from its largest run that wasn't refused. Nor does a refusal cost it its turn, if the accepted runs are enough to judge by.
 - A recipe whose work and depth are both harmful is reported once, for its work.
 - A recipe is only a finding if it was followed up to the cap, to `max_length` or to the last number that its width has. One that's listed in `capped` needn't have been, and then it also counts in `recipes_left_small`.
 - A recipe that runs out of numbers, short of the cap and of `max_length`, is only blamed for work, and only if it had five runs and the last was at least four times as long as the first. Its depth isn't blamed, since it can go no deeper and the routine may have a limit beyond it.

@@ -178,6 +178,11 @@ Runs of limited length can't settle every case, so these rules can be wrong. The
 - It can blame such a routine if a run hit the cap, which a higher cap clears. It can also blame one that accepts so few sizes that no recipe had two small runs accepted in a row.
 - It can miss growth that only starts in the last doubling, and is still that cheap. A higher `max_length` shows it.
 
+**Inputs that are refused.** A run that finishes with less work than a shorter one is taken to have been refused. If a recipe's longest finished run was, its work is also judged on the accepted runs alone. Those have to rise steadily over five runs. Or else there have to be three, with the last over four times as dear for each token as the first, and the one before it already dearer than is ordinary. The finding still lists the refused runs, so its largest size within budget may be one of them. **Keep `max_length` within your routine's limit on size,** if it has one.
+- It misses depth behind a limit on size, since that can't be told from a nesting limit that's checked first.
+- It can miss work if the accepted runs are too few for that, or if refusing the longest input costs as much as any of them did. Lengths double, so the last to be accepted may be only half of the limit.
+- It can blame work that's steep up to the last accepted run and would level off later, so the room that's asked for below has to fit in half of the limit. It also takes a switch to a cheaper method for a refusal, if a short input costs more than the longest.
+
 **A fixed cost.** What a routine spends on any input, such as setting up a table, is left out of its growth once a run has hit the cap or cost a quarter more than the first. The same goes for the depth that it starts at.
 - It can miss growth that hasn't yet added that quarter. A higher `max_length` shows it.
 
@@ -231,6 +236,7 @@ Generated searches, with tokens that aren't bytes and with and without digits an
 These are tested on examples and on generated cases:
 - Work that's quadratic, cubic or like length^1.5, a jump to the cap, and depth with no limit are found, even behind a doubling buffer, a nesting limit and work that levels off. Those three aren't blamed, within the bounds given above. The generated faults depend on one token, and those that need a phrase, a pair or an ending only have examples.
 - Growth is found behind a fixed cost, and exponential work however soon it meets the cap. A routine that only accepts some sizes isn't blamed, and nor is a wide tree. These too hold within the bounds given above.
+- Quadratic work is found though longer inputs are refused, for their size or for not being whole blocks. Lumps, limits and work that levels off aren't blamed behind a limit on size, within the bounds given above.
 - With digits, work that's quadratic or worse in the number of different names is found, and so is depth with no limit. Lumps, limits, work that levels off and dear digits aren't blamed, within the bounds given above.
 - The same faults are found with a width that has numbers enough. However few it has, lumps, limits and dear digits aren't blamed, even if the filling or all zeros are cheap, within the bounds given above.
 - Growth is judged by length and not by repeats, so that a longer fragment gains nothing.

@@ -98,6 +98,16 @@ fn harmful_growth<Token: Owned + Copy + Key>(
   ordinary: Ordinary,
 ) -> Growth? {
   if not says_something_of(series, metric, cap) { return none }
+  if harm_in_all_runs(series, metric, cap, ordinary) is some(harm) { return harm }
+  harm_in(series.recipe, try before_refusal(series, metric, ordinary), metric)
+}
+
+fn harm_in_all_runs<Token: Owned + Copy + Key>(
+  series: Series<Token>,
+  metric: Metric,
+  cap: Cap,
+  ordinary: Ordinary,
+) -> Growth? {
   runs = series.measurements()
 
   // A cost that hit the cap may have been far from ordinary.
@@ -116,6 +126,20 @@ fn harmful_growth<Token: Owned + Copy + Key>(
   length = Size(series.recipe.frame_length())
   start = Measurement { repeats: 0, length, work: 0, depth: 0, is_lower_bound: false }
   harm_in(series.recipe, [start].list() + runs, metric)
+}
+
+// Growth is judged at the largest runs, so refusing those would hide what the others show. This
+// returns the accepted runs, if the longest was refused and they're enough to judge by. It never
+// does for depth, where a limit on size looks like a nesting limit that's checked first.
+fn before_refusal<Token: Owned + Copy + Key>(
+  series: Series<Token>,
+  metric: Metric,
+  ordinary: Ordinary,
+) -> List<Measurement>? {
+  if metric == :depth { return none }
+  runs = growth.accepted(series.finished)
+  if runs.last() == series.finished.last() { return none }
+  if ordinary.is_outgrown_by(runs, longest_repeat(series.recipe, runs)) { runs } else { none }
 }
 
 fn harm_in<Token: Owned + Copy + Key>(
@@ -174,12 +198,16 @@ fn has_five_finished(runs: [Measurement]) -> Bool {
 }
 
 // The degree that a series seems to be heading for.
-pub fn promise<Token: Owned + Copy + Key>(series: Series<Token>, metric: Metric, cap: Cap) -> F64 {
-  if says_something_of(series, metric, cap) {
-    growth.promise(series.measurements(), metric)
-  } else {
-    0.0
-  }
+pub fn promise<Token: Owned + Copy + Key>(
+  series: Series<Token>,
+  metric: Metric,
+  cap: Cap,
+  ordinary: Ordinary,
+) -> F64 {
+  if not says_something_of(series, metric, cap) { return 0.0 }
+  overall = growth.promise(series.measurements(), metric)
+  runs = before_refusal(series, metric, ordinary) else return overall
+  max(overall, growth.promise(runs, metric))
 }
 
 // Until some run has finished, all that's known is which limit stopped the runs. A recipe that ran

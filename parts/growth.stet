@@ -138,6 +138,17 @@ pub fn ends_no_dearer(runs: [Measurement]) -> Bool {
   usable[halfway + 1..].all(run => marginal_cost(usable[0], run, :work) <= limit)
 }
 
+// Leaves out the runs that finished with less work than a shorter one. The routine is taken to have
+// refused those.
+pub fn accepted(runs: [Measurement]) -> List<Measurement> {
+  var kept = List<Measurement>()
+  for run in runs {
+    if run.is_lower_bound or run.work >= (kept.last()?.work else 0) { kept.push(run) }
+  }
+
+  kept
+}
+
 // The most that a routine has been seen to cost in small runs that were in proportion.
 pub data Ordinary { work: Size = 0, work_per_token: F64 = 0.0, depth: Size = 1 }
 
@@ -168,11 +179,24 @@ pub fn Ordinary.accounts_for(
       first_half = usable[..halfway_down(usable, usable.size - 1, 1) + 1]
       not rises_steadily(usable, longest_repeat)
         and degree(first_half, :work) < metric.harmful_degree
-        and F64(last.work - @work) <= ordinary_work_margin * @work_per_token * F64(last.length)
+        and @covers_work_of(last)
     }
     :depth =>
       marginal_degree(usable, :depth) is none and last.depth <= ordinary_depth_margin * @depth
   }
+}
+
+fn Ordinary.covers_work_of(self, run: Measurement) -> Bool {
+  F64(run.work - @work) <= ordinary_work_margin * @work_per_token * F64(run.length)
+}
+
+// Whether the runs before a refusal show more than lumps, or than one run that was accepted. There
+// may be few of them. If so, they have to rise far, and be out of the ordinary before the last.
+pub fn Ordinary.is_outgrown_by(self, runs: [Measurement], longest_repeat: Int) -> Bool {
+  if runs.size > series.fewest_steps and rises_steadily(runs, longest_repeat) { return true }
+  runs.size >= 3
+    and cost_per_token(runs, :work) > most_from_lumps * cost_per_token(runs[..1], :work)
+    and not @covers_work_of(runs[runs.size - 2])
 }
 
 // Whether a longer run finished after the greatest depth was first reached. A run that hit the cap
@@ -205,7 +229,9 @@ pub fn promise(runs: [Measurement], metric: Metric) -> F64 {
 
 // The cost of a token in the largest run that counts. It compares recipes that are equally steep.
 pub fn cost_per_token(runs: [Measurement], metric: Metric) -> F64 {
-  run = up_to_the_cap(runs).last() else panic("a series is only judged after its first run")
+  usable = up_to_the_cap(runs)
+  counted = if metric == :work { accepted(usable) } else { copy usable }
+  run = counted.last() else panic("a series is only judged after its first run")
   F64(metric.of(run)) / F64(run.length)
 }
 

@@ -399,7 +399,7 @@ fn Search.queue(self, first_id: Size, metric: Metric) -> Queue {
 
 fn Search.rank(self, series: Series<Token>, metric: Metric) -> Rank {
   (
-    findings.promise(series, metric, @options.cap),
+    findings.promise(series, metric, @options.cap, @ordinary),
     growth.cost_per_token(series.measurements(), metric),
   )
 }
@@ -426,7 +426,8 @@ fn Search.set_lumps_back<Token: Owned + Copy + Key, E>(
 // Whether a series' work looks harmful, on too few runs to tell, and isn't a fault that's known.
 fn Search.may_be_misleading(self, id: Size) -> Bool {
   @all_series[id].run_count() <= series.fewest_steps
-    and findings.promise(@all_series[id], :work, @options.cap) >= Metric.work.harmful_degree
+    and findings.promise(@all_series[id], :work, @options.cap, @ordinary)
+      >= Metric.work.harmful_degree
     and not @is_explained(id, :work)
 }
 
@@ -455,7 +456,7 @@ fn Search.follow_up<Token: Owned + Copy + Key, E>(
 fn Search.is_explained(self, id: Size, metric: Metric) -> Bool {
   series = @all_series[id]
   @findings.any(finding => {
-    degree = findings.promise(series, finding.metric, @options.cap)
+    degree = findings.promise(series, finding.metric, @options.cap, @ordinary)
     is_relevant =
       finding.metric == metric or (finding.metric == :work and degree >= Metric.work.harmful_degree)
 

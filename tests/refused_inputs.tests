@@ -1,6 +1,7 @@
 // Searches of routines that refuse some inputs, and do little work on those.
 
 import costly { Cost, Options, Recipe, Report }
+import /routines
 import ./numbered_searches { is_clean }
 
 fn count_of(input: [u8], token: u8) -> Int { input.count(byte => byte == token) }
@@ -33,8 +34,42 @@ test "its finding lists the refused runs, and the largest of them is within budg
   expect found.largest_within_budget == found.measurements.last()
 }
 
+test "faults behind a limit on size are ranked by the runs that were accepted" {
+  (dearer, cheaper) = each(('a', 'b'), ('b', 'a'))
+  report = costly.search<u8>(["a", "b"], (input, _) => {
+    if input.size > 500 { return Cost { work: 1 } }
+    squares = 3 * count_of(input, u8(dearer)).pow(2) + count_of(input, u8(cheaper)).pow(2)
+    Cost { work: input.size + squares }
+  })
+
+  expect report.findings.map(found => found.recipe.opener) == [[u8(dearer)], [u8(cheaper)]]
+}
+
 test "linear work isn't blamed behind a limit on size" {
   expect is_clean(search_limited(2000, k => 3 * k))
+}
+
+// README.md gives these as cases in which the rules are wrong.
+test "depth behind a limit on size is only found if the longest input is within it" {
+  (max_length, is_found) = each((4096, false), (4000, true))
+  report = costly.search<u8>(
+    ["begin x end "],
+    (input, cap) => {
+      if input.size > 4000 { Cost { work: 1 } } else { routines.blocks(input, cap, input.size) }
+    },
+    Options { max_length },
+  )
+
+  expect report.findings.any(found => found.metric == :depth) == is_found
+}
+
+test "a method that's only for short inputs is blamed if they cost more than the longest" {
+  (threshold, is_blamed) = each((32, false), (256, true))
+  report = costly.search<u8>(["a b"], (input, _) => {
+    Cost { work: if input.size <= threshold { input.size * input.size } else { input.size } }
+  })
+
+  expect report.findings.is_empty() != is_blamed
 }
 
 // The routine does extra work for its b's, but only on whole blocks.
