@@ -71,6 +71,38 @@ test "it's found even if the numbers run out before the longest input" {
   expect worst.metric == :work and worst.largest_within_budget?.repeats == 26 * 26
 }
 
+// The routine only goes on to its entries if the input is nothing but whole ones. `entry_work` is
+// given the number of different names before each.
+fn search_whole_table(sample: [u8], entry_work: fn(Int) -> Int) -> Report<u8> {
+  costly.search<u8>([copy sample], (input, cap) => {
+    var work = input.size, names = Set<List<u8>>()
+    if not input.chunks(6).all(entry => is_rate(entry, 3)) { return Cost { work } }
+    for entry in input.chunks(6) {
+      work += entry_work(names.size)
+      names.add(copy entry[..3])
+    }
+
+    Cost { work: min(work, cap.work) }
+  }, digits: capitals, width: 3)
+}
+
+test "it's found from a valid sample, even if the table has to be valid to its end" {
+  set_time_limit(120s)
+  report = search_whole_table(each("USD=1;EUR=2;", "USD=1;"), earlier => earlier)
+  expect report.findings.any(found => {
+    found.metric == :work
+      and found.recipe.is_numbered()
+      and found.recipe.width == 3
+      and found.growth is :about(degree)
+      and 1.7 <= degree <= 2.1
+  })
+}
+
+test "linear work on such a table isn't blamed" {
+  set_time_limit(120s)
+  expect is_clean(search_whole_table("USD=1;EUR=2;", _ => 20))
+}
+
 fn matches_long_tags(input: [u8], cap: Cap) -> Cost {
   names = different_tags(input) else []
   count = if names.all(name => name.size == 5) { names.size } else { 0 }
