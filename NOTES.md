@@ -50,6 +50,7 @@ None.
 - A width with no digits is refused before any call. So is a `max_length` under 4 × (the longest sample + 1 + twice the width).
 - Numbered recipes get the trials that the plain search leaves, and `max_misses` again. Screening uses at most about half of those trials.
 - Every slice, pair and ending is a candidate with a number in each place that it can have one. The number and its filling don't count against `max_fragment`, and each place makes a fragment of its own.
+- With a width, the recipes whose numbers replace names come last, so they lose none of the earlier calls or findings. They get the trials that are left, and `max_misses` again. The number needs a token of the slice's own beside it.
 - Shortening a numbered recipe first tries leaving out both numbers, and then the closer's. An opener or a closer that loses all of its own tokens loses its number too. A closer that's left alone becomes the opener, and counts up. The width stays as long as there's a number.
 - In deciding whether a finding accounts for a recipe, or is the same fault again, the number is one more repeated token, unlike any other and wherever it stands. So a numbered recipe never accounts for a plain one.
 - Work isn't blamed in a numbered recipe if the work for each added digit never rises, since digits that cost more than other tokens would account for that. Once five runs have finished, filling isn't counted as a digit here, since a routine may skip it.

@@ -124,10 +124,12 @@ report = costly.search(["USD=1;EUR=2;"], measure, digits: "ABCDEFGHIJKLMNOPQRSTU
 ```
 If the routine compares each code with those before it, and stops at one of another length, then that report is clean without the width. With it, the first finding is:
 ```text
-Recipe { prefix: "USD", opener: "=1;", opener_number_at: 3, digits: "ABCDEFGHIJKLMNOPQRSTUVWXYZ", width: 3 }
+Recipe { opener: "=1;", opener_number_at: 0, digits: "ABCDEFGHIJKLMNOPQRSTUVWXYZ", width: 3 }
   work grows like length^2.0
 ```
-With two repeats its input is `USD=1;AAA=1;AAB`. A number can be all of a name, or join tokens from the sample, so with the sample `<a></a>` a width of 4 makes names of five tokens. A search has one width, so search again for names of another length.
+With two repeats its input is `AAA=1;AAB=1;`. A number can be all of a name, or join tokens from the sample, so with the sample `<a></a>` a width of 4 makes names of five tokens. A search has one width, so search again for names of another length.
+
+Numbers are first added to the sample's slices. Then they're tried in place of its names, which keeps valid a table that has to be so to its end. Any `width` tokens in a row may be a name, in the opener and perhaps in the closer, and they don't count against `max_fragment`. These recipes keep the sample's ending. They get the trials that are left by then, and as many misses again, so give a short sample, or raise `max_trials`.
 
 A width is 1 or more. With no digits it's refused with `SampleError.width_without_digits`. `max_length` has to be at least 4 × (the longest sample + 1 + twice the width), or the search fails with `too_long`.
 
@@ -147,7 +149,7 @@ A width is 1 or more. With no digits it's refused with `SampleError.width_withou
 | `max_length` | 4,096 | The tokens in an input, including its digits. It has to be at least 4 × (the longest sample + 1 + twice any width), or the search fails |
 | `max_fragment` | 8 | The tokens in a slice, or in a pair of slices together, not counting digits or their filling |
 | `max_trials` | 50,000 | The calls of your function |
-| `max_misses` | 200 | The follow-ups that may turn out harmless, for work and again for depth. Half as many again go to the shortest fragments, however flat they look. Numbered recipes get all of those again |
+| `max_misses` | 200 | The follow-ups that may turn out harmless, for work and again for depth. Half as many again go to the shortest fragments, however flat they look. Numbered recipes get all of those again, and so do those whose numbers replace names |
 
 ## What you get
 With n repeats, a recipe's input is its `prefix`, n `opener`s, its `middle`, n `closer`s and its `ending`. A numbered recipe also has a number in each opener, and perhaps in each closer.
@@ -239,9 +241,10 @@ These are tested on examples and on generated cases:
 - Quadratic work is found though longer inputs are refused, for their size or for not being whole blocks. Lumps, limits and work that levels off aren't blamed behind a limit on size, within the bounds given above.
 - With digits, work that's quadratic or worse in the number of different names is found, and so is depth with no limit. Lumps, limits, work that levels off and dear digits aren't blamed, within the bounds given above.
 - The same faults are found with a width that has numbers enough. However few it has, lumps, limits and dear digits aren't blamed, even if the filling or all zeros are cheap, within the bounds given above.
+- With a width, quadratic work in the names is found from one valid sample, in flat and nested formats that have to be valid to the end.
 - Growth is judged by length and not by repeats, so that a longer fragment gains nothing.
 - Tidying a recipe keeps its inputs.
 
-That every slice, pair and ending is a candidate, with a number in each place, that good digits and widths are accepted, which error bad ones get, the estimates of growth, the ranking, shortening, the time that a long sample takes and what `describe` and `describe_capped` write are tested on examples.
+That every slice, pair and ending is a candidate, with a number in each place and in place of each name, that good digits and widths are accepted, which error bad ones get, the estimates of growth, the ranking, shortening, the time that a long sample takes and what `describe` and `describe_capped` write are tested on examples.
 
 These are checked at run time, and panic: a Meter that's left more often than it was entered, a recipe whose digits, width or places aren't valid, a recipe that's expanded past its last number, and any index or arithmetic that the compiler couldn't prove safe.

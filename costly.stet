@@ -42,6 +42,7 @@ pub type Growth = growth.Growth
 // Given `digits`, the search goes on to number its repeats with the trials that are left, which
 // finds faults that need many different names. The first digit is zero. Given a `width` too, it
 // writes every number with exactly that many digits, and a recipe ends when those numbers run out.
+// It then also tries the numbers in place of the samples' own names.
 pub fn search<Token: Owned + Copy + Key, E>(
   samples: [List<Token>],
   measure: fn([Token], Cap) -> Cost fails E,

@@ -17,14 +17,21 @@ table Ending | takes_token: Bool | rarity: Int {
   extended   | true              | 2  // One token is added to it.
 }
 
+type Numbering =
+  | unnumbered
+  | added  // The numbers go between the slices' tokens.
+  // The numbers take the place of this many tokens, which may be names. A routine that wants names
+  // of one length would reject the sample's own next to a number. With 0, the closer has no number.
+  | replacing(in_opener: Size, in_closer: Size)
+
 // The candidates that differ only in where their fragments are cut, in their ending's token, and in
 // where their numbers stand. They're indexed from 0 to `size`, and visited in steps of `stride`.
 type Family {
   sample: Size,
-  opener_length: Size,
+  opener_length: Size,  // These lengths include any tokens that a number replaces.
   closer_length: Size,  // This is 0 for a fragment that's only repeated.
   ending: Ending,
-  is_numbered: Bool,
+  numbering: Numbering,
   size: Int,
   stride: Int,
   next_index: Int,
@@ -44,37 +51,47 @@ pub type Candidates<Token: Owned + Copy + Key> {
 }
 
 // A pair's two slices count together against `max_fragment`. With digits, this lists the numbered
-// candidates in place of the plain ones.
+// candidates in place of the plain ones. With `replaces_names`, it lists those whose numbers stand
+// in for as many of the sample's tokens as the width has digits.
 pub fn Candidates.new(
   samples: [List<Token>],
   max_fragment: Size,
   digits: [Token] = [],
   width: Limit? = none,
+  replaces_names: Bool = false,
 ) -> Candidates<Token> {
   require digits.size != 1 and numerals.first_repeated(digits) is none
 
-  is_numbered = not digits.is_empty()
+  name_length = if replaces_names { width } else { none }
   alphabet = Set.of(samples.flatten()).keys()
   var families = List<Family>()
   var rng = random.new(0)  // The seed is fixed, so that a search can be repeated.
   for index, sample in samples {
     for length in 1..=min(max_fragment, sample.size) {
-      for closer_length in 0..length {
-        places = count_places(sample.size - length, closer_length > 0)
-        opener_length = length - closer_length
-        numberings = if is_numbered { count_numberings(opener_length, closer_length) } else { 1 }
-        for ending in Ending.all {
-          size = numberings * places * if ending.takes_token { alphabet.size } else { 1 }
-          families.push(Family {
-            sample: index,
-            opener_length,
-            closer_length,
-            ending,
-            is_numbered,
-            size,
-            stride: scattering_stride(size),
-            next_index: rng.below(size),
-          })
+      for in_closer in 0..length {
+        for numbering in numberings(not digits.is_empty(), name_length, in_closer > 0) {
+          opener_length = length - in_closer + numbering.replaced().0
+          closer_length = in_closer + numbering.replaced().1
+          spare = sample.size - opener_length - closer_length
+          if spare < 0 { continue }
+          cuts = count_places(spare, closer_length > 0)
+            * numbering.count_ways(opener_length, closer_length)
+
+          for ending in Ending.all {
+            // Names are replaced to keep a sample valid, which changing its ending would undo.
+            if numbering is :replacing(_, _) and ending is not :kept { continue }
+            size = cuts * if ending.takes_token { alphabet.size } else { 1 }
+            families.push(Family {
+              sample: index,
+              opener_length,
+              closer_length,
+              ending,
+              numbering,
+              size,
+              stride: scattering_stride(size),
+              next_index: rng.below(size),
+            })
+          }
         }
       }
     }
@@ -128,10 +145,9 @@ pub fn Candidates.next(edit self) -> Recipe<Token>? {
     family.visited += 1
     @remaining -= 1
     sample = @samples[family.sample]
-    if not family.is_numbered { return cut(sample, @alphabet, family, index) }
-    numberings = count_numberings(family.opener_length, family.closer_length)
-    plain = cut(sample, @alphabet, family, index / numberings)
-    return numbered(plain, @digits, @width, index % numberings)
+    ways = family.numbering.count_ways(family.opener_length, family.closer_length)
+    plain = cut(sample, @alphabet, family, index / ways)
+    return family.numbering.apply(plain, @digits, @width, index % ways)
   }
 }
 
@@ -141,7 +157,7 @@ fn Family.rarity(self) -> Int {
 
   // So is finding where a name is. A name takes a long fragment, which has many places for a number
   // to be tried in, so that isn't held back any further for its length.
-  if @is_numbered {
+  if @numbering is not :unnumbered {
     return keeping_endings * if @closer_length == 0 { 1 } else { 4 }
   }
 
@@ -149,23 +165,49 @@ fn Family.rarity(self) -> Int {
   @opener_length * @closer_length * keeping_endings
 }
 
-// Counts the ways to put a number in the opener, and one or none in any closer.
-fn count_numberings(opener_length: Size, closer_length: Size) -> Int {
-  (opener_length + 1) * if closer_length == 0 { 1 } else { closer_length + 2 }
+fn numberings(has_digits: Bool, name_length: Limit?, is_nested: Bool) -> List<Numbering> {
+  if not has_digits { return [:unnumbered] }
+  name = name_length else return [:added]
+  if is_nested { [:replacing(name, 0), :replacing(name, name)] } else { [:replacing(name, 0)] }
+}
+
+// The tokens that the numbers replace, in the opener and in the closer.
+fn Numbering.replaced(self) -> (Size, Size) {
+  if self is :replacing(in_opener, in_closer) { (in_opener, in_closer) } else { (0, 0) }
+}
+
+// Counts the places for the numbers. A closer that they're added to may also have none.
+fn Numbering.count_ways(self, opener_length: Size, closer_length: Size) -> Int {
+  match self {
+    :unnumbered => 1
+    :added => (opener_length + 1) * if closer_length == 0 { 1 } else { closer_length + 2 }
+    :replacing(in_opener, in_closer) => (opener_length - in_opener + 1)
+      * if in_closer == 0 { 1 } else { closer_length - in_closer + 1 }
+  }
 }
 
 // Numbers a cut in one of those ways.
-fn numbered<Token: Owned + Copy + Key>(
+fn Numbering.apply<Token: Owned + Copy + Key>(
+  self,
   take plain: Recipe<Token>,
   digits: [Token],
   width: Limit?,
   way: Int,
 ) -> Recipe<Token> {
-  opener_places = plain.opener.size + 1
+  if self is :unnumbered { return plain }
+  (in_opener, in_closer) = @replaced()
+  opener_places = plain.opener.size - in_opener + 1
+  (opener_at, closer_at) = (way % opener_places, way / opener_places)
   Recipe {
     ..plain,
-    opener_number_at: Size(way % opener_places),
-    closer_number_at: Size.of(way / opener_places - 1),
+    opener: plain.opener[..opener_at] + plain.opener[opener_at + in_opener..],
+    closer: if in_closer == 0 {
+      plain.closer
+    } else {
+      plain.closer[..closer_at] + plain.closer[closer_at + in_closer..]
+    },
+    opener_number_at: Size(opener_at),
+    closer_number_at: Size.of(if in_closer == 0 { closer_at - 1 } else { closer_at }),
     digits: copy digits,
     width,
   }

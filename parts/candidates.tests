@@ -1,5 +1,5 @@
 import ./costs { Limit }
-import ./cuts { all_cuts, all_numbered_cuts }
+import ./cuts { all_cuts, all_numbered_cuts, all_renamed_cuts }
 
 fn first_candidates(
   samples: [List<u8>],
@@ -32,6 +32,17 @@ test "with digits, each is listed with a number in every place, and nothing else
 test "with a width, each of those has it, and its filling doesn't count in the fragment" {
   cuts = all_numbered_cuts<u8>(["(x,y)"], 3, "01").map(cut => Recipe { ..cut, width: 5 })
   expect first_candidates(["(x,y)"], 3, 100_000, "01", 5) == Set.of(cuts)
+}
+
+test "a number can replace each run of as many tokens, which don't count in the fragment" {
+  samples: List<List<u8>> = [each("(x,y)", "<ab></ab>"), each("", "!?")]
+  (max_fragment, width) = (each(1, 3, 8), Limit(each(1, 2, 5)))
+  cuts = all_renamed_cuts(samples, max_fragment, "01", width)
+  var candidates = Candidates.new(samples, max_fragment, "01", width, replaces_names: true)
+  expect candidates.remaining == cuts.size
+  var listed = Set<Recipe<u8>>()
+  while candidates.next() is some(recipe) { listed.add(recipe) }
+  expect listed == Set.of(cuts)
 }
 
 test "a long sample doesn't starve a later one" {

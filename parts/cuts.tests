@@ -1,5 +1,6 @@
 // A plain model of the candidates, for the tests to compare with.
 
+import ./costs { Limit }
 import ./recipes { Recipe }
 
 // Every slice and pair of slices with every ending, by plain loops. Two cuts may give one recipe.
@@ -63,4 +64,38 @@ fn all_endings<Token: Owned + Copy + Key>(rest: [Token], tokens: [Token]) -> Lis
   }
 
   endings
+}
+
+// Every cut that keeps its ending, with a number in place of `width` tokens of its opener, and
+// perhaps of its closer.
+pub fn all_renamed_cuts<Token: Owned + Copy + Key>(
+  samples: [List<Token>],
+  max_fragment: Size,
+  digits: [Token],
+  width: Limit,
+) -> List<Recipe<Token>> {
+  var recipes = List<Recipe<Token>>()
+  for sample in samples {
+    for cut in Set.of(all_cuts([sample], sample.size)) {
+      if cut.expand(1) != sample { continue }
+      for (opener, opener_at) in without_a_name(cut.opener, width) {
+        renamed = Recipe { ..cut, opener, opener_number_at: opener_at, digits: copy digits, width }
+        recipes.push(renamed)
+        for (closer, closer_at) in without_a_name(cut.closer, width) {
+          recipes.push(Recipe { ..renamed, closer, closer_number_at: closer_at })
+        }
+      }
+    }
+  }
+
+  recipes.filter(recipe => recipe.fragment_length() <= max_fragment)
+}
+
+// Each way to take this many tokens in a row out of a part and leave some, with where they were.
+fn without_a_name<Token: Owned + Copy + Key>(
+  part: [Token],
+  name: Size,
+) -> List<(List<Token>, Size)> {
+  if part.size <= name { return [] }
+  List.filled_by(part.size - name + 1, at => (part[..at] + part[at + name..], Size(at)))
 }

@@ -1,6 +1,7 @@
 // The search gives every candidate a few small runs. It then follows up the steepest ones and the
 // shortest fragments at full size, and shortens those that prove harmful. Given digits, it then
-// does it all again with numbered candidates.
+// does it all again with numbered candidates, and given a width, once more with numbers in place of
+// the samples' names.
 
 import ./candidates { Candidates }
 import ./costs { Cap, Cost, Limit }
@@ -157,7 +158,13 @@ pub fn search<Token: Owned + Copy + Key, E>(
 
   var numbered = Candidates.new(samples, options.max_fragment, digits, width)
   search.explore(edit numbered, measure)
-  search.report(candidates.remaining + numbered.remaining)
+  if width is none {
+    return search.report(candidates.remaining + numbered.remaining)
+  }
+
+  var renamed = Candidates.new(samples, options.max_fragment, digits, width, replaces_names: true)
+  search.explore(edit renamed, measure)
+  search.report(candidates.remaining + numbered.remaining + renamed.remaining)
 }
 
 // Either mistake would otherwise give an empty report, which looks like good news.

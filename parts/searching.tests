@@ -1,7 +1,7 @@
 // Generated searches, compared with a log of the calls that they made. A call doesn't say which
 // recipe it's for, so these tests look inside the search for the recipes.
 
-import ./cuts { all_cuts, all_numbered_cuts }
+import ./cuts { all_cuts, all_numbered_cuts, all_renamed_cuts }
 
 type Word = open | close | name | comma
 type Sample = List<Word> where it.size <= 4
@@ -64,6 +64,7 @@ data Outcome {
   all_series: List<Series<Word>>,
   ordinary: Ordinary,
   calls: List<List<Word>>,
+  before_renaming: List<Series<Word>>,  // The series as they were before numbers replaced names.
 }
 
 // Returns the real search's report and calls, with the series that the same steps leave behind.
@@ -83,7 +84,19 @@ fn Setup.outcome(self, digits: [Word]) -> Outcome {
     opened.explore(edit numbered, (input, _) => @behavior.cost(input))
   }
 
-  Outcome { report, all_series: opened.all_series, ordinary: opened.ordinary, calls }
+  before_renaming = copy opened.all_series
+  if width is not none {
+    var renamed = Candidates.new(@samples(), @max_fragment, digits, width, replaces_names: true)
+    opened.explore(edit renamed, (input, _) => @behavior.cost(input))
+  }
+
+  Outcome {
+    report,
+    all_series: opened.all_series,
+    ordinary: opened.ordinary,
+    calls,
+    before_renaming,
+  }
 }
 
 fn inputs_of(series: Series<Word>) -> List<List<Word>> {
@@ -183,15 +196,39 @@ test "a report counts the cuts that weren't tried" (setup: Setup) {
   expect report.candidates_left == cuts.size - tried
 }
 
+// Returns how many of the cuts that replace names were left. They come last, with half of the
+// trials that are left by then, and a recipe that had runs before only has those topped up.
+fn Setup.renamed_cuts_left(self, outcome: Outcome, digits: [Word]) -> Int {
+  width = @width else return 0
+  earlier = Map.of(outcome.before_renaming, series => (series.recipe, series.run_count()))
+  run_counts = Map.of(outcome.all_series, series => (series.recipe, series.run_count()))
+  trials_left = @max_trials - earlier.values().sum()
+  var candidates = Candidates.new(@samples(), @max_fragment, digits, width, replaces_names: true)
+  var screened = Set<Recipe<Word>>(), tried = 0, spent = 0
+  while tried < @max_trials and 2 * spent < trials_left and candidates.next() is some(cut) {
+    if not screened.has(cut) {
+      spent += min(run_counts[cut], 3) - min(earlier.get(cut) else 0, 3)
+    }
+
+    screened.add(cut)
+    tried += 1
+  }
+
+  cuts = all_renamed_cuts(@samples(), @max_fragment, digits, width)
+  expect cuts.count(cut => not run_counts.has(cut)) <= cuts.size - tried
+  cuts.size - tried
+}
+
 test "a report counts the numbered cuts that weren't tried" (setup: Setup) {
   set_time_limit(120s)
   digits: List<Word> = [:name, :comma, :close]
   plain = setup.outcome([]).report
-  Outcome { report, all_series, .. } = setup.outcome(digits)
+  outcome = setup.outcome(digits)
+  Outcome { report, all_series, .. } = outcome
   run_counts = Map.of(all_series, series => (series.recipe, series.run_count()))
   cuts = all_numbered_cuts(setup.samples(), setup.max_fragment, digits)
     .map(cut => Recipe { ..cut, width: setup.width })
-  left = report.candidates_left - plain.candidates_left
+  left = report.candidates_left - plain.candidates_left - setup.renamed_cuts_left(outcome, digits)
   expect cuts.count(cut => not run_counts.has(cut)) <= left
 
   // Screening takes them in order, with half of the trials that the plain search left.

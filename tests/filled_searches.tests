@@ -44,19 +44,23 @@ test "a fault that needs names of one length is found with that width" {
 
   // README.md shows this.
   expect costly.describe(worst, costly.quote).lines()[..2] == [
-    `Recipe { prefix: "USD", opener: "=1;", opener_number_at: 3, digits: "ABCDEFGHIJKLMNOPQRSTUVWXYZ", width: 3 }`,
+    `Recipe { opener: "=1;", opener_number_at: 0, digits: "ABCDEFGHIJKLMNOPQRSTUVWXYZ", width: 3 }`,
     "  work grows like length^2.0",
   ]
 
   pasted = Recipe<u8> {
-    prefix: "USD",
     opener: "=1;",
-    opener_number_at: 3,
+    opener_number_at: 0,
     digits: "ABCDEFGHIJKLMNOPQRSTUVWXYZ",
     width: 3,
   }
 
-  expect pasted == worst.recipe and pasted.expand(2) == "USD=1;AAA=1;AAB"
+  expect pasted == worst.recipe and pasted.expand(2) == "AAA=1;AAB=1;"
+
+  // A number that's only added to a slice finds it too, since this routine stops at the last name.
+  added = Recipe { ..pasted, prefix: "USD", opener_number_at: 3 }
+  expect report.findings.any(found => found.recipe == added)
+  expect added.expand(2) == "USD=1;AAA=1;AAB"
 }
 
 test "it's found even if the numbers run out before the longest input" {
