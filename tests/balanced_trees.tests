@@ -1,0 +1,30 @@
+// Searches of routines that put a list's items in a tree.
+
+import costly { Cost, Report }
+import /routines
+import ./numbered_searches { is_clean }
+
+// `depth` is given the number of items.
+fn search_list(sample_items: Int, depth: fn(Int) -> Int) -> Report<u8> {
+  costly.search<u8>([copy "12,".repeat(sample_items).bytes], (input, cap) => {
+    items = input.count(byte => byte == ',') + 1
+    Cost { work: input.size + 2 * items - 1, depth: min(depth(items), cap.depth) }
+  })
+}
+
+test "a balanced tree's depth isn't blamed, though the sample already has many items" {
+  set_time_limit(120s)
+  (sample_items, parts) = each((100, 2), (40, 2), (20, 3))
+  expect is_clean(search_list(sample_items, items => routines.splits(items, parts)))
+}
+
+test "a level for each item is found from such a sample" {
+  set_time_limit(120s)
+  report = costly.search<u8>([copy "12,".repeat(100).bytes], (input, cap) => {
+    Cost { work: input.size, depth: min(input.count(byte => byte == ','), cap.depth) }
+  })
+
+  expect report.findings.any(found => {
+    found.metric == :depth and (found.recipe.opener + found.recipe.closer).has(',')
+  })
+}
