@@ -1,21 +1,34 @@
 // Searches of routines that put a list's items in a tree.
 
-import costly { Cost, Report }
+import costly { Cost, Options, Report }
 import /routines
 import ./numbered_searches { is_clean }
 
 // `depth` is given the number of items.
-fn search_list(sample_items: Int, depth: fn(Int) -> Int) -> Report<u8> {
+fn search_list(
+  sample_items: Int,
+  depth: fn(Int) -> Int,
+  options: Options = Options {},
+) -> Report<u8> {
   costly.search<u8>([copy "12,".repeat(sample_items).bytes], (input, cap) => {
     items = input.count(byte => byte == ',') + 1
     Cost { work: input.size + 2 * items - 1, depth: min(depth(items), cap.depth) }
-  })
+  }, options)
 }
 
 test "a balanced tree's depth isn't blamed, though the sample already has many items" {
   set_time_limit(120s)
   (sample_items, parts) = each((100, 2), (40, 2), (20, 3))
   expect is_clean(search_list(sample_items, items => routines.splits(items, parts)))
+}
+
+type SampleItems = Int where 1 <= it <= 300
+type Parts = Int where 2 <= it <= 8
+
+test "nor is it with a sample of any length" (sample_items: SampleItems, parts: Parts) {
+  set_time_limit(120s)
+  options = Options { max_trials: 3000, max_misses: 40 }
+  expect is_clean(search_list(sample_items, items => routines.splits(items, parts), options))
 }
 
 test "a level for each item is found from such a sample" {
