@@ -19,6 +19,7 @@ None.
 13. Given a width, every number in every input has exactly that many digits. So a recipe ends at its width's last number, and expanding it further panics.
 14. Without a width, no number is filled, and no recipe has a width or shows one in its text.
 15. Quadratic work that the search's own runs show isn't cleared just because my routine refuses a longer input. This holds within the limits that README.md gives.
+16. Linear work and logarithmic depth aren't blamed, even with a long sample or a routine that refuses some sizes. This holds within the limits that README.md gives.
 
 ## Other rules
 - Depth that keeps rising is harmful even when it only keeps step with the input, since that's what overflows a stack.

@@ -195,6 +195,10 @@ Runs of limited length can't settle every case, so these rules can be wrong. The
 - It can be blamed until they are, even if its last runs show a steady cost for each token. With the sample `"a b "`, a routine that looks ahead over at most 256 spaces from each space is blamed at the defaults. A work cap of 100,000,000 and a `max_length` of 16,384 clear it.
 - To be sure, let inputs be eight times as long as it takes to level off. A fragment may spend all of its tokens on one place in the window, so set `max_length` to at least 8 × (window × `max_fragment` + the longest sample + 1). With digits, add to `max_fragment` twice as many as it takes to write the window's size, or twice the width if there is one. A width also has to have eight times as many numbers as the window's size. The work cap has to let those runs finish.
 
+**A balanced tree.** Depth isn't blamed if, in about the last doubling of the input, it gained no more than a level for each doubling of the repeated tokens, rounded up. A level is the smallest step that the recipe's depth took, and is at most 8. It's at least 2 if the whole depth grew slower than length^0.5, as a red-black tree's does. Depth that rises with every repeat is never taken for a tree's.
+- It can miss depth that rises so slowly that it only gained two or three levels in that doubling, or up to six from a depth that was already much greater. A higher `max_length` shows it.
+- It can blame logarithmic depth that gains more than that, or that has only a few dozen repeats to show in. A higher `max_length` clears the second.
+
 **Depth that has stopped rising.** Depth isn't blamed if, after the run that first reached the greatest depth, a longer run finished. The two runs have to be far enough apart to gain a level, at the fastest pace that the recipe showed. One repeat is enough if each adds a level.
 - It reports a limit that fewer than two finished runs have reached, since that looks like no limit.
 - It can miss a depth that pauses over the last two runs, and would rise again beyond them.
@@ -239,6 +243,7 @@ These are tested on examples and on generated cases:
 - Work that's quadratic, cubic or like length^1.5, a jump to the cap, and depth with no limit are found, even behind a doubling buffer, a nesting limit and work that levels off. Those three aren't blamed, within the bounds given above. The generated faults depend on one token, and those that need a phrase, a pair or an ending only have examples.
 - Growth is found behind a fixed cost, and exponential work however soon it meets the cap. A routine that only accepts some sizes isn't blamed, and nor is a wide tree. These too hold within the bounds given above.
 - Quadratic work is found though longer inputs are refused, for their size or for not being whole blocks. Lumps, limits and work that levels off aren't blamed behind a limit on size, within the bounds given above.
+- A balanced tree's depth isn't blamed, however long the sample, and depth that gains a level every few repeats is.
 - With digits, work that's quadratic or worse in the number of different names is found, and so is depth with no limit. Lumps, limits, work that levels off and dear digits aren't blamed, within the bounds given above.
 - The same faults are found with a width that has numbers enough. However few it has, lumps, limits and dear digits aren't blamed, even if the filling or all zeros are cheap, within the bounds given above.
 - With a width, quadratic work in the names is found from one valid sample, in flat and nested formats that have to be valid to the end.

@@ -101,7 +101,9 @@ pub fn levels(items: Int, width: Int) -> Int {
 }
 
 // The depth of calls that split this many items into `parts`, and those again, down to single ones.
-pub fn splits(items: Int, parts: Int) -> Int { if items <= 1 { 1 } else { 1 + levels(items, parts) } }
+pub fn splits(items: Int, parts: Int) -> Int {
+  if items <= 1 { 1 } else { 1 + levels(items, parts) }
+}
 
 // Reads a query such as a=1&b=2, and compares each name with the different ones before it.
 pub fn query(input: [u8], cap: Cap) -> Cost {

@@ -153,6 +153,7 @@ fn harm_in<Token: Owned + Copy + Key>(
       and not may_be_dear_digits(recipe, runs)
       and not may_be_cheap_zeros(recipe, runs)
     :depth => not growth.has_stopped_deepening(runs)
+      and not growth.may_be_a_tree(runs, recipe.frame_length(), longest_repeat(recipe, runs))
   }
 
   if is_harmful { estimate } else { none }

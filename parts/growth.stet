@@ -23,6 +23,9 @@ const most_from_lumps = 4.0
 const ordinary_work_margin = 2.0
 const ordinary_depth_margin = 4
 
+// A tree's level may take several calls, but a greater step than this isn't taken for one.
+const most_calls_a_level = 8
+
 // A cost that has only grown by less than a quarter may just be noisy.
 const beyond_noise = 1.25
 
@@ -216,6 +219,41 @@ pub fn has_stopped_deepening(runs: [Measurement]) -> Bool {
   false
 }
 
+// Whether the last doubling gained no more depth than a balanced tree can, which is a level each
+// time that the repeated tokens double. So few whole levels are too coarse to estimate a degree
+// from.
+pub fn may_be_a_tree(runs: [Measurement], frame_length: Int, longest_repeat: Int) -> Bool {
+  var usable = up_to_the_cap(runs)
+
+  // A run that hit the cap may have been cut short, so it only counts if it went deeper.
+  if usable is [.., before, cut_short]
+      and cut_short.is_lower_bound
+      and cut_short.depth <= before.depth {
+    usable = usable[..usable.size - 1]
+  }
+
+  if usable.size < 2 { return false }
+  (earlier, last) = last_doubling(usable)
+  gain = last.depth - earlier.depth
+
+  // A few repeats can double with a level for each, which is no sign of a tree.
+  if gain * longest_repeat >= last.length - earlier.length { return false }
+  stretch = F64(last.length - frame_length) / F64(earlier.length - frame_length)
+  F64(gain) <= F64(depth_of_a_level(usable)) * stretch.log2().ceil()
+}
+
+// A level is the smallest step that the depth took. A red-black tree, or one tree in another, takes
+// two steps for each doubling, and that's allowed for once they add little to its depth.
+fn depth_of_a_level(runs: [Measurement]) -> Int {
+  var level: Int = most_calls_a_level
+  for index in 1..runs.size {
+    step = runs[index].depth - runs[index - 1].depth
+    if step > 0 { level = min(level, step) }
+  }
+
+  if in_tenths(slope(runs, :depth)) < Metric.depth.harmful_degree { max(level, 2) } else { level }
+}
+
 // Says how much a few small runs deserve larger ones. This is bolder than `estimate`, since it
 // looks past a fixed cost that still hides the growth.
 pub fn promise(runs: [Measurement], metric: Metric) -> F64 {
@@ -250,12 +288,16 @@ fn degree(runs: [Measurement], metric: Metric) -> F64 {
 
 // The slope over about the last doubling of the length, with `less` taken off each cost.
 fn slope(runs: [Measurement], metric: Metric, less: F64 = 0.0) -> F64 {
-  last = runs[runs.size - 1]
-  earlier = runs[halfway_down(runs, runs.size - 1, min(1, runs.size - 2))]
+  (earlier, last) = last_doubling(runs)
 
   // A cost of 0 has no logarithm, so it counts as 1.
   cost_ratio = max(F64(metric.of(last)) - less, 1.0) / max(F64(metric.of(earlier)) - less, 1.0)
   max(cost_ratio.ln() / (F64(last.length) / F64(earlier.length)).ln(), 0.0)
+}
+
+// The runs at each end of about the last doubling. The first run is only used if there's no other.
+fn last_doubling(runs: [Measurement]) -> (Measurement, Measurement) {
+  (runs[halfway_down(runs, runs.size - 1, min(1, runs.size - 2))], runs[runs.size - 1])
 }
 
 // What an input of no length would cost, going by the first two runs. That would flatten the slope,
