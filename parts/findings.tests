@@ -156,6 +156,30 @@ test "lumps aren't blamed behind a limit on size, however few runs it accepts" (
   }
 }
 
+// The second pass takes up to 3 steps a token, in eighths.
+type Eighths = Int where 1 <= it <= 24
+
+test "a linear second pass isn't blamed, whichever runs it's made in" (
+  eighths: Eighths,
+  frame: AnyFrameLength,
+  fragment: FragmentLength,
+) {
+  recipe = shaped(frame, fragment)
+  lengths = measured(recipe, 4096, Cap {}, _ => Cost { work: 1 }).finished.map(run => run.length)
+
+  // This is what screening learns from the recipes that are valid at every size.
+  ordinary = Ordinary { work_per_token: 1.0 + F64(eighths) / 8.0 }
+  for valid_runs in 0..64 {
+    series = measured(recipe, 4096, Cap {}, length => {
+      index = lengths.find(length) else panic("the cost doesn't change the sizes")
+      is_valid = (valid_runs >> (index % 6)) & 1 == 1
+      Cost { work: length + if is_valid { eighths * length / 8 } else { 0 } }
+    })
+
+    expect judge(series, :work, Cap {}, ordinary) is none
+  }
+}
+
 type Percent = Int where 0 <= it <= 300
 
 test "work that grows is blamed behind a fixed cost of up to three times as much" (

@@ -123,3 +123,24 @@ test "a quadratic second pass is found" {
   report = search_balanced(statements(40), 4096, input => count_of(input, ';').pow(2))
   expect report.findings.any(found => found.metric == :work and repeats(found.recipe, ';'))
 }
+
+type Statements = Int where 1 <= it <= 100
+type Group = Int where 1 <= it <= 4
+
+test "a linear second pass isn't blamed with a sample of any length" (
+  count: Statements,
+  group: Group,
+  set_up: u8,
+) {
+  set_time_limit(120s)
+  report = costly.search<u8>(
+    [copy statements(count).bytes],
+    (input, _) => {
+      is_valid = count_of(input, '(') == count_of(input, ')') and input.size % group == 0
+      Cost { work: input.size + if is_valid { set_up + all_but_brackets(input) } else { 0 } }
+    },
+    Options { max_trials: 3000, max_misses: 40 },
+  )
+
+  expect is_clean(report)
+}
