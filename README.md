@@ -185,7 +185,7 @@ Runs of limited length can't settle every case, so these rules can be wrong. The
 - It can miss work if the accepted runs are too few for that, or if refusing the longest input costs as much as any of them did. Lengths double, so the last to be accepted may be only half of the limit.
 - It can blame work that's steep up to the last accepted run and would level off later, so the room that's asked for below has to fit in half of the limit. It also takes a switch to a cheaper method for a refusal, if a short input costs more than the longest.
 
-**A fixed cost.** What a routine spends on any input, such as setting up a table, is left out of its growth once a run has hit the cap or cost a quarter more than the first. The same goes for the depth that it starts at.
+**A fixed cost.** What a routine spends on any input, such as setting up a table, is left out of its growth once a run has hit the cap or cost a quarter more than the first. The same goes for the depth that it starts at. A second pass over a first run that alone was valid looks just like such a cost, so work also has to grow without the first run, if there are four and none hit the cap.
 - It can miss growth that hasn't yet added that quarter. A higher `max_length` shows it.
 
 **A cap that comes early.** If a recipe hits the cap before its input has grown eightfold, its runs are also judged as a rise from no repeats at no cost.
@@ -241,7 +241,7 @@ Generated searches, with tokens that aren't bytes and with and without digits an
 
 These are tested on examples and on generated cases:
 - Work that's quadratic, cubic or like length^1.5, a jump to the cap, and depth with no limit are found, even behind a doubling buffer, a nesting limit and work that levels off. Those three aren't blamed, within the bounds given above. The generated faults depend on one token, and those that need a phrase, a pair or an ending only have examples.
-- Growth is found behind a fixed cost, and exponential work however soon it meets the cap. A routine that only accepts some sizes isn't blamed, and nor is a wide tree. These too hold within the bounds given above.
+- Growth is found behind a fixed cost, and exponential work however soon it meets the cap. A routine that only accepts some sizes isn't blamed, and nor is a wide tree, or a linear second pass over whichever runs are valid. These too hold within the bounds given above.
 - Quadratic work is found though longer inputs are refused, for their size or for not being whole blocks. Lumps, limits and work that levels off aren't blamed behind a limit on size, within the bounds given above.
 - A balanced tree's depth isn't blamed, however long the sample, and depth that gains a level every few repeats is.
 - With digits, work that's quadratic or worse in the number of different names is found, and so is depth with no limit. Lumps, limits, work that levels off and dear digits aren't blamed, within the bounds given above.

@@ -150,6 +150,7 @@ fn harm_in<Token: Owned + Copy + Key>(
   estimate = growth.estimate(runs, metric)
   is_harmful = estimate.steepness() >= metric.harmful_degree and match metric {
     :work => not growth.may_be_lumps(runs, longest_repeat(recipe, runs))
+      and not growth.needs_first_run(runs)
       and not may_be_dear_digits(recipe, runs)
       and not may_be_cheap_zeros(recipe, runs)
     :depth => not growth.has_stopped_deepening(runs)

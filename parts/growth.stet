@@ -121,6 +121,14 @@ fn rises_far(runs: [Measurement]) -> Bool {
   runs[early + 1..].any(run => marginal_cost(runs[0], run, :work) > limit)
 }
 
+// Whether the work stops looking harmful without the first run. If that alone was accepted, its
+// work passes for a fixed cost, and the next step for a cheap one. Near the cap, no run can be
+// spared.
+pub fn needs_first_run(runs: [Measurement]) -> Bool {
+  if runs.any(run => run.is_lower_bound) { return false }
+  marginal_degree(runs[1..], :work) is some(later) and in_tenths(later) < Metric.work.harmful_degree
+}
+
 // Whether the runs show that the work for each added token didn't rise at any step.
 pub fn never_gets_dearer(runs: [Measurement]) -> Bool {
   usable = up_to_the_cap(runs)
@@ -181,12 +189,19 @@ pub fn Ordinary.accounts_for(
     :work => {
       first_half = usable[..halfway_down(usable, usable.size - 1, 1) + 1]
       not rises_steadily(usable, longest_repeat)
-        and degree(first_half, :work) < metric.harmful_degree
+        and not has_begun_to_grow(first_half)
         and @covers_work_of(last)
     }
     :depth =>
       marginal_degree(usable, :depth) is none and last.depth <= ordinary_depth_margin * @depth
   }
+}
+
+// Three runs leave only a slope to go by once the first is left out.
+fn has_begun_to_grow(runs: [Measurement]) -> Bool {
+  harmful = Metric.work.harmful_degree
+  degree(runs, :work) >= harmful
+    and if runs.size == 3 { slope(runs, :work) >= harmful } else { not needs_first_run(runs) }
 }
 
 fn Ordinary.covers_work_of(self, run: Measurement) -> Bool {
