@@ -89,6 +89,27 @@ test "linear work under a low cap is listed, and a higher cap clears it" {
   expect roomy.findings.is_empty() and roomy.capped.is_empty()
 }
 
+fn dear_in_b(input: [u8], cap: Cap) -> Cost {
+  Cost { work: min(input.size + 2000 * count_of(input, 'b'), cap.work) }
+}
+
+fn repeated(recipe: Recipe<u8>) -> Set<u8> { Set.of(recipe.opener + recipe.closer) }
+
+test "linear work isn't blamed from one finished run" {
+  report = costly.search(["ba)"], dear_in_b, Options { cap: Cap { work: 3000 } })
+  expect report.findings.all(finding => finding.largest_within_budget is none)
+
+  // Its first repeat takes 2,003 steps. A recipe with another b in its frame has no run that ends.
+  recipe = Recipe<u8> { opener: "b", ending: "a)" }
+  expect not report.findings.is_empty()
+  expect report.capped.any(entry => entry.recipe == recipe) or report.findings.any(finding => {
+    (finding.alike + [finding.recipe]).any(known => repeated(recipe).has_all(repeated(known)))
+  })
+
+  roomy = costly.search(["ba)"], dear_in_b, Options { cap: Cap { work: 10_000_000 } })
+  expect roomy.findings.is_empty() and roomy.capped.is_empty()
+}
+
 fn squared_in_b(input: [u8], cap: Cap) -> Cost {
   Cost { work: min(input.size + count_of(input, 'b').pow(2), cap.work) }
 }
