@@ -244,6 +244,39 @@ test "exponential work is blamed, however steep it is and wherever it meets the 
   }
 }
 
+type Repeats = Int where 1 <= it <= 20
+
+test "linear work isn't blamed once a run has finished, wherever it meets the cap" (
+  rate: u16,
+  fixed_cost: u16,
+  frame: AnyFrameLength,
+  fitting: Repeats,
+  spare_work: u16,
+) {
+  for fragment in 1..=8 {
+    for prefix in [Int(frame), frame % 8] {
+      work_a_repeat = fragment + rate
+      work = fixed_cost + prefix + fitting * work_a_repeat + spare_work % work_a_repeat + 1
+      expect finding_for(shaped(prefix, fragment), :work, 4096, Cap { work }, length => {
+        Cost { work: fixed_cost + length + rate * ((length - prefix) / fragment) }
+      }) is none
+    }
+  }
+}
+
+test "a jump to the cap is blamed from one finished run that was far below it" (
+  frame: AnyFrameLength,
+  fragment: FragmentLength,
+  first_work: u16,
+) {
+  recipe = shaped(frame, fragment)
+  found = finding_for(recipe, :work, 4096, Cap {}, length => {
+    Cost { work: if length <= max(recipe.length(1), 8) { first_work } else { 1_000_000 } }
+  })
+
+  expect found?.measurements.count(run => not run.is_lower_bound) == 1
+}
+
 type LevelsARepeat = Int where 1 <= it <= 30
 
 test "depth with no limit is blamed, wherever it meets the cap" (
