@@ -188,8 +188,8 @@ Runs of limited length can't settle every case, so these rules can be wrong. The
 **A fixed cost.** What a routine spends on any input, such as setting up a table, is left out of its growth once a run has hit the cap or cost a quarter more than the first. The same goes for the depth that it starts at. A second pass over a first run that alone was valid looks just like such a cost, so work also has to grow without the first run, if there are four and none hit the cap.
 - It can miss growth that hasn't yet added that quarter. A higher `max_length` shows it.
 
-**A cap that comes early.** If a recipe hits the cap before its input has grown eightfold, its runs are also judged as a rise from no repeats at no cost.
-- It can miss any growth if only one run finished, and that was already close to the cap. A higher cap shows it.
+**A cap that comes early.** If a recipe hits the cap before its input has grown eightfold, its runs are also judged as a rise from no repeats at no cost. If only one run finished, that's the only way that its work is judged, so it has to rise faster than the repeats do.
+- It can miss any growth if only one run finished, and that was already close to the cap, at about half of it or more. A higher cap shows it.
 
 **Work that rises and then levels off.** A routine that looks ahead over a limited window is quadratic until the window is full, and linear from there on. Growth is estimated from the largest runs, so it's cleared once those are well past that point.
 - It can be blamed until they are, even if its last runs show a steady cost for each token. With the sample `"a b "`, a routine that looks ahead over at most 256 spaces from each space is blamed at the defaults. A work cap of 100,000,000 and a `max_length` of 16,384 clear it.
@@ -242,6 +242,7 @@ Generated searches, with tokens that aren't bytes and with and without digits an
 These are tested on examples and on generated cases:
 - Work that's quadratic, cubic or like length^1.5, a jump to the cap, and depth with no limit are found, even behind a doubling buffer, a nesting limit and work that levels off. Those three aren't blamed, within the bounds given above. The generated faults depend on one token, and those that need a phrase, a pair or an ending only have examples.
 - Growth is found behind a fixed cost, and exponential work however soon it meets the cap. A routine that only accepts some sizes isn't blamed, and nor is a wide tree, or a linear second pass over whichever runs are valid. These too hold within the bounds given above.
+- Linear work isn't blamed wherever it meets the cap, so long as a run finished.
 - Quadratic work is found though longer inputs are refused, for their size or for not being whole blocks. Lumps, limits and work that levels off aren't blamed behind a limit on size, within the bounds given above.
 - A balanced tree's depth isn't blamed, however long the sample, and depth that gains a level every few repeats is.
 - With digits, work that's quadratic or worse in the number of different names is found, and so is depth with no limit. Lumps, limits, work that levels off and dear digits aren't blamed, within the bounds given above.

@@ -117,7 +117,10 @@ fn harm_in_all_runs<Token: Owned + Copy + Key>(
     return none
   }
 
-  if harm_in(series.recipe, runs, metric) is some(harm) { return harm }
+  // One finished run and a lower bound have no bend to show, and a cheap frame makes any slope
+  // steep. So their work is only judged as below.
+  is_one_step = metric == :work and series.finished.size == 1
+  if not is_one_step and harm_in(series.recipe, runs, metric) is some(harm) { return harm }
 
   // Runs that are all close to the cap can look like a straight line, or like lumps. But the way up
   // to them started from no repeats, and counting that as free can only understate the growth.
