@@ -152,23 +152,18 @@ pub fn search<Token: Owned + Copy + Key, E>(
   check_samples(samples, options.max_length, width else 0)
   check_digits(digits)
   var search = Search<Token>.new(options, width)
-  var candidates = Candidates.new(samples, options.max_fragment)
-  search.explore(edit candidates, measure)
-  if digits.is_empty() { return search.report(candidates.remaining) }
-
-  var numbered = Candidates.new(samples, options.max_fragment, digits, width)
-  search.explore(edit numbered, measure)
-  if width is none {
-    return search.report(candidates.remaining + numbered.remaining)
-  }
-
-  var renamed = Candidates.new(samples, options.max_fragment, digits, width, replaces_names: true)
-  search.explore(edit renamed, measure)
-  search.report(candidates.remaining + numbered.remaining + renamed.remaining)
+  candidates_left = search.explore_all(samples, digits, width, measure)
+  search.report(candidates_left)
 }
 
 // Either mistake would otherwise give an empty report, which looks like good news.
 fn check_samples<Token: Owned + Copy + Key>(samples: [List<Token>], max_length: Size, width: Size) {
+  claim if succeeds {
+    every sample in samples {
+      screening_stretch * (sample.size + 1 + 2 * width) <= max_length
+    }
+  }
+
   if samples.all(sample => sample.is_empty()) { fail SampleError.no_tokens }
   for index, sample in samples {
     // A changed ending may add a token, and a repeat may have two numbers.
@@ -187,6 +182,31 @@ fn check_digits<Token: Owned + Copy + Key>(digits: [Token]) {
 
 fn Search.new(options: Options, width: Limit?) -> Search<Token> {
   Search { options, width: proof_only(width), budget: Budget.new(options.cap, options.max_trials) }
+}
+
+// Gives each kind of candidate its turn, and returns how many were left untried.
+fn Search.explore_all<Token: Owned + Copy + Key, E>(
+  edit self,
+  samples: [List<Token>],
+  digits: [Token],
+  width: Limit?,
+  measure: fn([Token], Cap) -> Cost fails E,
+) -> Int fails E {
+  proved require width == @width
+  claim @follows(old self)
+  claim before series.run<Token>(recipe, n, cap, _) { (old self).may_run(recipe, n, cap) }
+
+  var plain = Candidates.new(samples, @options.max_fragment)
+  @explore(edit plain, measure)
+  if digits.is_empty() { return plain.remaining }
+
+  var numbered = Candidates.new(samples, @options.max_fragment, digits, width)
+  @explore(edit numbered, measure)
+  if width is none { return plain.remaining + numbered.remaining }
+
+  var renamed = Candidates.new(samples, @options.max_fragment, digits, width, replaces_names: true)
+  @explore(edit renamed, measure)
+  plain.remaining + numbered.remaining + renamed.remaining
 }
 
 // Searches these candidates with the trials that are left, and with misses of their own. The series
