@@ -1,7 +1,7 @@
 # Notes
 
 ## Open questions
-None.
+- A linear routine that accepts only some sizes and also has a doubling buffer can be blamed, if its last run is accepted and a lump makes it over twice as dear as is ordinary. That strains rule 16. Allowing more than twice would widen a limit on what's found, which the ticket forbids, so README.md names the case instead. Is that all right?
 
 ## Rules that must always hold
 1. A recipe gives me exactly the input that was measured, at each size that's listed, and the numbers are the ones that my function reported.

@@ -139,7 +139,7 @@ A width is 1 or more. With no digits it's refused with `SampleError.width_withou
 - Its depth isn't blamed, since the routine may have a limit beyond the last number.
 
 ## What you supply
-- **Samples** are lists of tokens: bytes, words, or your lexer's own type. An input's length is its number of tokens. A few short samples that use all of your syntax work best. The search keeps thousands of recipes, each about as long as its sample, so one of 1,000 words takes about 600 MB, or 850 MB if most of them are listed in `capped`. With digits it takes about half as much again.
+- **Samples** are lists of tokens: bytes, words, or your lexer's own type. An input's length is its number of tokens. A few short samples that use all of your syntax work best. The search keeps thousands of recipes, each about as long as its sample, so one of 1,000 words takes about 600 MB, or 850 MB if most of them are listed in `capped`. With digits it takes about half as much again, or about 1 GB with a width too.
 - **A function** runs your routine on one input and returns its `Cost`. It has to stop at the cap itself, and report the same cost for the same input. The Meter is optional. If you stop short of the cap without one, set `was_stopped`. Growth is only judged by the numbers, so if you refuse a large step, count it in the work. If you pass a closure, name the token's type, as in `search<u8>(…)`.
 - **`Options`** are the optional third argument, **`digits`** are the fourth, and **`width`** is the fifth.
 
@@ -177,7 +177,7 @@ Runs of limited length can't settle every case, so these rules can be wrong. The
 - With a width and few repeats, it can miss growth that's no faster than that of those digits.
 
 **One step up to an ordinary cost.** A decoder may reject every run but the last for its length, and a wide tree may gain a level there. So a cost that only steps up in the last doubling isn't blamed if it stays ordinary. That's up to twice the work for each token, or four times the depth, that any recipe showed in small runs that were in proportion.
-- It can blame such a routine if a run hit the cap, which a higher cap clears. It can also blame one that accepts so few sizes that no recipe had two small runs accepted in a row.
+- It can blame such a routine if a run hit the cap, which a higher cap clears. It can also blame one that accepts so few sizes that no recipe had two small runs accepted in a row, or whose accepted runs also come in lumps, which can make them over twice as dear.
 - It can miss growth that only starts in the last doubling, and is still that cheap. A higher `max_length` shows it.
 
 **Inputs that are refused.** A run that finishes with less work than a shorter one is taken to have been refused. If a recipe's longest finished run was, its work is also judged on the accepted runs alone. Those have to rise steadily over five runs. Or else there have to be three, with the last over four times as dear for each token as the first, and the one before it already dearer than is ordinary. The finding still lists the refused runs, so its largest size within budget may be one of them. **Keep `max_length` within your routine's limit on size,** if it has one.
@@ -242,7 +242,7 @@ Generated searches, with tokens that aren't bytes and with and without digits an
 These are tested on examples and on generated cases:
 - Work that's quadratic, cubic or like length^1.5, a jump to the cap, and depth with no limit are found, even behind a doubling buffer, a nesting limit and work that levels off. Those three aren't blamed, within the bounds given above. The generated faults depend on one token, and those that need a phrase, a pair or an ending only have examples.
 - Growth is found behind a fixed cost, and exponential work however soon it meets the cap. A routine that only accepts some sizes isn't blamed, and nor is a wide tree, or a linear second pass over whichever runs are valid. These too hold within the bounds given above.
-- Linear work isn't blamed wherever it meets the cap, so long as a run finished.
+- Linear work with no lumps isn't blamed wherever it meets the cap, so long as a run finished.
 - Quadratic work is found though longer inputs are refused, for their size or for not being whole blocks. Lumps, limits and work that levels off aren't blamed behind a limit on size, within the bounds given above.
 - A balanced tree's depth isn't blamed, however long the sample, and depth that gains a level every few repeats is.
 - With digits, work that's quadratic or worse in the number of different names is found, and so is depth with no limit. Lumps, limits, work that levels off and dear digits aren't blamed, within the bounds given above.
