@@ -1,13 +1,10 @@
-import ./routines
-
-const quick = Options { cap: Cap { work: 20_000, depth: 200 }, max_length: 512, max_trials: 4000 }
+import ./helpers { blamed, quick, recipes_in, recipes_of, repeats }
+import ./routines { count_of }
 
 test "a linear routine has no findings" {
   report = search(["a + (b)", "!"], routines.linear, quick)
   expect report.findings.is_empty() and not report.ran_out_of_trials
 }
-
-fn recipes_in(report: Report<u8>) -> List<Recipe<u8>> { report.findings.map(found => found.recipe) }
 
 test "a repeated slice is found, and reported once without the rest of its sample" {
   report = search(["to be"], routines.trailing_spaces, quick)
@@ -84,12 +81,12 @@ test "a sample of 1,000 words is searched in seconds" {
   report = search<Text>(
     [sample],
     (input, cap) => {
-      Cost { work: min(input.size + input.count(word => word == "word5").pow(2) / 2, cap.work) }
+      Cost { work: min(input.size + count_of(input, "word5").pow(2) / 2, cap.work) }
     },
     Options { max_trials: 6000 },
   )
 
-  expect report.findings.map(found => found.recipe) == [Recipe<Text> { opener: ["word5"] }]
+  expect recipes_in(report) == [Recipe<Text> { opener: ["word5"] }]
 }
 
 test "a recipe that's both slow and deep is reported once, and doesn't hide one that's only deep" {
@@ -112,7 +109,7 @@ test "recipes that measure the same share a finding" {
   )
   expect report.findings.size == 1
   found = report.findings[0]
-  expect (found.alike + [found.recipe]).map(recipe => recipe.opener).sorted() == ["(", "["]
+  expect recipes_of(found).map(recipe => recipe.opener).sorted() == ["(", "["]
 }
 
 test "samples that can't be grown are refused" {
@@ -173,7 +170,7 @@ test "a longer fragment gains no advantage" {
 test "linear work isn't blamed for hitting the cap, even behind a long prefix that's free" {
   rate = each(1, 90, 1500)
   report = search<u8>(["# a comment that's skipped\nx"], (input, cap) => {
-    Cost { work: min(rate * input.count(byte => byte == 'x'), cap.work) }
+    Cost { work: min(rate * count_of(input, 'x'), cap.work) }
   }, quick)
 
   expect report.findings.is_empty()
@@ -216,14 +213,14 @@ test "a token that's dear doesn't excuse growth in a cheap one" {
   // Even at their worst, the b's cost little more for each token than the a's always do.
   shape = each("faint", "late", "jump")
   report = search<u8>(["a b"], (input, cap) => {
-    b = input.count(byte => byte == 'b')
+    b = count_of(input, 'b')
     growing = match shape {
       "faint" => b * b / 1000
       "late" => if b <= 1100 { 0 } else { b * b / 100 }
       else => if b >= 4000 { cap.work } else { 0 }
     }
 
-    Cost { work: min(input.size + 200 * input.count(byte => byte == 'a') + growing, cap.work) }
+    Cost { work: min(input.size + 200 * count_of(input, 'a') + growing, cap.work) }
   })
 
   expect recipes_in(report) == [Recipe<u8> { opener: "b" }]
@@ -232,7 +229,7 @@ test "a token that's dear doesn't excuse growth in a cheap one" {
 test "a wide tree isn't blamed for gaining a level in the last run" {
   width = each(32, 50)
   report = search<u8>(["a, b"], (input, _) => {
-    items = input.count(byte => byte == ',') + 1
+    items = count_of(input, ',') + 1
     Cost { work: input.size, depth: routines.levels(items, width) }
   })
 
@@ -241,7 +238,7 @@ test "a wide tree isn't blamed for gaining a level in the last run" {
 
 test "quadratic work is found beside a buffer that doubles, and nothing else is" {
   report = search<u8>(["a b"], (input, cap) => {
-    count = input.count(byte => byte == 'b')
+    count = count_of(input, 'b')
     work = input.size + routines.copying(input.size, 1000) + count * count / 100
     Cost { work: min(work, cap.work) }
   })
@@ -251,11 +248,7 @@ test "quadratic work is found beside a buffer that doubles, and nothing else is"
   expect 1.7 <= worst.growth.steepness() <= 2.3
   expect worst.largest_within_budget?.length == 4096
   expect worst.largest_within_budget?.work == 178_868
-  for finding in report.findings {
-    for recipe in finding.alike + [finding.recipe] {
-      expect (recipe.opener + recipe.closer).has('b')
-    }
-  }
+  for recipe in blamed(report) { expect repeats(recipe, 'b') }
 }
 
 test "lumps in the small runs don't use up the follow-ups, and so hide real growth" {
@@ -263,7 +256,7 @@ test "lumps in the small runs don't use up the follow-ups, and so hide real grow
   room = each(10, 16, 20)
   is_squared = each(true, false)
   report = search<u8>(["let x = f(y, b) + 12;"], (input, cap) => {
-    count = input.count(byte => byte == 'b')
+    count = count_of(input, 'b')
     growing = if is_squared { count * count / 100 } else { count.pow(3).isqrt() }
     Cost { work: min(input.size + routines.copying(input.size + 1, room) + growing, cap.work) }
   })
@@ -276,7 +269,7 @@ test "lumps in the small runs don't hide growth that needs a changed ending" {
   set_time_limit(120s)
   sample: List<u8> = `if (a) { while (c < 10) { print(b, [d, e]); c = c + 1; } } else { return; }`
   report = search<u8>([sample], (input, cap) => {
-    count = if input.ends_with("=") { input.count(byte => byte == 'b') } else { 0 }
+    count = if input.ends_with("=") { count_of(input, 'b') } else { 0 }
     work = input.size + routines.copying(input.size + 1, 100) + count * count / 100
     Cost { work: min(work, cap.work) }
   })
@@ -291,7 +284,7 @@ test "more misses find growth that needs one ending, behind work that levels off
     ["let x = f(y, b) + 12;"],
     (input, cap) => {
       looking_ahead = List.filled_by(input.size, later => 1 + min(later, 32)).sum()
-      count = if input.ends_with("=") { input.count(byte => byte == 'b') } else { 0 }
+      count = if input.ends_with("=") { count_of(input, 'b') } else { 0 }
       Cost { work: min(looking_ahead + count * count / 100, cap.work) }
     },
     Options { max_misses: 2000 },
@@ -307,7 +300,7 @@ test "a jump to the cap is found behind a buffer that doubles" {
   (room, end_marks) = each((16, 0), (16, 1), (1000, 0))
   report = search<u8>(["let x = f(y, b) + 12;"], (input, cap) => {
     work = input.size + routines.copying(input.size + end_marks, room)
-    Cost { work: if input.count(byte => byte == 'b') >= 1000 { cap.work } else { work } }
+    Cost { work: if count_of(input, 'b') >= 1000 { cap.work } else { work } }
   })
 
   expect recipes_in(report) == [Recipe<u8> { opener: "b" }]
@@ -331,7 +324,7 @@ test "a fragment is followed up where the routine reads it, and not where it's r
     ["b b b 'ab"],
     (input, cap) => {
       quoted = input.cut('\'').1 else ""
-      level = min(input.count(byte => byte == 'a'), 40)
+      level = min(count_of(input, 'a'), 40)
       has_jumped = routines.longest_run(quoted, "b") >= 300
       Cost { work: if has_jumped { cap.work } else { quoted.size + level * level }, depth: level }
     },
@@ -348,10 +341,7 @@ test "max_misses limits the harmless follow-ups, for work, for depth and for fra
     ["let x = f(y, b) + 12;"],
     (input, _) => {
       if input.size > 500 { full_length += 1 }
-      Cost {
-        work: input.count(byte => byte == 'x'),
-        depth: min(input.count(byte => byte == 'y'), 40),
-      }
+      Cost { work: count_of(input, 'x'), depth: min(count_of(input, 'y'), 40) }
     },
     Options { ..quick, max_length: 504, max_fragment: 3, max_misses },
   )
@@ -364,7 +354,7 @@ test "harm is reported even if its runs were made for the other metric" {
   report = search<u8>(
     ["a", "b"],
     (input, cap) => {
-      (a, b) = (input.count(byte => byte == 'a'), input.count(byte => byte == 'b'))
+      (a, b) = (count_of(input, 'a'), count_of(input, 'b'))
       work = if b >= 100 { cap.work } else { input.size + min(a, 128).pow(2) }
       Cost { work, depth: min(b, 40) }
     },
@@ -379,7 +369,7 @@ test "harm is reported even if its runs were made to shorten another recipe" {
   report = search<u8>(
     ["a", "pb"],
     (input, cap) => {
-      (a, b) = (input.count(byte => byte == 'a'), input.count(byte => byte == 'b'))
+      (a, b) = (count_of(input, 'a'), count_of(input, 'b'))
       if not input.has('p') and b > 0 { return Cost { work: input.size, depth: min(b, cap.depth) } }
       work = if b >= 100 { cap.work } else { input.size + min(a, 128).pow(2) }
       Cost { work, depth: min(b, 40) }
@@ -438,7 +428,7 @@ test "exponential work is found though it reaches the cap in a few runs" {
 test "a cost of setting up doesn't hide growth" {
   (set_up, divisor) = each((300_000, 1), (100_000, 100))
   report = search<u8>(["a b"], (input, cap) => {
-    count = input.count(byte => byte == 'b')
+    count = count_of(input, 'b')
     Cost { work: min(set_up + input.size + count * count / divisor, cap.work) }
   })
 
@@ -450,7 +440,7 @@ test "the depth that a routine starts at doesn't hide depth with no limit" {
   report = search<u8>(
     ["(x)"],
     (input, cap) => {
-      Cost { work: input.size, depth: min(30 + input.count(byte => byte == '('), cap.depth) }
+      Cost { work: input.size, depth: min(30 + count_of(input, '('), cap.depth) }
     },
     Options { cap: Cap { depth: 50 } },
   )
@@ -541,8 +531,8 @@ type Sample = List<Word> where it.size <= 6
 data Behavior { rate: u8, square: u8, noise: u8, patience: u8 }
 
 fn Behavior.cost(self, input: [Word]) -> Cost {
-  opens = input.count(word => word == :open)
-  closes = input.count(word => word == :close)
+  opens = count_of(input, :open)
+  closes = count_of(input, :close)
   Cost {
     work: @rate * input.size + @square * opens * closes + input.size * 7919 % (Int(@noise) + 1),
     depth: max(opens - closes, 0),
@@ -597,7 +587,7 @@ test "a report matches the calls that were made" (
   var shown =
     report.capped.map(entry => (entry.recipe, entry.measurements, entry.largest_within_budget))
   for finding in report.findings {
-    for recipe in finding.alike + [finding.recipe] {
+    for recipe in recipes_of(finding) {
       shown.push((recipe, finding.measurements, finding.largest_within_budget))
     }
   }

@@ -2,6 +2,10 @@
 
 import ./costly { Cap, Cost, Meter }
 
+pub fn count_of<Token: Equal>(input: [Token], token: Token) -> Int {
+  input.count(each => each == token)
+}
+
 // The number of times that a token or a phrase appears in a row, at its longest.
 pub fn longest_run(input: [u8], phrase: [u8]) -> Int {
   var runs = List.filled(input.size + 1, 0)
@@ -114,4 +118,25 @@ pub fn query(input: [u8], cap: Cap) -> Cost {
   }
 
   Cost { work: min(work, cap.work) }
+}
+
+// The tags' names, if they're all different and are closed in reverse order.
+pub fn different_tags(input: [u8]) -> List<List<u8>>? {
+  turn = try input.find_bytes("</")
+  opened = try tag_names(input[..turn], "<")
+  closed = try tag_names(input[turn..], "</")
+  if closed == opened.reversed() and Set.of(opened).size == opened.size { opened } else { none }
+}
+
+// The names in a run of tags such as <a><b>, or none if there's anything else.
+fn tag_names(tags: [u8], start: [u8]) -> List<List<u8>>? {
+  var names = List<List<u8>>(), rest = tags
+  while not rest.is_empty() {
+    (name, after) = (try rest.strip_prefix(start)).cut('>')
+    if name.is_empty() or name.has('<') or name.has('/') { return none }
+    names.push(copy name)
+    rest = try after
+  }
+
+  names
 }

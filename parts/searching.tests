@@ -1,6 +1,8 @@
 // Generated searches, compared with a log of the calls that they made. A call doesn't say which
 // recipe it's for, so these tests look inside the search for the recipes.
 
+import /helpers { blamed }
+import /routines { count_of }
 import ./cuts { all_cuts, all_numbered_cuts, all_renamed_cuts }
 
 type Word = open | close | name | comma
@@ -17,10 +19,10 @@ type FragmentLength = Int where 1 <= it <= 4
 data Behavior { rate: u8, square: u8, patience: u8, scatter: u8, is_slow_on_lists: Bool }
 
 fn Behavior.cost(self, input: [Word]) -> Cost {
-  opens = input.count(word => word == :open)
-  closes = input.count(word => word == :close)
-  names = input.count(word => word == :name)
-  listing = if @is_slow_on_lists { names * input.count(word => word == :comma) } else { 0 }
+  opens = count_of(input, :open)
+  closes = count_of(input, :close)
+  names = count_of(input, :name)
+  listing = if @is_slow_on_lists { names * count_of(input, :comma) } else { 0 }
   Cost {
     work: @rate * input.size + @square * opens * closes + listing,
     depth: max(opens - closes, 0),
@@ -268,10 +270,6 @@ test "every number in every call has the width, and no two openers have the same
     [:name, :comma],
     width,
   )
-}
-
-fn blamed(report: Report<Word>) -> List<Recipe<Word>> {
-  report.findings.flat_map(finding => finding.alike + [finding.recipe])
 }
 
 test "giving digits loses no call and no finding" (setup: Setup) {

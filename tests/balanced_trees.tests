@@ -1,8 +1,8 @@
 // Searches of routines that put a list's items in a tree.
 
 import costly { Cost, Options, Report }
-import /routines
-import ./numbered_searches { is_clean }
+import /helpers { is_clean, repeats }
+import /routines { count_of }
 
 // `depth` is given the number of items.
 fn search_list(
@@ -11,7 +11,7 @@ fn search_list(
   options: Options = Options {},
 ) -> Report<u8> {
   costly.search<u8>([copy "12,".repeat(sample_items).bytes], (input, cap) => {
-    items = input.count(byte => byte == ',') + 1
+    items = count_of(input, ',') + 1
     Cost { work: input.size + 2 * items - 1, depth: min(depth(items), cap.depth) }
   }, options)
 }
@@ -34,10 +34,8 @@ test "nor is it with a sample of any length" (sample_items: SampleItems, parts: 
 test "a level for each item is found from such a sample" {
   set_time_limit(120s)
   report = costly.search<u8>([copy "12,".repeat(100).bytes], (input, cap) => {
-    Cost { work: input.size, depth: min(input.count(byte => byte == ','), cap.depth) }
+    Cost { work: input.size, depth: min(count_of(input, ','), cap.depth) }
   })
 
-  expect report.findings.any(found => {
-    found.metric == :depth and (found.recipe.opener + found.recipe.closer).has(',')
-  })
+  expect report.findings.any(found => found.metric == :depth and repeats(found.recipe, ','))
 }

@@ -1,8 +1,8 @@
 // What a report says of runs that hit the cap, where they show no growth to blame.
 
 import costly { Cap, CappedRecipe, Cost, Options, Recipe, Report }
-
-fn count_of(input: [u8], token: u8) -> Int { input.count(byte => byte == token) }
+import /helpers { blamed, is_clean, recipes_in, repeats }
+import /routines { count_of }
 
 fn jumps_from_dear(input: [u8], cap: Cap) -> Cost {
   Cost { work: if count_of(input, 'b') >= 3000 { cap.work } else { 100 * input.size } }
@@ -86,7 +86,7 @@ fn dear_but_linear(input: [u8], cap: Cap) -> Cost { Cost { work: min(500 * input
 test "linear work under a low cap is listed, and a higher cap clears it" {
   expect largest_finished(only_entry(costly.search(["a"], dear_but_linear))) == (1984, 992_000)
   roomy = costly.search(["a"], dear_but_linear, Options { cap: Cap { work: 10_000_000 } })
-  expect roomy.findings.is_empty() and roomy.capped.is_empty()
+  expect is_clean(roomy)
 }
 
 fn dear_in_b(input: [u8], cap: Cap) -> Cost {
@@ -102,12 +102,11 @@ test "linear work isn't blamed from one finished run" {
   // Its first repeat takes 2,003 steps. A recipe with another b in its frame has no run that ends.
   recipe = Recipe<u8> { opener: "b", ending: "a)" }
   expect not report.findings.is_empty()
-  expect report.capped.any(entry => entry.recipe == recipe) or report.findings.any(finding => {
-    (finding.alike + [finding.recipe]).any(known => repeated(recipe).has_all(repeated(known)))
-  })
+  expect report.capped.any(entry => entry.recipe == recipe)
+    or blamed(report).any(known => repeated(recipe).has_all(repeated(known)))
 
   roomy = costly.search(["ba)"], dear_in_b, Options { cap: Cap { work: 10_000_000 } })
-  expect roomy.findings.is_empty() and roomy.capped.is_empty()
+  expect is_clean(roomy)
 }
 
 fn squared_in_b(input: [u8], cap: Cap) -> Cost {
@@ -116,7 +115,7 @@ fn squared_in_b(input: [u8], cap: Cap) -> Cost {
 
 test "recipes that a finding accounts for aren't listed" {
   report = costly.search(["a b"], squared_in_b)
-  expect report.findings.map(finding => finding.recipe) == [Recipe<u8> { opener: "b" }]
+  expect recipes_in(report) == [Recipe<u8> { opener: "b" }]
   expect report.capped.is_empty()
 }
 
@@ -127,8 +126,7 @@ test "a finding doesn't hide capped recipes that repeat other tokens" {
 
   expect report.findings == costly.search(["a b"], squared_in_b).findings
   for entry in report.capped {
-    repeated = entry.recipe.opener + entry.recipe.closer
-    expect repeated.has('a') and not repeated.has('b')
+    expect repeats(entry.recipe, 'a') and not repeats(entry.recipe, 'b')
   }
 
   first = report.capped[0]

@@ -1,8 +1,8 @@
 // Searches with a width, for formats whose names have a fixed length.
 
 import costly { Cap, Cost, Limit, Options, Recipe, Report, SampleError }
-import /routines
-import ./numbered_searches { decimal, different_tags, is_clean }
+import /helpers { decimal, is_clean }
+import /routines { count_of, different_tags }
 
 const capitals = "ABCDEFGHIJKLMNOPQRSTUVWXYZ"
 
@@ -157,7 +157,7 @@ test "nor is a routine whose zeros are cheap, though the first numbers have litt
 test "a fault that doesn't need numbers is reported once, with no width" {
   set_time_limit(120s)
   report = costly.search<u8>(["a b"], (input, cap) => {
-    Cost { work: min(input.size + input.count(byte => byte == 'b').pow(2), cap.work) }
+    Cost { work: min(input.size + count_of(input, 'b').pow(2), cap.work) }
   }, digits: decimal, width: 4)
 
   expect report.findings.size == 1 and report.findings[0].alike.is_empty()

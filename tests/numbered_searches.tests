@@ -1,16 +1,9 @@
 // Searches with digits, for faults that need many different names.
 
 import costly { Cap, Cost, Options, Recipe, Report, SampleError }
-import /routines
+import /helpers { decimal, is_clean, recipes_in, repeats }
+import /routines { count_of, different_tags }
 import ./json_parser
-
-pub const decimal = "0123456789"
-
-pub fn is_clean(report: Report<u8>) -> Bool {
-  report.findings.is_empty() and report.capped.is_empty()
-}
-
-fn repeats(recipe: Recipe<u8>, token: u8) -> Bool { (recipe.opener + recipe.closer).has(token) }
 
 fn logged_query_search(digits: [u8]) -> (Report<u8>, List<List<u8>>) {
   var calls = List<List<u8>>()
@@ -61,27 +54,6 @@ test "numbered candidates that there's no trial for are counted as left" {
   expect calls == 1 and report.ran_out_of_trials and report.candidates_left > 2309
 }
 
-// The names in a run of tags such as <a><b>, or none if there's anything else.
-fn tag_names(tags: [u8], start: [u8]) -> List<List<u8>>? {
-  var names = List<List<u8>>(), rest = tags
-  while not rest.is_empty() {
-    (name, after) = (try rest.strip_prefix(start)).cut('>')
-    if name.is_empty() or name.has('<') or name.has('/') { return none }
-    names.push(copy name)
-    rest = try after
-  }
-
-  names
-}
-
-// The tags' names, if they're all different and are closed in reverse order.
-pub fn different_tags(input: [u8]) -> List<List<u8>>? {
-  turn = try input.find_bytes("</")
-  opened = try tag_names(input[..turn], "<")
-  closed = try tag_names(input[turn..], "</")
-  if closed == opened.reversed() and Set.of(opened).size == opened.size { opened } else { none }
-}
-
 fn matches_tags(input: [u8], cap: Cap) -> Cost {
   Cost { work: min(input.size + (different_tags(input)?.size else 0).pow(2), cap.work) }
 }
@@ -129,10 +101,10 @@ test "digits count in the length, so work that's in proportion to them isn't bla
 test "a fault that doesn't need numbers is reported once, without them" {
   set_time_limit(120s)
   report = costly.search<u8>(["a b"], (input, cap) => {
-    Cost { work: min(input.size + input.count(byte => byte == 'b').pow(2), cap.work) }
+    Cost { work: min(input.size + count_of(input, 'b').pow(2), cap.work) }
   }, digits: decimal)
 
-  expect report.findings.map(found => found.recipe) == [Recipe<u8> { opener: "b" }]
+  expect recipes_in(report) == [Recipe<u8> { opener: "b" }]
   expect report.findings[0].alike.is_empty() and report.capped.is_empty()
 }
 
@@ -153,16 +125,12 @@ test "a fault that only a numbered recipe showed is still reported without its n
   // No cut leaves out the p, and behind a p the fault needs a digit.
   report = costly.search<u8>(["pb"], (input, cap) => {
     is_slow = not input.has('p') or input.has('0')
-    count = if is_slow and not input.starts_with("pp") {
-      input.count(byte => byte == 'b')
-    } else {
-      0
-    }
+    count = if is_slow and not input.starts_with("pp") { count_of(input, 'b') } else { 0 }
 
     Cost { work: min(input.size + count * count, cap.work) }
   }, Options { max_fragment: 1 }, decimal)
 
-  expect report.findings.map(found => found.recipe) == [Recipe<u8> { opener: "b" }]
+  expect recipes_in(report) == [Recipe<u8> { opener: "b" }]
 }
 
 test "numbered recipes get as many misses again" {
@@ -175,10 +143,7 @@ test "numbered recipes get as many misses again" {
         if input.has('B') { numbered += 1 } else { plain += 1 }
       }
 
-      Cost {
-        work: input.count(byte => byte == 'x'),
-        depth: min(input.count(byte => byte == 'y'), 40),
-      }
+      Cost { work: count_of(input, 'x'), depth: min(count_of(input, 'y'), 40) }
     },
     Options { max_length: 504, max_fragment: 3, max_misses },
     "AB",
@@ -206,7 +171,7 @@ test "work that levels off isn't blamed, given room for the digits too" (
   }
 
   report = costly.search<u8>([sample], (input, _) => {
-    spaces = input.count(byte => byte == ' ')
+    spaces = count_of(input, ' ')
     Cost { work: input.size + List.filled_by(spaces, later => min(later, window)).sum() }
   }, options, decimal)
 

@@ -1,12 +1,8 @@
 // Searches of routines that refuse some inputs, and do little work on those.
 
 import costly { Cost, Options, Recipe, Report }
-import /routines
-import ./numbered_searches { is_clean }
-
-fn count_of(input: [u8], token: u8) -> Int { input.count(byte => byte == token) }
-
-fn repeats(recipe: Recipe<u8>, token: u8) -> Bool { (recipe.opener + recipe.closer).has(token) }
+import /helpers { is_clean, recipes_in, repeats }
+import /routines { count_of }
 
 // The routine refuses input over the limit, and otherwise does extra work for its spaces.
 fn search_limited(limit: Int, extra: fn(Int) -> Int) -> Report<u8> {
@@ -27,7 +23,7 @@ test "a limit on size doesn't hide quadratic work" {
 
 test "its finding lists the refused runs, and the largest of them is within budget" {
   report = search_limited(2000, k => k * k / 2)
-  expect report.findings.map(found => found.recipe) == [Recipe<u8> { opener: " " }]
+  expect recipes_in(report) == [Recipe<u8> { opener: " " }]
   found = report.findings[0]
   expect found.measurements.last_items(3).map(run => (run.length, run.work))
     == [(1024, 525_312), (2048, 1), (4096, 1)]

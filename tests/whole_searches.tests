@@ -2,7 +2,8 @@
 // recipe's runs would show.
 
 import costly { Cap, Cost, Limit, Options, Recipe, Report }
-import /routines
+import /helpers { blamed, repeats }
+import /routines { count_of }
 
 const sample = "let x = f(y, b) + 12;"
 
@@ -25,10 +26,10 @@ data Healthy {
 
 fn Healthy.cost(self, input: [u8]) -> Cost {
   stored = if @has_end_mark { input.size + 1 } else { input.size }
-  spaces = input.count(byte => byte == ' ')
+  spaces = count_of(input, ' ')
   Cost {
     work: input.size + routines.copying(stored, @room) + spaces * min(spaces, @lookahead),
-    depth: min(input.count(byte => byte == sample[@opener]), @nesting_limit),
+    depth: min(count_of(input, sample[@opener]), @nesting_limit),
   }
 }
 
@@ -65,8 +66,6 @@ fn search_for(
   }, options, digits, width)
 }
 
-fn repeats(recipe: Recipe<u8>, token: u8) -> Bool { (recipe.opener + recipe.closer).has(token) }
-
 test "a routine whose cost is in proportion gets no findings" (healthy: Healthy) {
   set_time_limit(120s)
   report = search_for(input => healthy.cost(input))
@@ -89,7 +88,7 @@ data Choosy {
 }
 
 fn Choosy.cost(self, input: [u8]) -> Cost {
-  count = if @counts_spaces { input.count(byte => byte == ' ') } else { input.size }
+  count = if @counts_spaces { count_of(input, ' ') } else { input.size }
   checking = if @reads_all_first { input.size } else { 1 }
   if count % @group != 0 { return Cost { work: checking } }
   Cost { work: checking + @set_up + @rate * input.size, depth: routines.levels(input.size, @width) }
@@ -108,7 +107,7 @@ test "growth that starts late is still found, however few of the runs show it" (
 ) {
   set_time_limit(120s)
   report = search_for(input => {
-    count = input.count(byte => byte == 'b')
+    count = count_of(input, 'b')
     late = if count > start { count } else { 0 }
     if is_deep { return Cost { work: input.size, depth: 5 + late / 10 } }
     Cost { work: 3 * input.size + late * late / 50 }
@@ -125,13 +124,11 @@ test "a fault is found behind any healthy cost, and nothing else is blamed" (
   set_time_limit(120s)
   token = sample[place]
   report = search_for(input => {
-    fault.add_to(healthy.cost(input), input.count(byte => byte == token), crowded.cap)
+    fault.add_to(healthy.cost(input), count_of(input, token), crowded.cap)
   })
 
   expect report.findings.first()?.metric == fault.metric
-  for finding in report.findings {
-    expect (finding.alike + [finding.recipe]).all(recipe => repeats(recipe, token))
-  }
+  expect blamed(report).all(recipe => repeats(recipe, token))
 }
 
 type SizeLimit = Int where 200 <= it <= 5000
@@ -158,20 +155,18 @@ test "work that grows is found whatever sizes are refused, and nothing else is b
   refusal = Refusal { limit: max(limit, 200 * block), block, reads_all_first }
   (fault, token) = (each(Fault.squared, :cubed), sample[place])
   report = search_for(input => {
-    count = input.count(byte => byte == token)
+    count = count_of(input, token)
     refusal.or_else(input, fault.add_to(Cost { work: input.size }, count, crowded.cap))
   })
 
   expect report.findings.first()?.metric == :work
-  for finding in report.findings {
-    expect (finding.alike + [finding.recipe]).all(recipe => repeats(recipe, token))
-  }
+  expect blamed(report).all(recipe => repeats(recipe, token))
 }
 
 test "a recipe doesn't lose its turn because its fifth run was refused" {
   refusal = Refusal { limit: 200, block: 3, reads_all_first: false }
   report = search_for(input => {
-    refusal.or_else(input, Cost { work: input.size + input.count(byte => byte == '2').pow(2) })
+    refusal.or_else(input, Cost { work: input.size + count_of(input, '2').pow(2) })
   })
 
   expect report.findings.any(found => found.metric == :work and repeats(found.recipe, '2'))
@@ -237,11 +232,7 @@ test "a fault that needs different names is found behind any healthy cost" (
   }, capitals(base), crowded_with_digits)
 
   expect report.findings.first()?.metric == fault.metric
-  for finding in report.findings {
-    for recipe in finding.alike + [finding.recipe] {
-      expect recipe.is_numbered() and repeats(recipe, token)
-    }
-  }
+  for recipe in blamed(report) { expect recipe.is_numbered() and repeats(recipe, token) }
 }
 
 type NameLength = Int where 1 <= it <= 8
@@ -287,11 +278,7 @@ test "a fault that needs different names is found with a width that has numbers 
   )
 
   expect report.findings.first()?.metric == fault.metric
-  for finding in report.findings {
-    for recipe in finding.alike + [finding.recipe] {
-      expect recipe.width == width and repeats(recipe, token)
-    }
-  }
+  for recipe in blamed(report) { expect recipe.width == width and repeats(recipe, token) }
 }
 
 type HighLimit = Int where 1 <= it <= 999
@@ -299,7 +286,7 @@ type HighLimit = Int where 1 <= it <= 999
 test "no finding about depth has runs that show its limit" (limit: HighLimit, opener: Place) {
   set_time_limit(120s)
   report = search_for(input => {
-    Cost { work: input.size, depth: min(input.count(byte => byte == sample[opener]), limit) }
+    Cost { work: input.size, depth: min(count_of(input, sample[opener]), limit) }
   })
 
   for finding in report.findings {
