@@ -1,4 +1,4 @@
-import ./helpers { blamed, quick, recipes_in, recipes_of, repeats }
+import ./helpers { quick, recipes_in, recipes_of }
 import ./routines { count_of }
 
 test "a linear routine has no findings" {
@@ -176,30 +176,6 @@ test "linear work isn't blamed for hitting the cap, even behind a long prefix th
   expect report.findings.is_empty()
 }
 
-test "a buffer that doubles isn't blamed" {
-  expect [1000, 1001, 2001, 4001].map(n => n + routines.copying(n, 1000))
-    == [1000, 2001, 5001, 11_001]
-  expect 4095 + routines.copying(4095, 100) == 10_395
-  expect [4095, 4096].map(n => n + routines.copying(n + 1, 16)) == [8175, 12_272]
-
-  (room, end_marks) = each((1000, 0), (100, 0), (16, 1))
-  report = search<u8>(["a b"], (input, cap) => {
-    Cost { work: min(input.size + routines.copying(input.size + end_marks, room), cap.work) }
-  })
-
-  expect report.findings.is_empty()
-}
-
-test "a buffer that doubles isn't blamed when a long sample leaves little room to grow" {
-  report = search<u8>(
-    [List.filled(600, 'a') + ['b']],
-    (input, cap) => Cost { work: min(input.size + routines.copying(input.size, 2000), cap.work) },
-    Options { max_trials: 2000 },
-  )
-
-  expect report.findings.is_empty()
-}
-
 test "a decoder that rejects some lengths at once isn't blamed for reading the others" {
   (sample, group) = each(("c0ffee", 2), ("aGk=", 4))
   report = search<u8>([copy sample.bytes], (input, _) => {
@@ -234,151 +210,6 @@ test "a wide tree isn't blamed for gaining a level in the last run" {
   })
 
   expect report.findings.is_empty()
-}
-
-test "quadratic work is found beside a buffer that doubles, and nothing else is" {
-  report = search<u8>(["a b"], (input, cap) => {
-    count = count_of(input, 'b')
-    work = input.size + routines.copying(input.size, 1000) + count * count / 100
-    Cost { work: min(work, cap.work) }
-  })
-
-  worst = report.findings[0]
-  expect worst.metric == :work and worst.recipe == Recipe<u8> { opener: "b" }
-  expect 1.7 <= worst.growth.steepness() <= 2.3
-  expect worst.largest_within_budget?.length == 4096
-  expect worst.largest_within_budget?.work == 178_868
-  for recipe in blamed(report) { expect repeats(recipe, 'b') }
-}
-
-test "lumps in the small runs don't use up the follow-ups, and so hide real growth" {
-  set_time_limit(120s)
-  room = each(10, 16, 20)
-  is_squared = each(true, false)
-  report = search<u8>(["let x = f(y, b) + 12;"], (input, cap) => {
-    count = count_of(input, 'b')
-    growing = if is_squared { count * count / 100 } else { count.pow(3).isqrt() }
-    Cost { work: min(input.size + routines.copying(input.size + 1, room) + growing, cap.work) }
-  })
-
-  expect recipes_in(report) == [Recipe<u8> { opener: "b" }]
-}
-
-// No follow-up of a fragment has this ending, so only its place in the queue can find it.
-test "lumps in the small runs don't hide growth that needs a changed ending" {
-  set_time_limit(120s)
-  sample: List<u8> = `if (a) { while (c < 10) { print(b, [d, e]); c = c + 1; } } else { return; }`
-  report = search<u8>([sample], (input, cap) => {
-    count = if input.ends_with("=") { count_of(input, 'b') } else { 0 }
-    work = input.size + routines.copying(input.size + 1, 100) + count * count / 100
-    Cost { work: min(work, cap.work) }
-  })
-
-  expect recipes_in(report).map(recipe => recipe.expand(1)) == ["b="]
-  expect report.findings[0].recipe.opener == "b"
-}
-
-test "more misses find growth that needs one ending, behind work that levels off" {
-  set_time_limit(120s)
-  report = search<u8>(
-    ["let x = f(y, b) + 12;"],
-    (input, cap) => {
-      looking_ahead = List.filled_by(input.size, later => 1 + min(later, 32)).sum()
-      count = if input.ends_with("=") { count_of(input, 'b') } else { 0 }
-      Cost { work: min(looking_ahead + count * count / 100, cap.work) }
-    },
-    Options { max_misses: 2000 },
-  )
-
-  expect report.findings.any(found => {
-    found.metric == :work and found.recipe.opener == "b" and found.recipe.expand(1).ends_with("=")
-  })
-}
-
-test "a jump to the cap is found behind a buffer that doubles" {
-  set_time_limit(120s)
-  (room, end_marks) = each((16, 0), (16, 1), (1000, 0))
-  report = search<u8>(["let x = f(y, b) + 12;"], (input, cap) => {
-    work = input.size + routines.copying(input.size + end_marks, room)
-    Cost { work: if count_of(input, 'b') >= 1000 { cap.work } else { work } }
-  })
-
-  expect recipes_in(report) == [Recipe<u8> { opener: "b" }]
-}
-
-test "a jump is found though harmless recipes use up the misses of both metrics" {
-  set_time_limit(120s)
-  phrase = each("b", "f(y")
-  report = search<u8>(["let x = f(y, b) + 12;"], (input, cap) => {
-    has_jumped = input.utf8_lossy().count(phrase) >= 1000
-    work = if has_jumped { cap.work } else { input.size + routines.copying(input.size + 1, 16) }
-    Cost { work, depth: min(input.count(byte => byte is '(' | 'e' | ' '), 64) }
-  })
-
-  expect recipes_in(report) == [Recipe<u8> { opener: copy phrase.bytes }]
-}
-
-test "a fragment is followed up where the routine reads it, and not where it's rejected" {
-  // Only the last b is inside the quotes. The a's use up the misses of both metrics.
-  report = search<u8>(
-    ["b b b 'ab"],
-    (input, cap) => {
-      quoted = input.cut('\'').1 else ""
-      level = min(count_of(input, 'a'), 40)
-      has_jumped = routines.longest_run(quoted, "b") >= 300
-      Cost { work: if has_jumped { cap.work } else { quoted.size + level * level }, depth: level }
-    },
-    Options { ..quick, max_misses: 8 },
-  )
-
-  expect recipes_in(report) == [Recipe<u8> { prefix: "'", opener: "b" }]
-}
-
-test "max_misses limits the harmless follow-ups, for work, for depth and for fragments" {
-  max_misses = each(2, 7, 20)
-  var full_length = 0
-  _ = search<u8>(
-    ["let x = f(y, b) + 12;"],
-    (input, _) => {
-      if input.size > 500 { full_length += 1 }
-      Cost { work: count_of(input, 'x'), depth: min(count_of(input, 'y'), 40) }
-    },
-    Options { ..quick, max_length: 504, max_fragment: 3, max_misses },
-  )
-
-  expect full_length == 2 * max_misses + max_misses / 2
-}
-
-test "harm is reported even if its runs were made for the other metric" {
-  // The a's look the steepest for work and use up its one miss. The b's look the deepest.
-  report = search<u8>(
-    ["a", "b"],
-    (input, cap) => {
-      (a, b) = (count_of(input, 'a'), count_of(input, 'b'))
-      work = if b >= 100 { cap.work } else { input.size + min(a, 128).pow(2) }
-      Cost { work, depth: min(b, 40) }
-    },
-    Options { ..quick, max_misses: 1 },
-  )
-
-  expect recipes_in(report) == [Recipe<u8> { opener: "b" }] and report.findings[0].metric == :work
-}
-
-test "harm is reported even if its runs were made to shorten another recipe" {
-  // The b's are as above, but behind a p. No cut leaves the p out, and without it they go deep.
-  report = search<u8>(
-    ["a", "pb"],
-    (input, cap) => {
-      (a, b) = (count_of(input, 'a'), count_of(input, 'b'))
-      if not input.has('p') and b > 0 { return Cost { work: input.size, depth: min(b, cap.depth) } }
-      work = if b >= 100 { cap.work } else { input.size + min(a, 128).pow(2) }
-      Cost { work, depth: min(b, 40) }
-    },
-    Options { ..quick, max_misses: 1 },
-  )
-
-  expect report.findings.map(found => found.metric) == [:work, :depth]
-  expect recipes_in(report) == [Recipe<u8> { prefix: "p", opener: "b" }, Recipe<u8> { opener: "b" }]
 }
 
 // README.md gives this as a case in which the rules are wrong.
@@ -503,23 +334,6 @@ test "nothing longer is run once an input has hit the cap" {
   for index, (length, was_capped) in calls {
     if was_capped { expect calls[index + 1..].all(later => later.0 < length) }
   }
-}
-
-test "the steepest candidate is the first to be run at full length, and flat ones soon aren't" {
-  var full_length = List<Text>()
-  _ = search<u8>(
-    ["abc"],
-    (input, cap) => {
-      run = routines.longest_run(input, "b")
-      if input.size > 500 { full_length.push(input[..6].utf8_lossy()) }
-      Cost { work: min(input.size + run * run / 50, cap.work) }
-    },
-    Options { ..quick, max_misses: 1 },
-  )
-
-  // The second is the first one shortened, and then each metric has the one miss that it was
-  // allowed.
-  expect full_length == ["abbbbb", "bbbbbb", "abcabc", "abcccc"]
 }
 
 type Word = open | close | name

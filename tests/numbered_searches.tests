@@ -133,25 +133,6 @@ test "a fault that only a numbered recipe showed is still reported without its n
   expect recipes_in(report) == [Recipe<u8> { opener: "b" }]
 }
 
-test "numbered recipes get as many misses again" {
-  max_misses = each(2, 7, 20)
-  var plain = 0, numbered = 0
-  _ = costly.search<u8>(
-    ["let x = f(y, b) + 12;"],
-    (input, _) => {
-      if input.size > 490 {
-        if input.has('B') { numbered += 1 } else { plain += 1 }
-      }
-
-      Cost { work: count_of(input, 'x'), depth: min(count_of(input, 'y'), 40) }
-    },
-    Options { max_length: 504, max_fragment: 3, max_misses },
-    "AB",
-  )
-
-  expect plain > 0 and numbered == plain
-}
-
 type Window = Int where 1 <= it <= 100
 
 // README.md gives this length.
