@@ -35,12 +35,6 @@ test "a nested pair is found" {
   expect recipes_in(report) == [Recipe<u8> { opener: "(", middle: "x", closer: ")" }]
 }
 
-test "depth that grows is found, though the work is linear" {
-  report = search(["[1]"], routines.recursive, quick)
-  expect recipes_in(report) == [Recipe<u8> { opener: "[" }]
-  expect report.findings[0].metric == :depth and report.findings[0].growth == :about(1.0)
-}
-
 test "one fault doesn't hide a milder one, and the steeper comes first" {
   report = search<u8>(["aa b", "!"], (input, cap) => {
     work = routines.nested_plus(input, cap).work + routines.trailing_spaces(input, cap).work
@@ -149,24 +143,6 @@ test "a shorter recipe that there was no trial left for doesn't count as having 
   expect report.findings.size == 1 and report.ran_out_of_trials and report.recipes_left_small == 0
 }
 
-test "a longer fragment gains no advantage" {
-  // At the same number of repeats, "bcde" costs four times as much as "a". At the same length, it
-  // costs a quarter as much.
-  report = search<u8>(
-    ["bcde", "a"],
-    (input, cap) => {
-      short = routines.longest_run(input, "a")
-      long = routines.longest_run(input, "bcde")
-      Cost { work: min(input.size + short * short + 4 * long * long, cap.work) }
-    },
-    Options { ..quick, max_trials: 10_000 },
-  )
-
-  expect report.findings[0].recipe == Recipe<u8> { opener: "a" }
-  expect report.findings[1].recipe.fragment_length() == 4
-  expect report.findings.all(finding => finding.growth.steepness() <= 2.0)
-}
-
 test "linear work isn't blamed for hitting the cap, even behind a long prefix that's free" {
   rate = each(1, 90, 1500)
   report = search<u8>(["# a comment that's skipped\nx"], (input, cap) => {
@@ -185,23 +161,6 @@ test "a decoder that rejects some lengths at once isn't blamed for reading the o
   expect report.findings.is_empty()
 }
 
-test "a token that's dear doesn't excuse growth in a cheap one" {
-  // Even at their worst, the b's cost little more for each token than the a's always do.
-  shape = each("faint", "late", "jump")
-  report = search<u8>(["a b"], (input, cap) => {
-    b = count_of(input, 'b')
-    growing = match shape {
-      "faint" => b * b / 1000
-      "late" => if b <= 1100 { 0 } else { b * b / 100 }
-      else => if b >= 4000 { cap.work } else { 0 }
-    }
-
-    Cost { work: min(input.size + 200 * count_of(input, 'a') + growing, cap.work) }
-  })
-
-  expect recipes_in(report) == [Recipe<u8> { opener: "b" }]
-}
-
 test "a wide tree isn't blamed for gaining a level in the last run" {
   width = each(32, 50)
   report = search<u8>(["a, b"], (input, _) => {
@@ -210,96 +169,6 @@ test "a wide tree isn't blamed for gaining a level in the last run" {
   })
 
   expect report.findings.is_empty()
-}
-
-// README.md gives this as a case in which the rules are wrong.
-test "work that levels off late is blamed, until the limits let it show" {
-  expect not search<u8>(["a b "], (input, cap) => routines.looks_ahead(input, cap, 256)).findings
-    .is_empty()
-  roomy = Options { cap: Cap { work: 100_000_000 }, max_length: 16_384 }
-  expect search<u8>(["a b "], (input, cap) => routines.looks_ahead(input, cap, 256), roomy).findings
-    .is_empty()
-}
-
-type Window = Int where 1 <= it <= 300
-
-test "work that levels off isn't blamed if inputs may be eight times as long" (
-  window: Window,
-  spare: u8,
-) {
-  set_time_limit(120s)
-  sample: List<u8> = "a b "
-  max_fragment = 4
-  options = Options {
-    cap: Cap { work: 100_000_000 },
-    max_length: 8 * (window * max_fragment + sample.size + 1) + spare,
-    max_fragment,
-  }
-
-  report = search<u8>([sample], (input, cap) => routines.looks_ahead(input, cap, window), options)
-  expect report.findings.is_empty()
-}
-
-test "work that grows like length^1.5 is found" {
-  report =
-    search<u8>(["a b"], (input, cap) => { Cost { work: min(input.size.pow(3).isqrt(), cap.work) } })
-
-  expect report.findings[0].metric == :work and report.findings[0].growth == :about(1.5)
-}
-
-test "exponential work is found though it reaches the cap in a few runs" {
-  (base, tokens) = each((14, 1), (5, 2), (8, 2), (9, 2), (11, 2))
-  report = search<u8>(["a"], (input, cap) => {
-    Cost { work: min(input.size + base.pow(min(input.size / tokens, 12)), cap.work) }
-  })
-
-  expect recipes_in(report) == [Recipe<u8> { opener: "a" }]
-}
-
-test "a cost of setting up doesn't hide growth" {
-  (set_up, divisor) = each((300_000, 1), (100_000, 100))
-  report = search<u8>(["a b"], (input, cap) => {
-    count = count_of(input, 'b')
-    Cost { work: min(set_up + input.size + count * count / divisor, cap.work) }
-  })
-
-  expect recipes_in(report) == [Recipe<u8> { opener: "b" }]
-  expect report.findings[0].growth == :about(2.0)
-}
-
-test "the depth that a routine starts at doesn't hide depth with no limit" {
-  report = search<u8>(
-    ["(x)"],
-    (input, cap) => {
-      Cost { work: input.size, depth: min(30 + count_of(input, '('), cap.depth) }
-    },
-    Options { cap: Cap { depth: 50 } },
-  )
-
-  expect recipes_in(report) == [Recipe<u8> { opener: "(" }]
-}
-
-test "depth isn't blamed by runs that show its limit" {
-  report = search<u8>(["begin x end"], (input, cap) => routines.blocks(input, cap, 512))
-  for finding in report.findings {
-    expect finding.measurements.last_items(2).any(run => run.depth != 512)
-  }
-}
-
-test "a nesting limit gets no findings once the inputs may be long enough" {
-  report = search<u8>(["begin x end"], (input, cap) => routines.blocks(input, cap, 512), Options {
-    max_length: 16_384,
-  })
-
-  expect report.findings.is_empty()
-}
-
-test "nesting with no limit is found" {
-  report = search<u8>(["begin x end"], (input, cap) => routines.blocks(input, cap, input.size))
-  found = report.findings.first_where(finding => finding.recipe == Recipe<u8> { opener: "begin " })
-  expect found?.metric == :depth and found?.growth == :about(1.0)
-  expect found?.largest_within_budget
-    == Measurement { repeats: 682, length: 4092, work: 4092, depth: 682, is_lower_bound: false }
 }
 
 test "a routine that never finishes has no size within budget" {

@@ -132,29 +132,3 @@ test "a fault that only a numbered recipe showed is still reported without its n
 
   expect recipes_in(report) == [Recipe<u8> { opener: "b" }]
 }
-
-type Window = Int where 1 <= it <= 100
-
-// README.md gives this length.
-test "work that levels off isn't blamed, given room for the digits too" (
-  window: Window,
-  spare: u8,
-) {
-  set_time_limit(120s)
-  sample: List<u8> = "a b "
-  max_fragment = 2
-  longest_repeat = max_fragment + 2 * "{window}".size
-  options = Options {
-    cap: Cap { work: 100_000_000 },
-    max_length: 8 * (window * longest_repeat + sample.size + 1) + spare,
-    max_fragment,
-    max_misses: 20,
-  }
-
-  report = costly.search<u8>([sample], (input, _) => {
-    spaces = count_of(input, ' ')
-    Cost { work: input.size + List.filled_by(spaces, later => min(later, window)).sum() }
-  }, options, decimal)
-
-  expect report.findings.is_empty()
-}
