@@ -1,3 +1,6 @@
+// What a search tries, what it refuses and what it reports. tests/ has a file for each kind of
+// routine.
+
 import ./helpers { quick, recipes_in, recipes_of }
 import ./routines { count_of }
 
@@ -35,77 +38,6 @@ test "a nested pair is found" {
   expect recipes_in(report) == [Recipe<u8> { opener: "(", middle: "x", closer: ")" }]
 }
 
-test "one fault doesn't hide a milder one, and the steeper comes first" {
-  report = search<u8>(["aa b", "!"], (input, cap) => {
-    work = routines.nested_plus(input, cap).work + routines.trailing_spaces(input, cap).work
-    Cost { work: min(work, cap.work) }
-  }, quick)
-
-  expect recipes_in(report).map(recipe => recipe.opener) == ["a", " "]
-}
-
-test "one fault doesn't hide another that repeats the same token before another ending" {
-  report = search<u8>(["a", "!?"], (input, cap) => {
-    rate = if input.ends_with("!") { 2 } else if input.ends_with("?") { 1 } else { 0 }
-    Cost { work: min(input.size + rate * routines.longest_run(input, "a").pow(2), cap.work) }
-  }, quick)
-
-  expect recipes_in(report)
-    == [Recipe<u8> { opener: "a", ending: "!" }, Recipe<u8> { opener: "a", ending: "?" }]
-}
-
-test "a recipe is only shortened while it stays half as costly" {
-  (rate, expected) =
-    each((19, Recipe<u8> { opener: "a" }), (21, Recipe<u8> { opener: "a", ending: "!" }))
-  report = search<u8>(
-    ["a!"],
-    (input, _) => {
-      squared = routines.longest_run(input, "a").pow(2)
-      Cost { work: input.size + squared * if input.has('!') { rate } else { 10 } }
-    },
-    Options { max_length: 128 },
-  )
-
-  expect report.findings[0].recipe == expected
-}
-
-test "a sample of 1,000 words is searched in seconds" {
-  set_time_limit(30s)
-  sample = List.filled_by(1000, index => "word{index % 97}")
-  report = search<Text>(
-    [sample],
-    (input, cap) => {
-      Cost { work: min(input.size + count_of(input, "word5").pow(2) / 2, cap.work) }
-    },
-    Options { max_trials: 6000 },
-  )
-
-  expect recipes_in(report) == [Recipe<Text> { opener: ["word5"] }]
-}
-
-test "a recipe that's both slow and deep is reported once, and doesn't hide one that's only deep" {
-  report = search<u8>(["f[1]"], (input, cap) => {
-    run = routines.longest_run(input, "[")
-    cost = routines.recursive(input, cap)
-    Cost { ..cost, work: min(cost.work + run * run, cap.work) }
-  }, quick)
-
-  // Either letter keeps the brackets from forming a run.
-  expect report.findings.map(finding => finding.metric) == [:work, :depth, :depth]
-  expect recipes_in(report).map(recipe => recipe.opener.sorted()).sorted() == ["1[", "[", "[f"]
-}
-
-test "recipes that measure the same share a finding" {
-  report = search<u8>(
-    ["(1)", "[1]"],
-    (input, cap) => routines.recursive(input.replace("(", "["), cap),
-    quick,
-  )
-  expect report.findings.size == 1
-  found = report.findings[0]
-  expect recipes_of(found).map(recipe => recipe.opener).sorted() == ["(", "["]
-}
-
 test "samples that can't be grown are refused" {
   expect search(List<List<u8>>(), routines.linear) fails SampleError.no_tokens
   expect search(["", ""], routines.linear) fails SampleError.no_tokens
@@ -141,68 +73,6 @@ test "a shorter recipe that there was no trial left for doesn't count as having 
   // The first recipe hits the cap in each of its three runs, and so it's complete.
   report = search<u8>(["()"], (_, cap) => Cost { work: cap.work }, Options { max_trials: 3 })
   expect report.findings.size == 1 and report.ran_out_of_trials and report.recipes_left_small == 0
-}
-
-test "linear work isn't blamed for hitting the cap, even behind a long prefix that's free" {
-  rate = each(1, 90, 1500)
-  report = search<u8>(["# a comment that's skipped\nx"], (input, cap) => {
-    Cost { work: min(rate * count_of(input, 'x'), cap.work) }
-  }, quick)
-
-  expect report.findings.is_empty()
-}
-
-test "a decoder that rejects some lengths at once isn't blamed for reading the others" {
-  (sample, group) = each(("c0ffee", 2), ("aGk=", 4))
-  report = search<u8>([copy sample.bytes], (input, _) => {
-    Cost { work: if input.size % group == 0 { 3 * input.size } else { 1 } }
-  })
-
-  expect report.findings.is_empty()
-}
-
-test "a wide tree isn't blamed for gaining a level in the last run" {
-  width = each(32, 50)
-  report = search<u8>(["a, b"], (input, _) => {
-    items = count_of(input, ',') + 1
-    Cost { work: input.size, depth: routines.levels(items, width) }
-  })
-
-  expect report.findings.is_empty()
-}
-
-test "a routine that never finishes has no size within budget" {
-  report = search<u8>(["a=1;", "?"], (input, cap) => {
-    Cost { work: if input.has('?') { cap.work } else { input.size } }
-  }, quick)
-
-  worst = report.findings[0]
-  expect worst.recipe == Recipe<u8> { opener: "?" }
-  expect worst.growth == :unknown and worst.largest_within_budget is none
-  expect report.findings.all(finding => finding.metric == :work)
-}
-
-test "a sudden jump to the cap is reported as a lower bound" {
-  report = search<u8>(["a"], (input, cap) => {
-    Cost { work: if input.size > 255 { cap.work } else { input.size } }
-  }, quick)
-
-  expect report.findings[0].growth == :at_least(7.3)
-  expect report.findings[0].largest_within_budget?.length == 248
-}
-
-test "nothing longer is run once an input has hit the cap" {
-  var calls = List<(Int, Bool)>()
-  _ = search<u8>(["aaaa"], (input, cap) => {
-    work = min(input.size.pow(3), cap.work)
-    calls.push((input.size, work == cap.work))
-    Cost { work }
-  }, quick)
-
-  expect calls.any(call => call.1)
-  for index, (length, was_capped) in calls {
-    if was_capped { expect calls[index + 1..].all(later => later.0 < length) }
-  }
 }
 
 type Word = open | close | name

@@ -1,6 +1,6 @@
 // Routines with known costs, for the tests to search.
 
-import ./costly { Cap, Cost, Meter }
+import ./costly { Cap, Cost, Meter, Metric }
 
 pub fn count_of<Token: Equal>(input: [Token], token: Token) -> Int {
   input.count(each => each == token)
@@ -139,4 +139,25 @@ fn tag_names(tags: [u8], start: [u8]) -> List<List<u8>>? {
   }
 
   names
+}
+
+pub table Fault | metric: Metric {
+  squared       | :work
+  cubed         | :work
+  root          | :work
+  jump          | :work
+  deep          | :depth
+  depth_jump    | :depth
+}
+
+// Adds the fault's cost, for an input that has its token `count` times.
+pub fn Fault.add_to(self, cost: Cost, count: Int, cap: Cap) -> Cost {
+  match self {
+    :squared => Cost { ..cost, work: cost.work + count * count }
+    :cubed => Cost { ..cost, work: cost.work + count.pow(3) }
+    :root => Cost { ..cost, work: cost.work + 3 * count.pow(3).isqrt() }
+    :jump => if count >= 1000 { Cost { ..cost, work: cap.work } } else { cost }
+    :deep => Cost { ..cost, depth: cost.depth + count }
+    :depth_jump => if count >= 1000 { Cost { ..cost, depth: cap.depth } } else { cost }
+  }
 }

@@ -39,3 +39,13 @@ test "a level for each item is found from such a sample" {
 
   expect report.findings.any(found => found.metric == :depth and repeats(found.recipe, ','))
 }
+
+test "a wide tree isn't blamed for gaining a level in the last run" {
+  width = each(32, 50)
+  report = costly.search<u8>(["a, b"], (input, _) => {
+    items = count_of(input, ',') + 1
+    Cost { work: input.size, depth: routines.levels(items, width) }
+  })
+
+  expect report.findings.is_empty()
+}

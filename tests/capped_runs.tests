@@ -1,7 +1,7 @@
-// What a report says of runs that hit the cap, where they show no growth to blame.
+// What a report says of runs that hit the cap, whether or not they show growth to blame.
 
 import costly { Cap, CappedRecipe, Cost, Options, Recipe, Report }
-import /helpers { blamed, is_clean, recipes_in, repeats }
+import /helpers { blamed, is_clean, quick, recipes_in, repeats }
 import /routines { count_of }
 
 fn jumps_from_dear(input: [u8], cap: Cap) -> Cost {
@@ -154,4 +154,47 @@ test "a recipe is listed though the trials ran out before it was followed up" {
   expect report.ran_out_of_trials
   expect only_entry(report).measurements.map(run => (run.length, run.is_lower_bound))
     == [(8, false), (12, false), (16, true)]
+}
+
+test "a sudden jump to the cap is reported as a lower bound" {
+  report = costly.search<u8>(["a"], (input, cap) => {
+    Cost { work: if input.size > 255 { cap.work } else { input.size } }
+  }, quick)
+
+  expect report.findings[0].growth == :at_least(7.3)
+  expect report.findings[0].largest_within_budget?.length == 248
+}
+
+test "a routine that never finishes has no size within budget" {
+  report = costly.search<u8>(["a=1;", "?"], (input, cap) => {
+    Cost { work: if input.has('?') { cap.work } else { input.size } }
+  }, quick)
+
+  worst = report.findings[0]
+  expect worst.recipe == Recipe<u8> { opener: "?" }
+  expect worst.growth == :unknown and worst.largest_within_budget is none
+  expect report.findings.all(finding => finding.metric == :work)
+}
+
+test "linear work isn't blamed for hitting the cap, even behind a long prefix that's free" {
+  rate = each(1, 90, 1500)
+  report = costly.search<u8>(["# a comment that's skipped\nx"], (input, cap) => {
+    Cost { work: min(rate * count_of(input, 'x'), cap.work) }
+  }, quick)
+
+  expect report.findings.is_empty()
+}
+
+test "nothing longer is run once an input has hit the cap" {
+  var calls = List<(Int, Bool)>()
+  _ = costly.search<u8>(["aaaa"], (input, cap) => {
+    work = min(input.size.pow(3), cap.work)
+    calls.push((input.size, work == cap.work))
+    Cost { work }
+  }, quick)
+
+  expect calls.any(call => call.1)
+  for index, (length, was_capped) in calls {
+    if was_capped { expect calls[index + 1..].all(later => later.0 < length) }
+  }
 }

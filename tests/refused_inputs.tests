@@ -140,3 +140,12 @@ test "a linear second pass isn't blamed with a sample of any length" (
 
   expect is_clean(report)
 }
+
+test "a decoder that rejects some lengths at once isn't blamed for reading the others" {
+  (sample, group) = each(("c0ffee", 2), ("aGk=", 4))
+  report = costly.search<u8>([copy sample.bytes], (input, _) => {
+    Cost { work: if input.size % group == 0 { 3 * input.size } else { 1 } }
+  })
+
+  expect report.findings.is_empty()
+}

@@ -3,7 +3,7 @@
 
 import costly { Cap, Cost, Limit, Options, Recipe, Report }
 import /helpers { blamed, repeats }
-import /routines { count_of }
+import /routines { Fault, count_of }
 
 const sample = "let x = f(y, b) + 12;"
 
@@ -30,27 +30,6 @@ fn Healthy.cost(self, input: [u8]) -> Cost {
   Cost {
     work: input.size + routines.copying(stored, @room) + spaces * min(spaces, @lookahead),
     depth: min(count_of(input, sample[@opener]), @nesting_limit),
-  }
-}
-
-table Fault  | metric: costly.Metric {
-  squared    | :work
-  cubed      | :work
-  root       | :work
-  jump       | :work
-  deep       | :depth
-  depth_jump | :depth
-}
-
-// Adds the fault's cost, for an input that has its token `count` times.
-fn Fault.add_to(self, cost: Cost, count: Int, cap: Cap) -> Cost {
-  match self {
-    :squared => Cost { ..cost, work: cost.work + count * count }
-    :cubed => Cost { ..cost, work: cost.work + count.pow(3) }
-    :root => Cost { ..cost, work: cost.work + 3 * count.pow(3).isqrt() }
-    :jump => if count >= 1000 { Cost { ..cost, work: cap.work } } else { cost }
-    :deep => Cost { ..cost, depth: cost.depth + count }
-    :depth_jump => if count >= 1000 { Cost { ..cost, depth: cap.depth } } else { cost }
   }
 }
 
@@ -298,29 +277,4 @@ test "no finding about depth has runs that show its limit" (limit: HighLimit, op
   if crowded.max_length >= 2 * (limit * crowded.max_fragment + sample.size + 1) {
     expect report.findings.is_empty()
   }
-}
-
-// These runs come to a few million tokens. Any step that's quadratic in the sample, such as one
-// that holds a recipe for each of its tokens, copies far more and runs out of time.
-test "the search's own work keeps in proportion to its runs, however long the sample" {
-  set_time_limit(30s)
-  fault = each(Fault.squared, :jump, :deep)
-  needed_start = each(0, 2000)
-  max_trials = each(60, 300)
-  long = List.filled_by(4000, index => "word{index}")
-  report = costly.search<Text>(
-    [long],
-    (input, cap) => {
-      count = if input.starts_with(long[..needed_start]) {
-        max(input.size - long.size, 0)
-      } else {
-        0
-      }
-
-      fault.add_to(Cost { work: input.size }, count, cap)
-    },
-    Options { max_length: 20_000, max_trials },
-  )
-
-  expect not report.findings.is_empty()
 }

@@ -1,0 +1,44 @@
+// The time that a search takes with a long sample.
+
+import costly { Cost, Options, Recipe }
+import /helpers { recipes_in }
+import /routines { Fault, count_of }
+
+test "a sample of 1,000 words is searched in seconds" {
+  set_time_limit(30s)
+  sample = List.filled_by(1000, index => "word{index % 97}")
+  report = costly.search<Text>(
+    [sample],
+    (input, cap) => {
+      Cost { work: min(input.size + count_of(input, "word5").pow(2) / 2, cap.work) }
+    },
+    Options { max_trials: 6000 },
+  )
+
+  expect recipes_in(report) == [Recipe<Text> { opener: ["word5"] }]
+}
+
+// These runs come to a few million tokens. Any step that's quadratic in the sample, such as one
+// that holds a recipe for each of its tokens, copies far more and runs out of time.
+test "the search's own work keeps in proportion to its runs, however long the sample" {
+  set_time_limit(30s)
+  fault = each(Fault.squared, :jump, :deep)
+  needed_start = each(0, 2000)
+  max_trials = each(60, 300)
+  long = List.filled_by(4000, index => "word{index}")
+  report = costly.search<Text>(
+    [long],
+    (input, cap) => {
+      count = if input.starts_with(long[..needed_start]) {
+        max(input.size - long.size, 0)
+      } else {
+        0
+      }
+
+      fault.add_to(Cost { work: input.size }, count, cap)
+    },
+    Options { max_length: 20_000, max_trials },
+  )
+
+  expect not report.findings.is_empty()
+}
