@@ -93,11 +93,11 @@ pub fn looks_ahead(input: [u8], cap: Cap, window: Int) -> Cost {
   Cost { work: min(work, cap.work) }
 }
 
-// The height of a balanced tree that holds this many items, with `width` of them under each node.
-pub fn levels(items: Int, width: Int) -> Int {
-  var room = width, height = 1
+// The height of a balanced tree that holds this many items, with `fan_out` under each node.
+pub fn levels(items: Int, fan_out: Int) -> Int {
+  var room = fan_out, height = 1
   while room < items {
-    room *= width
+    room *= fan_out
     height += 1
   }
 

@@ -21,7 +21,7 @@ test "every slice, pair and ending is listed, and nothing else" {
   expect Candidates.new(samples, max_fragment).remaining == cuts.size
 }
 
-test "with digits, each is listed with a number in every place, and nothing else is" {
+test "with digits, each cut is listed with a number in every place, and nothing else is" {
   samples: List<List<u8>> = [each("", "a", "aa", "(x,y)"), each("", "!?")]
   max_fragment = each(1, 2, 3, 8)
   cuts = all_numbered_cuts(samples, max_fragment, "01")
@@ -29,7 +29,7 @@ test "with digits, each is listed with a number in every place, and nothing else
   expect Candidates.new(samples, max_fragment, "01").remaining == cuts.size
 }
 
-test "with a width, each of those has it, and its filling doesn't count in the fragment" {
+test "each numbered candidate has the width, and its filling doesn't count in the fragment" {
   cuts = all_numbered_cuts<u8>(["(x,y)"], 3, "01").map(cut => Recipe { ..cut, width: 5 })
   expect first_candidates(["(x,y)"], 3, 100_000, "01", 5) == Set.of(cuts)
 }

@@ -27,7 +27,7 @@ test "a numbered recipe's text is what would be written in a test" {
     == `Recipe { opener: "(", closer: ")", opener_number_at: 1, closer_number_at: 0, digits: "ab" }`
 }
 
-test "so is the text of one with a width" {
+test "the text of a recipe with a width is what would be written in a test" {
   expect recipe_text(
     Recipe<u8> { opener: "&", opener_number_at: 1, digits: "01", width: 12 },
     quote,

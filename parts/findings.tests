@@ -64,7 +64,7 @@ test "work that's in proportion isn't blamed, wherever its lumps fall" (
   }
 }
 
-test "lumps aren't blamed behind the longest frames either" (room: Room, frame: LongFrameLength) {
+test "lumps aren't blamed behind the longest frames" (room: Room, frame: LongFrameLength) {
   for fragment in 1..=8 {
     for free in [0, Int(frame)] {
       found = finding_for(shaped(frame, fragment), :work, 4096, Cap {}, length => {
@@ -76,7 +76,7 @@ test "lumps aren't blamed behind the longest frames either" (room: Room, frame: 
   }
 }
 
-test "nor are they when one doubling holds two of them" {
+test "lumps aren't blamed when one doubling holds two of them" {
   expect finding_for(shaped(301, 7), :work, 4096, Cap {}, length => {
     Cost { work: length - 301 + routines.copying(length - 301, 466) }
   }) is none
@@ -223,13 +223,13 @@ test "growth is blamed even if the cap leaves it only a few runs" {
     is not none
 }
 
-type Base = Int where 2 <= it <= 100
+type Factor = Int where 2 <= it <= 100  // Each step multiplies an exponential by this.
 type RepeatsAStep = Int where 1 <= it <= 4
 type Multiplier = Int where 1 <= it <= 100
 
 // One finished run and a lower bound fit any growth, as README.md says.
 test "exponential work is blamed, however steep it is and wherever it meets the cap" (
-  base: Base,
+  factor: Factor,
   multiplier: Multiplier,
   repeats_a_step: RepeatsAStep,
   frame: AnyFrameLength,
@@ -237,7 +237,7 @@ test "exponential work is blamed, however steep it is and wherever it meets the 
   for fragment in 1..=8 {
     series = measured(shaped(frame, fragment), 4096, Cap {}, length => {
       steps = (length - frame) / fragment / repeats_a_step
-      Cost { work: length + multiplier * min(base.checked_pow(steps) else 1_000_000, 1_000_000) }
+      Cost { work: length + multiplier * min(factor.checked_pow(steps) else 1_000_000, 1_000_000) }
     })
 
     expect judge(series, :work, Cap {}, Ordinary {}) is not none or series.finished.size == 1
@@ -363,7 +363,7 @@ test "a balanced tree isn't blamed, whatever its frame holds and however many ca
   }
 }
 
-test "nor are two trees, one in the other, if there's room for them to be tall" (
+test "two trees, one in the other, aren't blamed if there's room for them to be tall" (
   frame: AnyFrameLength,
   fragment: FragmentLength,
   items_in_frame: (u16, u16),
@@ -420,10 +420,10 @@ test "a run that hit the cap can show that depth rose, but not that it stopped" 
   expect cut_short is not none
 }
 
-type DigitCount = Int where 2 <= it <= 36
+type Base = Int where 2 <= it <= 36
 
 // Its digits are the bytes below `base`. A second number needs a second token.
-fn numbered(frame: Int, fragment: Int, base: DigitCount, is_nested: Bool) -> Recipe<u8> {
+fn numbered(frame: Int, fragment: Int, base: Base, is_nested: Bool) -> Recipe<u8> {
   Recipe {
     ..shaped(frame, fragment),
     closer: if is_nested { "c" } else { "" },
@@ -453,15 +453,11 @@ fn is_blamed_for_dear_digits(recipe: Recipe<u8>, max_length: Limit, extra: Int) 
 test "digits that are dear aren't blamed for making up more of a longer input" {
   (frame, fragment, base, max_length) =
     each((1000, 6, 16, 4096), (1000, 8, 2, 4096), (25, 8, 4, 256))
-  expect not is_blamed_for_dear_digits(
-    numbered(frame, fragment, DigitCount(base), false),
-    max_length,
-    99,
-  )
+  expect not is_blamed_for_dear_digits(numbered(frame, fragment, Base(base), false), max_length, 99)
 }
 
-test "nor are they in any base, however little room there is" (
-  base: DigitCount,
+test "dear digits aren't blamed in any base, however little room there is" (
+  base: Base,
   frame: AnyFrameLength,
   is_nested: Bool,
   extra: u8,
@@ -477,8 +473,8 @@ test "nor are they in any base, however little room there is" (
   }
 }
 
-test "work that really grows is blamed in a numbered recipe too" (
-  base: DigitCount,
+test "work that really grows is blamed in a numbered recipe" (
+  base: Base,
   frame: FrameLength,
   fragment: FragmentLength,
   is_nested: Bool,
@@ -494,7 +490,7 @@ test "work that really grows is blamed in a numbered recipe too" (
 
 test "a buffer isn't blamed because numbered runs fall just short of doubling" {
   (frame, base, room) = each((1, 22, 97), (7, 2, 118))
-  recipe = numbered(frame, 1, DigitCount(base), false)
+  recipe = numbered(frame, 1, Base(base), false)
   expect numbered_finding(recipe, 4096, (length, _) => length + routines.copying(length, room))
     is none
 }
@@ -504,7 +500,7 @@ test "lumps aren't blamed in a numbered recipe, wherever they fall" (
   frame: FrameLength,
   long_frame: LongFrameLength,
   max_length: InputLimit,
-  base: DigitCount,
+  base: Base,
   is_nested: Bool,
 ) {
   for fragment in 1..=8 {
@@ -523,18 +519,18 @@ test "lumps aren't blamed in a numbered recipe, wherever they fall" (
 }
 
 test "work that's exponential in the numbered repeats is blamed, wherever it meets the cap" (
-  power: Base,
+  factor: Factor,
   multiplier: Multiplier,
   repeats_a_step: RepeatsAStep,
   frame: AnyFrameLength,
-  base: DigitCount,
+  base: Base,
   is_nested: Bool,
 ) {
   for fragment in 1..=8 {
     recipe = numbered(frame, fragment, base, is_nested)
     series = measured(recipe, 4096, Cap {}, length => {
       steps = recipe.repeats_within(length) / repeats_a_step
-      Cost { work: length + multiplier * min(power.checked_pow(steps) else 1_000_000, 1_000_000) }
+      Cost { work: length + multiplier * min(factor.checked_pow(steps) else 1_000_000, 1_000_000) }
     })
 
     expect judge(series, :work, Cap {}, Ordinary {}) is not none or series.finished.size == 1
@@ -545,7 +541,7 @@ test "a numbered recipe's depth is blamed if it has no limit, and not once two r
   limit: NestingLimit,
   frame: FrameLength,
   fragment: FragmentLength,
-  base: DigitCount,
+  base: Base,
   is_nested: Bool,
 ) {
   recipe = numbered(frame, fragment, base, is_nested)
@@ -565,7 +561,7 @@ test "a numbered recipe's depth is blamed if it has no limit, and not once two r
 
 type Width = Int where 1 <= it <= 12
 
-fn filled(frame: Int, fragment: Int, base: DigitCount, is_nested: Bool, width: Int) -> Recipe<u8> {
+fn filled(frame: Int, fragment: Int, base: Base, is_nested: Bool, width: Int) -> Recipe<u8> {
   Recipe { ..numbered(frame, fragment, base, is_nested), width: Limit(width) }
 }
 
@@ -574,7 +570,7 @@ test "lumps aren't blamed with a width, however few numbers it has" (
   frame: FrameLength,
   long_frame: LongFrameLength,
   fragment: FragmentLength,
-  base: DigitCount,
+  base: Base,
   is_nested: Bool,
 ) {
   for width in 1..=6 {
@@ -590,7 +586,7 @@ test "lumps aren't blamed with a width, however few numbers it has" (
 }
 
 test "dear digits aren't blamed with a width, even if its filling or all zeros are cheap" (
-  base: DigitCount,
+  base: Base,
   frame: AnyFrameLength,
   width: Width,
   is_nested: Bool,
@@ -611,7 +607,7 @@ test "dear digits aren't blamed with a width, even if its filling or all zeros a
 }
 
 test "work and depth that really grow are blamed with a width that has numbers enough" (
-  base: DigitCount,
+  base: Base,
   frame: FrameLength,
   fragment: FragmentLength,
   width: Width,
@@ -637,7 +633,7 @@ test "work is blamed when the numbers run out, if five runs made the input four 
   // Each repeat has two tokens.
   (frame, base, is_blamed) =
     each((0, 16, true), (0, 15, false), (10, 19, true), (10, 18, false), (0, 2, false))
-  found = numbered_finding(filled(frame, 1, DigitCount(base), false, 1), 4096, (length, n) => {
+  found = numbered_finding(filled(frame, 1, Base(base), false, 1), 4096, (length, n) => {
     length + n * n
   })
 

@@ -323,7 +323,9 @@ test "a recipe that hit the cap is listed, unless a finding accounts for it" (se
   }
 }
 
-test "the list goes by the shortest input that hit the cap, and then by first runs" (setup: Setup) {
+test "capped recipes go by the shortest input that hit the cap, and then by first runs" (
+  setup: Setup,
+) {
   set_time_limit(120s)
   Outcome { report, all_series, calls, .. } = setup.outcome(with_and_without_digits())
 

@@ -96,7 +96,7 @@ test "a series ends with the last number that its width has" {
   expect series.ran_out_of_numbers()
 }
 
-test "one with too few numbers to double takes equal steps" {
+test "a series with too few numbers to double takes equal steps" {
   series = completed(with_width("0123456789abcdefghij", 1), Cap {}, 4096)
   expect series.measurements().map(run => run.repeats) == [4, 8, 12, 16, 20]
   expect completed(with_width("01", 1), Cap {}, 4096).measurements().map(run => run.repeats) == [2]

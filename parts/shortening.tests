@@ -70,7 +70,7 @@ test "a shorter recipe keeps the width for as long as it has a number" {
 }
 
 // The search relies on this to stop shortening.
-test "each is shorter, and still grows" (recipe: Recipe<Bool>) {
+test "each recipe that an omission leaves is shorter, and still grows" (recipe: Recipe<Bool>) {
   expect shorter_recipes(recipe)
     .all(each => each.length(1) < recipe.length(1) and each.opener.size > 0)
 }

@@ -12,7 +12,7 @@ test "every way to cut a run out of a sample has one finest recipe" {
   expect tidy(recipe).map(finest) == Recipe<u8> { prefix: "x", opener: "ab", ending: "!" }
 }
 
-test "so has every way to cut out a nest" {
+test "every way to cut a nest out of a sample has one finest recipe" {
   recipe = each(
     Recipe<u8> { prefix: "f(", opener: "(", middle: "x", closer: ")", ending: ");" },
     Recipe<u8> { prefix: "f", opener: "(", middle: "(x)", closer: ")", ending: ";" },

@@ -25,13 +25,16 @@ test "a balanced tree's depth isn't blamed, though the sample already has many i
 type SampleItems = Int where 1 <= it <= 300
 type Parts = Int where 2 <= it <= 8
 
-test "nor is it with a sample of any length" (sample_items: SampleItems, parts: Parts) {
+test "a balanced tree's depth isn't blamed with a sample of any length" (
+  sample_items: SampleItems,
+  parts: Parts,
+) {
   set_time_limit(120s)
   options = Options { max_trials: 3000, max_misses: 40 }
   expect is_clean(search_list(sample_items, items => routines.splits(items, parts), options))
 }
 
-test "a level for each item is found from such a sample" {
+test "a level for each item is found, though the sample already has many items" {
   set_time_limit(120s)
   report = costly.search<u8>([copy "12,".repeat(100).bytes], (input, cap) => {
     Cost { work: input.size, depth: min(count_of(input, ','), cap.depth) }
@@ -41,10 +44,10 @@ test "a level for each item is found from such a sample" {
 }
 
 test "a wide tree isn't blamed for gaining a level in the last run" {
-  width = each(32, 50)
+  fan_out = each(32, 50)
   report = costly.search<u8>(["a, b"], (input, _) => {
     items = count_of(input, ',') + 1
-    Cost { work: input.size, depth: routines.levels(items, width) }
+    Cost { work: input.size, depth: routines.levels(items, fan_out) }
   })
 
   expect report.findings.is_empty()

@@ -67,7 +67,7 @@ test "an exponential with only one finished run is listed" {
   expect lower_bounds(entry).map(bound => bound.0) == [9, 10, 12, 16]
 }
 
-test "an entry's text has its recipe and all of its runs, and no growth" {
+test "a capped recipe's text has all of its runs, and no growth" {
   entry = only_entry(costly.search(["a"], doubles_from_dear))
   expect costly.describe_capped(entry, costly.quote).lines() == [
     `Recipe { opener: "a" }`,

@@ -63,7 +63,7 @@ test "a fault that needs names of one length is found with that width" {
   expect added.expand(2) == "USD=1;AAA=1;AAB"
 }
 
-test "it's found even if the numbers run out before the longest input" {
+test "a fault in names of one length is found, even if the numbers run out first" {
   set_time_limit(120s)
   report = costly.search<u8>(
     ["US=1;EU=2;"],
@@ -90,7 +90,7 @@ fn search_whole_table(sample: [u8], entry_work: fn(Int) -> Int) -> Report<u8> {
   }, digits: capitals, width: 3)
 }
 
-test "it's found from a valid sample, even if the table has to be valid to its end" {
+test "a fault in a table that has to be valid to its end is found from a valid sample" {
   set_time_limit(120s)
   report = search_whole_table(each("USD=1;EUR=2;", "USD=1;"), earlier => earlier)
   expect report.findings.any(found => {
@@ -102,7 +102,7 @@ test "it's found from a valid sample, even if the table has to be valid to its e
   })
 }
 
-test "linear work on such a table isn't blamed" {
+test "linear work on a table that has to be valid to its end isn't blamed" {
   set_time_limit(120s)
   expect is_clean(search_whole_table("USD=1;EUR=2;", _ => 20))
 }
@@ -144,7 +144,7 @@ test "filling counts in the length, so work that's in proportion to it isn't bla
   expect lengths.max() == 4096
 }
 
-test "nor is a routine whose zeros are cheap, though the first numbers have little else" {
+test "a routine whose zeros are cheap isn't blamed, though the first numbers have little else" {
   set_time_limit(120s)
   (digits, width) = each((decimal, 6), ("01", 3), ("01", 6))
   report = costly.search<u8>(["a=1&b=2"], (input, cap) => {

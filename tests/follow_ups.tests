@@ -36,7 +36,7 @@ test "max_misses limits the harmless follow-ups, for work, for depth and for fra
   expect full_length == 2 * max_misses + max_misses / 2
 }
 
-test "numbered recipes get as many misses again" {
+test "numbered recipes get as many misses as plain ones" {
   max_misses = each(2, 7, 20)
   var plain = 0, numbered = 0
   _ = costly.search<u8>(
@@ -116,7 +116,8 @@ test "harm is reported even if its runs were made for the other metric" {
 }
 
 test "harm is reported even if its runs were made to shorten another recipe" {
-  // The b's are as above, but behind a p. No cut leaves the p out, and without it they go deep.
+  // The a's use up the one miss for work, and the b's jump to the cap behind a p. No cut leaves the
+  // p out, and without it they go deep.
   report = costly.search<u8>(
     ["a", "pb"],
     (input, cap) => {

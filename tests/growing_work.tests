@@ -13,9 +13,9 @@ test "work that grows like length^1.5 is found" {
 }
 
 test "exponential work is found though it reaches the cap in a few runs" {
-  (base, tokens) = each((14, 1), (5, 2), (8, 2), (9, 2), (11, 2))
+  (factor, tokens) = each((14, 1), (5, 2), (8, 2), (9, 2), (11, 2))
   report = costly.search<u8>(["a"], (input, cap) => {
-    Cost { work: min(input.size + base.pow(min(input.size / tokens, 12)), cap.work) }
+    Cost { work: min(input.size + factor.pow(min(input.size / tokens, 12)), cap.work) }
   })
 
   expect recipes_in(report) == [Recipe<u8> { opener: "a" }]

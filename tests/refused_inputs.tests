@@ -21,7 +21,7 @@ test "a limit on size doesn't hide quadratic work" {
   expect worst.growth is :about(degree) and 1.7 <= degree <= 2.3
 }
 
-test "its finding lists the refused runs, and the largest of them is within budget" {
+test "a finding lists its refused runs, and the largest of them is within budget" {
   report = search_limited(2000, k => k * k / 2)
   expect recipes_in(report) == [Recipe<u8> { opener: " " }]
   found = report.findings[0]

@@ -25,7 +25,7 @@ test "a linear second pass isn't blamed" {
   expect is_clean(search_balanced(statements(each(30, 40, 50)), 4096, all_but_brackets))
 }
 
-test "nor is it with a short sample and little room" {
+test "a linear second pass isn't blamed with a short sample and little room" {
   expect is_clean(search_balanced("(let x = f y + 12;)", 256, all_but_brackets))
 }
 

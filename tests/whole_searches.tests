@@ -1,5 +1,5 @@
-// Rules 3, 7 and 8 on whole searches, where the order of the follow-ups can lose a fault that one
-// recipe's runs would show.
+// Generated routines, healthy and faulty, in searches that have far more recipes than follow-ups.
+// There the order of the follow-ups can lose a fault that one recipe's runs would show.
 
 import costly { Cap, Cost, Limit, Options, Recipe, Report }
 import /helpers { blamed, repeats }
@@ -54,7 +54,7 @@ test "a routine whose cost is in proportion gets no findings" (healthy: Healthy)
 
 type Group = Int where 2 <= it <= 8
 type Rate = Int where 1 <= it <= 50
-type Width = Int where 2 <= it <= 100
+type FanOut = Int where 2 <= it <= 100
 
 // A routine that's in proportion too, but only does most of its work on inputs that it accepts.
 data Choosy {
@@ -63,14 +63,17 @@ data Choosy {
   reads_all_first: Bool,
   set_up: u16,
   rate: Rate,
-  width: Width,  // It puts the tokens in a tree this wide.
+  fan_out: FanOut,  // It puts the tokens in a tree, with this many under each node.
 }
 
 fn Choosy.cost(self, input: [u8]) -> Cost {
   count = if @counts_spaces { count_of(input, ' ') } else { input.size }
   checking = if @reads_all_first { input.size } else { 1 }
   if count % @group != 0 { return Cost { work: checking } }
-  Cost { work: checking + @set_up + @rate * input.size, depth: routines.levels(input.size, @width) }
+  Cost {
+    work: checking + @set_up + @rate * input.size,
+    depth: routines.levels(input.size, @fan_out),
+  }
 }
 
 test "a routine that only accepts some sizes gets no findings" (choosy: Choosy) {
@@ -177,7 +180,7 @@ const crowded_with_digits = Options {
   max_length: 2 * (200 * (8 + 2 * 8) + sample.size + 1),
 }
 
-test "a routine whose cost is in proportion gets no findings with digits either" (
+test "a routine whose cost is in proportion gets no findings with digits" (
   healthy: Healthy,
   choosy: Choosy,
   base: Base,
@@ -214,14 +217,14 @@ test "a fault that needs different names is found behind any healthy cost" (
   for recipe in blamed(report) { expect recipe.is_numbered() and repeats(recipe, token) }
 }
 
-type NameLength = Int where 1 <= it <= 8
+type Width = Int where 1 <= it <= 8
 
 // README.md says that work which levels off needs numbers enough, so the lookahead is cut to fit.
 test "a routine whose cost is in proportion gets no findings with a width" (
   healthy: Healthy,
   choosy: Choosy,
   base: Base,
-  width: NameLength,
+  width: Width,
 ) {
   set_time_limit(120s)
   fitting = Healthy { ..healthy, lookahead: min(healthy.lookahead, base.pow(width) / 8) }

@@ -14,7 +14,7 @@ test "the example prints what README.md shows" {
   expect printed.ends_with("1,041        4,095      546,457            0  largest within budget\n")
 }
 
-test "its recipe makes a regression test fail, since the routine isn't mended" {
+test "the example's recipe makes a regression test fail, since the routine isn't mended" {
   input = costly.Recipe<u8> { opener: "&", opener_number_at: 1, digits: "0123456789" }.expand(1000)
   cap = Cap { work: 10 * input.size }
   expect measure(input, cap).hits(cap)
