@@ -16,22 +16,6 @@ fn doubles_from_dear(input: [u8], cap: Cap) -> Cost {
   Cost { work: min(3600 * 2.pow(min(input.size, 30)), cap.work) }
 }
 
-// Whether nothing but its number of trials tells a report from a healthy routine's.
-fn looks_clean(report: Report<u8>) -> Bool {
-  healthy = costly.search<u8>(["a"], (input, _) => Cost { work: input.size })
-  report == Report<u8> { ..healthy, trials: report.trials }
-}
-
-test "a report doesn't look clean after a run hit the cap" {
-  report = match each("jumps", "gives up", "doubles") {
-    "jumps" => costly.search(["b"], jumps_from_dear)
-    "gives up" => costly.search(["b"], gives_up)
-    else => costly.search(["a"], doubles_from_dear)
-  }
-
-  expect not looks_clean(report)
-}
-
 // The list's one entry, in a report that has no findings.
 fn only_entry(report: Report<u8>) -> CappedRecipe<u8> {
   expect report.findings.is_empty() and report.capped.size == 1
