@@ -48,6 +48,25 @@ test "samples that can't be grown are refused" {
   expect search(["a", "12345678"], routines.linear, Options { max_length: 36 }).trials > 0
 }
 
+test "a refusal comes before any call, and says what's wrong with the samples before the digits" {
+  (sample, digits, max_length, expected) = each(
+    ("", "0", 4096, "the samples have no tokens to repeat"),
+    ("12345678", "0", 35, "sample 0 needs a max_length of 36 to have room to grow"),
+    ("a", "0", 4096, "it takes at least two digits to write different numbers"),
+    ("a", "010", 4096, "digit 2 is the same as an earlier one"),
+  )
+
+  var calls = 0, refusal = ""
+  _ = search<u8>([copy sample.bytes], (input, cap) => {
+    calls += 1
+    routines.linear(input, cap)
+  }, Options { max_length }, digits) catch error {
+    refusal = "{error}"
+  }
+
+  expect refusal == expected and calls == 0
+}
+
 data Broken {}
 
 fn breaks_when_long(input: [u8], _cap: Cap) -> Cost {

@@ -160,6 +160,21 @@ test "a routine that never finishes has no size within budget" {
   expect report.findings.all(finding => finding.metric == :work)
 }
 
+test "a finding that hit the cap with a single repeat shows nothing but lower bounds" {
+  report = costly.search<u8>(["a"], (_, cap) => Cost { work: cap.work })
+  expect report.trials == 4 and report.findings.size == 1
+  expect report.findings[0].largest_within_budget is none
+  expect costly.describe(report.findings[0], costly.quote).lines() == [
+    `Recipe { opener: "a" }`,
+    "  work hits the cap with a single repeat",
+    "      repeats       length         work        depth",
+    "            1            1 >= 1,000,000         >= 0",
+    "            2            2 >= 1,000,000         >= 0",
+    "            4            4 >= 1,000,000         >= 0",
+    "            8            8 >= 1,000,000         >= 0",
+  ]
+}
+
 test "linear work isn't blamed for hitting the cap, even behind a long prefix that's free" {
   rate = each(1, 90, 1500)
   report = costly.search<u8>(["# a comment that's skipped\nx"], (input, cap) => {

@@ -107,6 +107,21 @@ test "linear work on a table that has to be valid to its end isn't blamed" {
   expect is_clean(search_whole_table("USD=1;EUR=2;", _ => 20))
 }
 
+test "linear work isn't blamed because the sample's names are among the first numbers" {
+  set_time_limit(120s)
+  report = costly.search<u8>(["A=1;B=2;"], (input, cap) => {
+    var names = Set<u8>()
+    for entry in input.chunks(4) {
+      if entry is not [name, '=', '0'..='9', ';'] { break }
+      names.add(name)
+    }
+
+    Cost { work: min(input.size + 20 * names.size, cap.work) }
+  }, digits: capitals, width: 1)
+
+  expect is_clean(report)
+}
+
 fn matches_long_tags(input: [u8], cap: Cap) -> Cost {
   names = different_tags(input) else []
   count = if names.all(name => name.size == 5) { names.size } else { 0 }

@@ -1,7 +1,7 @@
 // Work that grows is found, whatever its shape and whatever other cost it's behind.
 
-import costly { Cost, Options, Recipe }
-import /helpers { quick, recipes_in }
+import costly { Cap, Cost, Options, Recipe }
+import /helpers { is_clean, quick, recipes_in }
 import /routines { count_of }
 
 test "work that grows like length^1.5 is found" {
@@ -65,4 +65,20 @@ test "a cost of setting up doesn't hide growth" {
 
   expect recipes_in(report) == [Recipe<u8> { opener: "b" }]
   expect report.findings[0].growth == :about(2.0)
+}
+
+fn dear_to_set_up(input: [u8], cap: Cap) -> Cost {
+  Cost { work: min(700_000 + input.size + count_of(input, 'b').pow(2) / 100, cap.work) }
+}
+
+// README.md gives this limit.
+test "growth behind a fixed cost is only found once it has added a quarter" {
+  expect is_clean(costly.search(["a b"], dear_to_set_up))
+
+  report = costly.search(["a b"], dear_to_set_up, Options { max_length: 8192 })
+  expect recipes_in(report) == [Recipe<u8> { opener: "b" }]
+  found = report.findings[0]
+  expect found.metric == :work and found.growth == :about(2.0)
+  expect found.largest_within_budget?.repeats == 5376
+  expect found.largest_within_budget?.work == 994_389
 }

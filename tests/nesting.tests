@@ -1,7 +1,7 @@
 // Searches of routines that go a level deeper at each opener, with and without a limit.
 
 import costly { Cap, Cost, Measurement, Options, Recipe }
-import /helpers { quick, recipes_in }
+import /helpers { is_clean, quick, recipes_in }
 import /routines { count_of }
 
 test "depth that grows is found, though the work is linear" {
@@ -46,4 +46,20 @@ test "a nesting limit gets no findings once the inputs may be long enough" {
   )
 
   expect report.findings.is_empty()
+}
+
+fn sections(input: [u8], cap: Cap) -> Cost {
+  Cost { work: input.size, depth: min(input.utf8_lossy().count("<section>"), cap.depth) }
+}
+
+// README.md gives this limit.
+test "nesting is only found if its opener is within max_fragment" {
+  expect is_clean(costly.search(["<section>x</section>"], sections))
+
+  report = costly.search(["<section>x</section>"], sections, Options { max_fragment: 9 })
+  expect recipes_in(report) == [Recipe<u8> { opener: "<section>" }]
+  found = report.findings[0]
+  expect found.metric == :depth and found.growth == :about(1.0)
+  expect found.largest_within_budget
+    == Measurement { repeats: 455, length: 4095, work: 4095, depth: 455, is_lower_bound: false }
 }

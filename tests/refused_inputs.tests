@@ -68,6 +68,16 @@ test "a method that's only for short inputs is blamed if they cost more than the
   expect report.findings.is_empty() != is_blamed
 }
 
+test "a sort that has one method for short lists and another for long ones isn't blamed" {
+  report = costly.search<u8>(["b,a,c"], (input, cap) => {
+    items = count_of(input, ',') + 1
+    sorting = if items <= 32 { items * items / 2 } else { items * items.to_radix(2, 1).size }
+    Cost { work: min(input.size + sorting, cap.work) }
+  })
+
+  expect is_clean(report)
+}
+
 // The routine does extra work for its b's, but only on whole blocks.
 fn search_blocks(max_length: Int, extra: fn(Int) -> Int) -> Report<u8> {
   costly.search<u8>(
@@ -96,4 +106,25 @@ test "a decoder that rejects some lengths at once isn't blamed for reading the o
   })
 
   expect report.findings.is_empty()
+}
+
+// The routine only accepts whole groups of four, and keeps them in a buffer that doubles.
+fn search_buffered_decoder(first_room: Int) -> Report<u8> {
+  costly.search<u8>(["aGk="], (input, cap) => {
+    if input.size % 4 != 0 { return Cost { work: 1 } }
+    Cost { work: min(input.size + routines.copying(input.size, first_room), cap.work) }
+  })
+}
+
+// README.md gives this as a case in which the rules are wrong.
+test "a decoder is blamed if lumps make its one accepted run over twice as dear as is ordinary" {
+  report = search_buffered_decoder(16)
+  expect recipes_in(report) == [Recipe<u8> { opener: "aGk", ending: "=" }]
+  found = report.findings[0]
+  expect found.metric == :work
+  runs = found.measurements
+  expect runs[..runs.size - 1].all(run => run.work == 1)
+  expect runs.last()?.length == 4096 and runs.last()?.work == 8176
+
+  expect is_clean(search_buffered_decoder(1024))
 }
