@@ -7,9 +7,9 @@ import ./parts/costs
 import ./parts/describing
 import ./parts/findings
 import ./parts/growth
+import ./parts/measuring
 import ./parts/recipes
 import ./parts/searching
-import ./parts/series
 
 // What the routine under test is given, and what it reports.
 pub type Cap = costs.Cap
@@ -28,7 +28,7 @@ pub type Report<Token: Owned + Copy + Key> = searching.Report<Token>
 pub type Finding<Token: Owned + Copy + Key> = findings.Finding<Token>
 pub type CappedRecipe<Token: Owned + Copy + Key> = findings.CappedRecipe<Token>
 pub type Recipe<Token: Owned + Copy + Key> = recipes.Recipe<Token>
-pub type Measurement = series.Measurement
+pub type Measurement = measuring.Measurement
 pub type Metric = growth.Metric
 pub type Growth = growth.Growth
 
@@ -51,23 +51,26 @@ pub fn search<Token: Owned + Copy + Key, E>(
   width: Limit? = none,
 ) -> Report<Token> fails SampleError | E {
   // A run is one call of `measure`, on the input that a recipe has with so many repeats.
-  claim if succeeds { result.trials == series.run.calls.size <= options.max_trials }
+  claim if succeeds {
+    result.trials == measuring.run.calls.size <= options.max_trials
+  }
+
   claim if succeeds {
     result.ran_out_of_trials == (result.trials == options.max_trials)
   }
 
-  claim if fails { series.run.calls.size <= options.max_trials }
-  claim before series.run<Token>(recipe, repeats, cap, _) {
+  claim if fails { measuring.run.calls.size <= options.max_trials }
+  claim before measuring.run<Token>(recipe, repeats, cap, _) {
     recipe.input(repeats).size <= options.max_length and cap == options.cap
   }
 
   // Digits that can't write different numbers are refused before any run.
   spec can_count = digits.size != 1 and digits.all_distinct(digit => digit)
   claim if succeeds { can_count }
-  claim before series.run<Token>(_, _, _, _) { can_count }
+  claim before measuring.run<Token>(_, _, _, _) { can_count }
 
   // Every number has the width that was given, if any, and no run needs more numbers than it has.
-  claim before series.run<Token>(recipe, repeats, _, _) {
+  claim before measuring.run<Token>(recipe, repeats, _, _) {
     recipe.keeps_to(width) and recipe.has_numbers_for(repeats)
   }
 
@@ -80,11 +83,11 @@ pub fn search<Token: Owned + Copy + Key, E>(
   }
 
   claim if succeeds { can_fill }
-  claim before series.run<Token>(_, _, _, _) { can_fill }
+  claim before measuring.run<Token>(_, _, _, _) { can_fill }
 
   // Once a run has hit the cap, its recipe is never run at that size or a larger one.
-  claim before series.run<Token>(recipe, repeats, _, _) {
-    every series.run<Token>(other, _, _, _) returned earlier {
+  claim before measuring.run<Token>(recipe, repeats, _, _) {
+    every measuring.run<Token>(other, _, _, _) returned earlier {
       if other == recipe and earlier.is_lower_bound { repeats < earlier.repeats }
     }
   }
@@ -95,7 +98,7 @@ pub fn search<Token: Owned + Copy + Key, E>(
       every recipe: Recipe<Token> {
         if finding.names(recipe) {
           every run: Measurement {
-            finding.measurements.has(run) == (series.run<Token>(recipe) returned run)
+            finding.measurements.has(run) == (measuring.run<Token>(recipe) returned run)
           }
         }
       }
@@ -110,7 +113,7 @@ pub fn search<Token: Owned + Copy + Key, E>(
   claim if succeeds {
     every recipe: Recipe<Token> {
       every run: Measurement {
-        if run.is_lower_bound and series.run<Token>(recipe) returned run {
+        if run.is_lower_bound and measuring.run<Token>(recipe) returned run {
           (any entry in result.capped { entry.recipe == recipe })
             or (any finding in result.findings { finding.accounts_for(recipe) })
         }
@@ -130,7 +133,7 @@ pub fn search<Token: Owned + Copy + Key, E>(
   claim if succeeds {
     every entry in result.capped {
       entry.marks_its_largest() and every run: Measurement {
-        entry.measurements.has(run) == (series.run<Token>(entry.recipe) returned run)
+        entry.measurements.has(run) == (measuring.run<Token>(entry.recipe) returned run)
       }
     }
   }

@@ -2,7 +2,7 @@
 // It has no "pub module" line, so the package's users can't import it.
 
 import ./costly { Cap, Cost, Limit, Measurement, Options, Recipe, Report, SampleError }
-import ./parts/series
+import ./parts/measuring
 
 // Stands for any routine at all: it may report any cost for any input, or fail.
 pub port Routine {
@@ -15,7 +15,7 @@ fn measure(input: [u8], cap: Cap) -> Cost { Routine.measure(input, cap) }
 
 // The routine is only ever called by a run, and once by each. So the search's claims about its runs
 // are about every call of the routine.
-claim before Routine.measure(_, _) inside series.run { not Routine.measure called }
+claim before Routine.measure(_, _) inside measuring.run { not Routine.measure called }
 
 // These are exports because that rule can only be stated of a whole program.
 export fn search(samples: [List<u8>], options: Options, digits: [u8], width: Limit?) -> Report<u8>
@@ -38,5 +38,5 @@ export fn run(recipe: Recipe<u8>, repeats: Size, cap: Cap) -> Measurement fails 
     }
   }
 
-  series.run(recipe, repeats, cap, measure)
+  measuring.run(recipe, repeats, cap, measure)
 }

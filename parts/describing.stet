@@ -2,8 +2,8 @@
 
 import ./findings { CappedRecipe, Finding }
 import ./growth { Growth }
+import ./measuring { Measurement }
 import ./recipes { Recipe }
-import ./series { Measurement }
 
 // Writes bytes as a Stet literal: a string if they're plain ASCII, and otherwise a list of numbers.
 pub fn quote(bytes: [u8]) -> Text {

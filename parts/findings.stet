@@ -2,9 +2,9 @@
 
 import ./costs { Cap }
 import ./growth { Growth, Metric, Ordinary }
+import ./measuring { Measurement, Series }
 import ./numerals
 import ./recipes { Recipe }
-import ./series { Measurement, Series }
 
 // Runs show their own growth if the input gets this many times as long before it hits the cap.
 const room_to_show = 8
@@ -199,7 +199,7 @@ fn may_be_cheap_zeros<Token: Owned + Copy + Key>(
 }
 
 fn has_five_finished(runs: [Measurement]) -> Bool {
-  runs.count(run => not run.is_lower_bound) > series.fewest_steps
+  runs.count(run => not run.is_lower_bound) > measuring.fewest_steps
 }
 
 // The degree that a series seems to be heading for.

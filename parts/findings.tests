@@ -1,6 +1,6 @@
 import /routines
 import ./costs { Cost, Limit }
-import ./series { Budget }
+import ./measuring { Budget }
 
 type Room = Int where 1 <= it <= 5000
 type FragmentLength = Int where 1 <= it <= 8

@@ -2,7 +2,7 @@
 // power d, so 1 is linear and 2 is quadratic. Nothing here looks at a run's repeats, and so a
 // fragment gains nothing by being longer.
 
-import ./series { Measurement }
+import ./measuring { Measurement }
 
 // A cost is disproportionate from this degree on. Work of n log n stays below it. Depth is a danger
 // to the stack even when it's linear, but not when it's logarithmic or bounded.
@@ -82,7 +82,7 @@ pub fn may_be_lumps(runs: [Measurement], longest_repeat: Int = 1) -> Bool {
 // can show. If the cap left fewer steps, a rise at each of those is enough.
 fn rises_steadily(finished: [Measurement], longest_repeat: Int) -> Bool {
   if may_follow_two_lumps(finished) { return false }
-  latest = finished.last_items(series.fewest_steps + 1)
+  latest = finished.last_items(measuring.fewest_steps + 1)
   for index in 2..latest.size {
     (first, middle, last) = (latest[index - 2], latest[index - 1], latest[index])
     tokens = rounded_step(first.length, middle.length, last.length, longest_repeat)
@@ -211,7 +211,7 @@ fn Ordinary.covers_work_of(self, run: Measurement) -> Bool {
 // Whether the runs before a refusal show more than lumps, or than one run that was accepted. There
 // may be few of them. If so, they have to rise far, and be out of the ordinary before the last.
 pub fn Ordinary.is_outgrown_by(self, runs: [Measurement], longest_repeat: Int) -> Bool {
-  if runs.size > series.fewest_steps and rises_steadily(runs, longest_repeat) { return true }
+  if runs.size > measuring.fewest_steps and rises_steadily(runs, longest_repeat) { return true }
   runs.size >= 3
     and cost_per_token(runs, :work) > most_from_lumps * cost_per_token(runs[..1], :work)
     and not @covers_work_of(runs[runs.size - 2])

@@ -7,9 +7,9 @@ import ./candidates { Candidates }
 import ./costs { Cap, Cost, Limit }
 import ./findings { CappedRecipe, Finding }
 import ./growth { Metric, Ordinary }
+import ./measuring { Budget, Measurement, Series }
 import ./numerals
 import ./recipes { Recipe }
-import ./series { Budget, Measurement, Series }
 import ./shortening
 import ./tidying { finest, tidy }
 
@@ -18,7 +18,7 @@ import ./tidying { finest, tidy }
 const screening_runs = 3
 const screening_stretch = 4
 
-pub type MaxLength = Size where it >= screening_stretch * series.starting_length
+pub type MaxLength = Size where it >= screening_stretch * measuring.starting_length
 
 pub data Options {
   cap: Cap = Cap {},
@@ -107,11 +107,11 @@ spec fn Search.has_run(self, recipe: Recipe<Token>, run: Measurement) -> Bool {
 // Since `earlier`, each run has taken a trial and been recorded under its recipe. No other record
 // has been added, changed or lost.
 spec fn Search.follows(self, earlier: Search<Token>) -> Bool {
-  series.run.calls.size == earlier.budget.trials_left - @budget.trials_left
+  measuring.run.calls.size == earlier.budget.trials_left - @budget.trials_left
     and every recipe: Recipe<Token> {
       every run: Measurement {
         @has_run(recipe, run)
-          == (earlier.has_run(recipe, run) or series.run<Token>(recipe) returned run)
+          == (earlier.has_run(recipe, run) or measuring.run<Token>(recipe) returned run)
       }
     }
 }
@@ -124,7 +124,8 @@ spec fn Search.may_run(self, recipe: Recipe<Token>, n: Int, cap: Cap) -> Bool {
     and recipe.keeps_to(@width)
     and recipe.has_numbers_for(n)
     and every run: Measurement {
-      if run.is_lower_bound and (@has_run(recipe, run) or series.run<Token>(recipe) returned run) {
+      if run.is_lower_bound
+          and (@has_run(recipe, run) or measuring.run<Token>(recipe) returned run) {
         n < run.repeats
       }
     }
@@ -194,7 +195,7 @@ fn Search.explore_all<Token: Owned + Copy + Key, E>(
 ) -> Int fails E {
   proved require width == @width
   claim @follows(old self)
-  claim before series.run<Token>(recipe, n, cap, _) { (old self).may_run(recipe, n, cap) }
+  claim before measuring.run<Token>(recipe, n, cap, _) { (old self).may_run(recipe, n, cap) }
 
   var plain = Candidates.new(samples, @options.max_fragment)
   @explore(edit plain, measure)
@@ -218,7 +219,7 @@ fn Search.explore<Token: Owned + Copy + Key, E>(
 ) fails E {
   proved require candidates.keep_to(@width)
   claim @follows(old self)
-  claim before series.run<Token>(recipe, n, cap, _) { (old self).may_run(recipe, n, cap) }
+  claim before measuring.run<Token>(recipe, n, cap, _) { (old self).may_run(recipe, n, cap) }
 
   first_id = @all_series.size
   was_judged = @all_series.map(each => each.is_complete())
@@ -287,7 +288,7 @@ fn Search.advance<Token: Owned + Copy + Key, E>(
   measure: fn([Token], Cap) -> Cost fails E,
 ) -> Bool fails E {
   claim @follows(old self)
-  claim before series.run<Token>(recipe, n, cap, _) { (old self).may_run(recipe, n, cap) }
+  claim before measuring.run<Token>(recipe, n, cap, _) { (old self).may_run(recipe, n, cap) }
 
   @all_series[id].advance(edit @budget, measure)
 }
@@ -300,7 +301,7 @@ fn Search.screen<Token: Owned + Copy + Key, E>(
 ) fails E {
   proved require candidates.keep_to(@width)
   claim @follows(old self)
-  claim before series.run<Token>(recipe, n, cap, _) { (old self).may_run(recipe, n, cap) }
+  claim before measuring.run<Token>(recipe, n, cap, _) { (old self).may_run(recipe, n, cap) }
 
   for_follow_ups = @budget.trials_left / 2
 
@@ -328,7 +329,7 @@ fn Search.give_small_runs<Token: Owned + Copy + Key, E>(
 ) -> Size fails E {
   proved require recipe.keeps_to(@width)
   claim @follows(old self)
-  claim before series.run<Token>(each, n, cap, _) { (old self).may_run(each, n, cap) }
+  claim before measuring.run<Token>(each, n, cap, _) { (old self).may_run(each, n, cap) }
 
   id = @series_id(recipe)
   for _ in @all_series[id].run_count()..screening_runs { _ = @advance(id, measure) }
@@ -342,7 +343,7 @@ fn Search.follow_up_steepest<Token: Owned + Copy + Key, E>(
   measure: fn([Token], Cap) -> Cost fails E,
 ) fails E {
   claim @follows(old self)
-  claim before series.run<Token>(recipe, n, cap, _) { (old self).may_run(recipe, n, cap) }
+  claim before measuring.run<Token>(recipe, n, cap, _) { (old self).may_run(recipe, n, cap) }
 
   var queues = Metric.all.map(metric => @queue(first_id, metric))
   for _ in first_id..@all_series.size {
@@ -365,7 +366,7 @@ fn Search.follow_up_fragments<Token: Owned + Copy + Key, E>(
   measure: fn([Token], Cap) -> Cost fails E,
 ) fails E {
   claim @follows(old self)
-  claim before series.run<Token>(recipe, n, cap, _) { (old self).may_run(recipe, n, cap) }
+  claim before measuring.run<Token>(recipe, n, cap, _) { (old self).may_run(recipe, n, cap) }
 
   var misses = 0
   for id in @one_for_each_fragment(first_id) {
@@ -402,7 +403,7 @@ fn Search.judge_the_rest<Token: Owned + Copy + Key, E>(
   measure: fn([Token], Cap) -> Cost fails E,
 ) fails E {
   claim @follows(old self)
-  claim before series.run<Token>(recipe, n, cap, _) { (old self).may_run(recipe, n, cap) }
+  claim before measuring.run<Token>(recipe, n, cap, _) { (old self).may_run(recipe, n, cap) }
 
   var id = 0
   while id < @all_series.size {  // Shortening adds to them.
@@ -439,7 +440,7 @@ fn Search.set_lumps_back<Token: Owned + Copy + Key, E>(
   measure: fn([Token], Cap) -> Cost fails E,
 ) fails E {
   claim @follows(old self)
-  claim before series.run<Token>(recipe, n, cap, _) { (old self).may_run(recipe, n, cap) }
+  claim before measuring.run<Token>(recipe, n, cap, _) { (old self).may_run(recipe, n, cap) }
 
   while queue.ids.last() is some(id) and @may_be_misleading(id) and @advance(id, measure) {
     rank = @rank(@all_series[id], :work)
@@ -452,7 +453,7 @@ fn Search.set_lumps_back<Token: Owned + Copy + Key, E>(
 
 // Whether a series' work looks harmful, on too few runs to tell, and isn't a fault that's known.
 fn Search.may_be_misleading(self, id: Size) -> Bool {
-  @all_series[id].run_count() <= series.fewest_steps
+  @all_series[id].run_count() <= measuring.fewest_steps
     and findings.promise(@all_series[id], :work, @options.cap, @ordinary)
       >= Metric.work.harmful_degree
     and not @is_explained(id, :work)
@@ -466,7 +467,7 @@ fn Search.follow_up<Token: Owned + Copy + Key, E>(
   measure: fn([Token], Cap) -> Cost fails E,
 ) -> Bool fails E {
   claim @follows(old self)
-  claim before series.run<Token>(recipe, n, cap, _) { (old self).may_run(recipe, n, cap) }
+  claim before measuring.run<Token>(recipe, n, cap, _) { (old self).may_run(recipe, n, cap) }
 
   // One fault tends to show in hundreds of candidates, and their runs are the most expensive ones.
   loop {
@@ -500,7 +501,7 @@ fn Search.shorten<Token: Owned + Copy + Key, E>(
 ) -> Finding<Token> fails E {
   proved require found.recipe.keeps_to(@width)
   claim @follows(old self)
-  claim before series.run<Token>(recipe, n, cap, _) { (old self).may_run(recipe, n, cap) }
+  claim before measuring.run<Token>(recipe, n, cap, _) { (old self).may_run(recipe, n, cap) }
   claim if succeeds and (old self).backs(old found) { @backs(result) }
 
   least_cost = found.cost_per_token() / 2.0
@@ -523,7 +524,7 @@ fn Search.first_shorter<Token: Owned + Copy + Key, E>(
 ) -> Finding<Token>? fails E {
   proved require finding.recipe.keeps_to(@width)
   claim @follows(old self)
-  claim before series.run<Token>(recipe, n, cap, _) { (old self).may_run(recipe, n, cap) }
+  claim before measuring.run<Token>(recipe, n, cap, _) { (old self).may_run(recipe, n, cap) }
   claim if succeeds and result is some(shorter) { @backs(shorter) }
 
   for omission in shortening.omissions(finding.recipe) {
