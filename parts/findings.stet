@@ -2,7 +2,7 @@
 
 import ./costs { Cap }
 import ./growth { Growth, Metric, Ordinary }
-import ./measuring { Measurement, Series }
+import ./measuring { Measurement, Series, enough_runs }
 import ./numerals
 import ./recipes { Recipe }
 
@@ -178,7 +178,12 @@ fn may_be_dear_digits<Token: Owned + Copy + Key>(
 
   // With a width, those digits take the place of filling, which a routine may skip. It takes five
   // runs to tell that from growth: the first 1, 3 and 5 binary numbers have 1, 4 and 9 digits.
-  counted = if has_five_finished(runs) { Recipe { ..recipe, width: none } } else { recipe }
+  counted = if count_finished(runs) >= enough_runs {
+    Recipe { ..recipe, width: none }
+  } else {
+    recipe
+  }
+
   growth.never_gets_dearer(runs.map(run => Measurement {
     ..run,
     length: Size(counted.digit_count(run.repeats)),
@@ -191,16 +196,17 @@ fn may_be_cheap_zeros<Token: Owned + Copy + Key>(
   recipe: Recipe<Token>,
   runs: [Measurement],
 ) -> Bool {
-  if recipe.width is none or runs[0].repeats == 0 or not has_five_finished(runs) { return false }
+  if recipe.width is none or runs[0].repeats == 0 or count_finished(runs) < enough_runs {
+    return false
+  }
+
   growth.ends_no_dearer(runs.map(run => Measurement {
     ..run,
     length: Size(numerals.nonzero_digits(run.repeats, recipe.digits.size)),
   }))
 }
 
-fn has_five_finished(runs: [Measurement]) -> Bool {
-  runs.count(run => not run.is_lower_bound) > measuring.fewest_steps
-}
+fn count_finished(runs: [Measurement]) -> Int { runs.count(run => not run.is_lower_bound) }
 
 // The degree that a series seems to be heading for.
 pub fn promise<Token: Owned + Copy + Key>(
@@ -229,7 +235,7 @@ fn says_something_of<Token: Owned + Copy + Key>(
 }
 
 fn has_grown_enough(runs: [Measurement]) -> Bool {
-  has_five_finished(runs) and runs[runs.size - 1].length >= least_stretch * runs[0].length
+  runs.size >= enough_runs and runs[runs.size - 1].length >= least_stretch * runs[0].length
 }
 
 internal fn Finding.cost_per_token(self) -> F64 { growth.cost_per_token(@measurements, @metric) }

@@ -2,7 +2,7 @@
 // power d, so 1 is linear and 2 is quadratic. Nothing here looks at a run's repeats, and so a
 // fragment gains nothing by being longer.
 
-import ./measuring { Measurement }
+import ./measuring { Measurement, enough_runs, screening_runs }
 
 // A cost is disproportionate from this degree on. Work of n log n stays below it. Depth is a danger
 // to the stack even when it's linear, but not when it's logarithmic or bounded.
@@ -82,9 +82,9 @@ pub fn may_be_lumps(runs: [Measurement], longest_repeat: Int = 1) -> Bool {
 // can show. If the cap left fewer steps, a rise at each of those is enough.
 fn rises_steadily(finished: [Measurement], longest_repeat: Int) -> Bool {
   if may_follow_two_lumps(finished) { return false }
-  latest = finished.last_items(measuring.fewest_steps + 1)
+  latest = finished.last_items(enough_runs)
   for index in 2..latest.size {
-    (first, middle, last) = (latest[index - 2], latest[index - 1], latest[index])
+    (first, middle, last) = last_three(latest[..index + 1])
     tokens = rounded_step(first.length, middle.length, last.length, longest_repeat)
     after = F64(last.work - middle.work) / F64(tokens)
     if after <= marginal_cost(first, middle, :work) { return false }
@@ -97,7 +97,8 @@ fn rises_steadily(finished: [Measurement], longest_repeat: Int) -> Bool {
 // than those. So it passes for a rise in a last step that's under a third longer. That step has to
 // be about a quarter longer to reach it, and with more than five runs, it has to be longer still.
 fn may_follow_two_lumps(finished: [Measurement]) -> Bool {
-  [_, _, first, middle, last] = finished else return false
+  if finished.size != enough_runs { return false }
+  (first, middle, last) = last_three(finished)
   5 * (last.length - middle.length) > 6 * (middle.length - first.length)
     and 3 * (last.work - middle.work) <= 4 * (middle.work - first.work)
 }
@@ -163,9 +164,10 @@ pub fn accepted(runs: [Measurement]) -> List<Measurement> {
 // The most that a routine has been seen to cost in small runs that were in proportion.
 pub data Ordinary { work: Size = 0, work_per_token: F64 = 0.0, depth: Size = 1 }
 
-// Takes in one recipe's small runs.
+// Takes in one recipe's runs from screening, if it had them all and they finished.
 pub fn Ordinary.learn(edit self, runs: [Measurement]) {
-  [_, middle, last] = runs else return
+  if runs.size != screening_runs { return }
+  (_, middle, last) = last_three(runs)
   if last.is_lower_bound { return }
   if promise(runs, :depth) < Metric.depth.harmful_degree { @depth = max(@depth, last.depth) }
   if promise(runs, :work) < Metric.work.harmful_degree {
@@ -211,7 +213,7 @@ fn Ordinary.covers_work_of(self, run: Measurement) -> Bool {
 // Whether the runs before a refusal show more than lumps, or than one run that was accepted. There
 // may be few of them. If so, they have to rise far, and be out of the ordinary before the last.
 pub fn Ordinary.is_outgrown_by(self, runs: [Measurement], longest_repeat: Int) -> Bool {
-  if runs.size > measuring.fewest_steps and rises_steadily(runs, longest_repeat) { return true }
+  if runs.size >= enough_runs and rises_steadily(runs, longest_repeat) { return true }
   runs.size >= 3
     and cost_per_token(runs, :work) > most_from_lumps * cost_per_token(runs[..1], :work)
     and not @covers_work_of(runs[runs.size - 2])
@@ -313,6 +315,10 @@ fn slope(runs: [Measurement], metric: Metric, less: F64 = 0.0) -> F64 {
 // The runs at each end of about the last doubling. The first run is only used if there's no other.
 fn last_doubling(runs: [Measurement]) -> (Measurement, Measurement) {
   (runs[halfway_down(runs, runs.size - 1, min(1, runs.size - 2))], runs[runs.size - 1])
+}
+
+fn last_three(runs: [Measurement]) -> (Measurement, Measurement, Measurement) {
+  (runs[runs.size - 3], runs[runs.size - 2], runs[runs.size - 1])
 }
 
 // What an input of no length would cost, going by the first two runs. That would flatten the slope,

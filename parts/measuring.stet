@@ -10,8 +10,12 @@ pub const starting_length = 8
 // A series closes in on the cap until what's untested is at most a sixteenth of the repeats.
 const closeness = 16
 
-// It takes five runs to tell growth from lumps of work, and so four steps between them.
-pub const fewest_steps = 4
+// It takes three runs to see a curve bend, so screening gives each candidate that many.
+pub const screening_runs = 3
+
+// It takes five finished runs to tell growth from lumps of work.
+pub const enough_runs = 5
+const fewest_steps = enough_runs - 1
 
 // One run of the input `recipe.expand(repeats)`, which has `length` tokens.
 pub data Measurement {

@@ -7,16 +7,14 @@ import ./candidates { Candidates }
 import ./costs { Cap, Cost, Limit }
 import ./findings { CappedRecipe, Finding }
 import ./growth { Metric, Ordinary }
-import ./measuring { Budget, Measurement, Series }
+import ./measuring { Budget, Measurement, Series, enough_runs, screening_runs }
 import ./numerals
 import ./recipes { Recipe }
 import ./shortening
 import ./tidying { finest, tidy }
 
-// It takes three runs to see a curve bend. Given room, they have 1, 2 and 4 times the first one's
-// length.
-const screening_runs = 3
-const screening_stretch = 4
+// Given room, each of screening's runs is twice as long as the one before.
+const screening_stretch = 1 << (screening_runs - 1)
 
 pub type MaxLength = Size where it >= screening_stretch * measuring.starting_length
 
@@ -453,7 +451,7 @@ fn Search.set_lumps_back<Token: Owned + Copy + Key, E>(
 
 // Whether a series' work looks harmful, on too few runs to tell, and isn't a fault that's known.
 fn Search.may_be_misleading(self, id: Size) -> Bool {
-  @all_series[id].run_count() <= measuring.fewest_steps
+  @all_series[id].run_count() < enough_runs
     and findings.promise(@all_series[id], :work, @options.cap, @ordinary)
       >= Metric.work.harmful_degree
     and not @is_explained(id, :work)
