@@ -5,10 +5,10 @@ pub module
 
 import ./parts/costs
 import ./parts/describing
-import ./parts/findings
 import ./parts/growth
 import ./parts/measuring
 import ./parts/recipes
+import ./parts/reports
 import ./parts/searching
 
 // What the routine under test is given, and what it reports.
@@ -24,9 +24,9 @@ pub type MaxLength = searching.MaxLength
 pub type SampleError = searching.SampleError
 
 // What a search returns.
-pub type Report<Token: Owned + Copy + Key> = searching.Report<Token>
-pub type Finding<Token: Owned + Copy + Key> = findings.Finding<Token>
-pub type CappedRecipe<Token: Owned + Copy + Key> = findings.CappedRecipe<Token>
+pub type Report<Token: Owned + Copy + Key> = reports.Report<Token>
+pub type Finding<Token: Owned + Copy + Key> = reports.Finding<Token>
+pub type CappedRecipe<Token: Owned + Copy + Key> = reports.CappedRecipe<Token>
 pub type Recipe<Token: Owned + Copy + Key> = recipes.Recipe<Token>
 pub type Measurement = measuring.Measurement
 pub type Metric = growth.Metric

@@ -1,9 +1,9 @@
 // Writes recipes and findings for people to read, and to paste into regression tests.
 
-import ./findings { CappedRecipe, Finding }
 import ./growth { Growth }
 import ./measuring { Measurement }
 import ./recipes { Recipe }
+import ./reports { CappedRecipe, Finding }
 
 // Writes bytes as a Stet literal: a string if they're plain ASCII, and otherwise a list of numbers.
 pub fn quote(bytes: [u8]) -> Text {

@@ -5,6 +5,7 @@ import ./growth { Growth, Metric, Ordinary }
 import ./measuring { Measurement, Series, enough_runs }
 import ./numerals
 import ./recipes { Recipe }
+import ./reports { Finding }
 
 // Runs show their own growth if the input gets this many times as long before it hits the cap.
 const room_to_show = 8
@@ -12,52 +13,6 @@ const room_to_show = 8
 // A recipe that runs out of numbers is only judged if its input got this many times as long, which
 // is the least room that `max_length` may leave.
 const least_stretch = 4
-
-// A recipe whose cost is out of proportion to its input's length.
-pub data Finding<Token: Owned + Copy + Key> {
-  recipe: Recipe<Token>,
-  metric: Metric,  // The cost that grows.
-  growth: Growth,
-  measurements: List<Measurement>,  // Every run of this recipe, from the smallest to the largest.
-  largest_within_budget: Measurement?,  // This is none if even one repeat hit the cap.
-  alike: List<Recipe<Token>> = [],  // Other recipes whose measurements were exactly the same.
-}
-
-// A recipe that hit the cap and wasn't blamed. It may be a fault that its runs can't show, or
-// linear work under a low cap.
-pub data CappedRecipe<Token: Owned + Copy + Key> {
-  recipe: Recipe<Token>,
-  measurements: List<Measurement>,  // Every run of this recipe, from the smallest to the largest.
-  largest_within_budget: Measurement?,  // This is none if no run finished.
-}
-
-pub spec fn Finding.names(self, recipe: Recipe<Token>) -> Bool {
-  recipe == @recipe or @alike.has(recipe)
-}
-
-// Whether a recipe repeats every token that this finding's does, or that one of those alike does.
-pub spec fn Finding.accounts_for(self, other: Recipe<Token>) -> Bool {
-  other.repeats_all_of(@recipe) or any known in @alike { other.repeats_all_of(known) }
-}
-
-pub spec fn Finding.marks_its_largest(self) -> Bool {
-  is_largest_finished(@largest_within_budget, @measurements)
-}
-
-pub spec fn CappedRecipe.marks_its_largest(self) -> Bool {
-  is_largest_finished(@largest_within_budget, @measurements)
-}
-
-// Whether `marked` is the largest of the runs that finished, or is none because none did.
-spec fn is_largest_finished(marked: Measurement?, runs: [Measurement]) -> Bool {
-  if marked is some(largest) {
-    runs.has(largest)
-      and not largest.is_lower_bound
-      and every run in runs { run.is_lower_bound or run.repeats <= largest.repeats }
-  } else {
-    every run in runs { run.is_lower_bound }
-  }
-}
 
 // Returns none if the cost is in proportion. It's also none for a series that was cut short, since
 // growth at small sizes often levels off.
@@ -236,106 +191,4 @@ fn says_something_of<Token: Owned + Copy + Key>(
 
 fn has_grown_enough(runs: [Measurement]) -> Bool {
   runs.size >= enough_runs and runs[runs.size - 1].length >= least_stretch * runs[0].length
-}
-
-internal fn Finding.cost_per_token(self) -> F64 { growth.cost_per_token(@measurements, @metric) }
-
-// Whether a recipe that's heading for this degree is likely to be the same fault again: it has all
-// of this finding's tokens, repeats those that this one repeats, and is hardly any steeper.
-internal fn Finding.explains(self, other: Recipe<Token>, degree: F64) -> Bool {
-  degree <= @growth.steepness() + 0.5
-    and (@alike + [@recipe]).any(known => has_tokens_of(other, known))
-}
-
-fn has_tokens_of<Token: Owned + Copy + Key>(other: Recipe<Token>, known: Recipe<Token>) -> Bool {
-  repeats_tokens_of(other, known) and own_tokens(other).has_all(own_tokens(known))
-}
-
-// This leaves out a number's digits, which mustn't pass for tokens that look the same.
-fn own_tokens<Token: Owned + Copy + Key>(recipe: Recipe<Token>) -> Set<Token> {
-  Set.of(recipe.prefix + recipe.opener + recipe.middle + recipe.closer + recipe.ending)
-}
-
-fn repeats_tokens_of<Token: Owned + Copy + Key>(
-  other: Recipe<Token>,
-  known: Recipe<Token>,
-) -> Bool {
-  if known.is_numbered() and not other.is_numbered() { return false }
-  (known.opener + known.closer).all(token => other.opener.has(token) or other.closer.has(token))
-}
-
-// Lists the series that hit the cap and that no finding accounts for, by the shortest input that
-// hit it. Ties stay in the order of `all_series`.
-pub fn unblamed<Token: Owned + Copy + Key>(
-  all_series: [Series<Token>],
-  findings: [Finding<Token>],
-) -> List<CappedRecipe<Token>> {
-  claim every each in all_series {
-    each.capped.is_empty()
-      or (any entry in result { entry.recipe == each.recipe })
-      or (any finding in findings { finding.accounts_for(each.recipe) })
-  }
-
-  claim every entry in result {
-    entry.marks_its_largest()
-      and (every finding in findings { not finding.accounts_for(entry.recipe) })
-      and any each in all_series {
-        entry.recipe == each.recipe
-          and entry.measurements == each.finished + each.capped.reversed()
-          and not each.capped.is_empty()
-      }
-  }
-
-  var entries = all_series.filter_map(series => {
-    if series.capped.is_empty() or is_accounted_for(series.recipe, findings) { return none }
-    CappedRecipe {
-      recipe: series.recipe,
-      measurements: series.measurements(),
-      largest_within_budget: series.largest_within_budget(),
-    }
-  })
-
-  entries.sort_by(entry => entry.shortest_capped_length())
-  entries
-}
-
-fn is_accounted_for<Token: Owned + Copy + Key>(
-  recipe: Recipe<Token>,
-  findings: [Finding<Token>],
-) -> Bool {
-  claim result == any finding in findings { finding.accounts_for(recipe) }
-
-  findings.any(finding => {
-    repeats_tokens_of(recipe, finding.recipe)
-      or finding.alike.any(known => repeats_tokens_of(recipe, known))
-  })
-}
-
-fn CappedRecipe.shortest_capped_length(self) -> Size {
-  @measurements.first_where(run => run.is_lower_bound)?.length
-    else panic("a recipe is only listed if it hit the cap")
-}
-
-// Adds a finding, or lists its recipe under an earlier one that measured the same.
-pub fn record<Token: Owned + Copy + Key>(
-  edit findings: List<Finding<Token>>,
-  take new: Finding<Token>,
-) {
-  edit twin = findings.first_where(known => {
-    known.metric == new.metric and known.measurements == new.measurements
-  }) else return findings.push(new)
-
-  if twin.recipe != new.recipe { twin.alike.push_unique(new.recipe) }
-}
-
-// Puts work before depth, then the steepest first to the nearest half degree, and then the one that
-// costs the most for its length.
-pub fn rank<Token: Owned + Copy + Key>(edit findings: List<Finding<Token>>) {
-  findings.sort_by(
-    finding => (
-      Int(finding.metric),
-      -(2.0 * finding.growth.steepness()).round(),
-      -finding.cost_per_token(),
-    )
-  )
 }

@@ -649,61 +649,3 @@ test "depth isn't blamed when the numbers run out, but it is if it hits the cap 
 
   expect (found is not none) == is_blamed
 }
-
-fn finding_with(metric: Metric, degree: F64, cost: Size) -> Finding<u8> {
-  run = Measurement { repeats: 10, length: 10, work: cost, depth: cost, is_lower_bound: false }
-  Finding {
-    recipe: Recipe { opener: "a", ending: "!" },
-    metric,
-    growth: :about(degree),
-    measurements: [run],
-    largest_within_budget: run,
-  }
-}
-
-test "a finding only accounts for a recipe that has its tokens, and is hardly any steeper" {
-  known = finding_with(:work, 2.0, 100)
-  expect known.explains(Recipe { prefix: "!", opener: "ba" }, 2.5)
-  expect not known.explains(Recipe { prefix: "!", opener: "ba" }, 2.6)
-  expect not known.explains(Recipe { opener: "ba" }, 2.0)
-  expect not known.explains(Recipe { prefix: "a", opener: "!" }, 2.0)
-}
-
-test "a number is one more repeated token, wherever it stands and whatever its digits" {
-  plain = Recipe<u8> { opener: "a01" }
-  numbered = Recipe<u8> { opener: "a", opener_number_at: 1, digits: "01" }
-  (recipe, other, expected) = each(
-    (Recipe<u8> { opener: "a" }, numbered, true),
-    (numbered, Recipe { ..numbered, opener: "ba", opener_number_at: 0 }, true),
-    (Recipe { ..numbered, closer: "a", closer_number_at: 0 }, numbered, true),
-    (numbered, Recipe { ..numbered, opener: "b" }, false),
-    (numbered, plain, false),
-    (plain, numbered, false),
-  )
-
-  known = Finding { ..finding_with(:work, 2.0, 100), recipe }
-  expect known.explains(other, 2.0) == expected
-  expect is_accounted_for(other, [known]) == expected
-}
-
-test "a number's digits don't stand in for the rest of a finding's tokens" {
-  known = Finding { ..finding_with(:work, 2.0, 100), recipe: Recipe { opener: "a", ending: "0" } }
-  numbered = Recipe<u8> { opener: "a", opener_number_at: 1, digits: "01" }
-  expect not known.explains(numbered, 2.0)
-  expect known.explains(Recipe { ..numbered, ending: "0" }, 2.0)
-}
-
-test "work comes first, then the steepest to the nearest half degree, and then the costliest" {
-  ranked: List<Finding<u8>> = [
-    finding_with(:work, 4.0, 20),
-    finding_with(:work, 9.0, 10),
-    finding_with(:work, 1.8, 40),
-    finding_with(:work, 2.2, 30),
-    finding_with(:work, 1.7, 50),
-    finding_with(:depth, 4.0, 60),
-  ]
-
-  var findings = ranked.reversed()
-  rank(edit findings)
-  expect findings == ranked
-}

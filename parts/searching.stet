@@ -5,11 +5,14 @@
 
 import ./candidates { Candidates }
 import ./costs { Cap, Cost, Limit }
-import ./findings { CappedRecipe, Finding }
+import ./findings
 import ./growth { Metric, Ordinary }
+import ./matching
 import ./measuring { Budget, Measurement, Series, enough_runs, screening_runs }
 import ./numerals
+import ./ranking
 import ./recipes { Recipe }
+import ./reports { Finding, Report }
 import ./shortening
 import ./tidying { finest, tidy }
 
@@ -26,17 +29,6 @@ pub data Options {
   // For each metric, the steepest are followed up until this many have turned out to be harmless.
   // Half as many again may then go to the shortest fragments.
   max_misses: Limit = 200,
-}
-
-pub data Report<Token: Owned + Copy + Key> {
-  findings: List<Finding<Token>>,  // The worst comes first.
-  // The recipes that hit the cap, and that no finding accounts for. The one with the shortest input
-  // that hit it comes first. A report is only clean if both lists are empty.
-  capped: List<CappedRecipe<Token>>,
-  trials: Int,
-  candidates_left: Int,     // The cuts of the samples that there was no room to try.
-  recipes_left_small: Int,  // Those that had runs, but reached neither the cap nor `max_length`.
-  ran_out_of_trials: Bool,  // If so, follow-ups may have been cut short, and findings lost.
 }
 
 pub type SampleError =
@@ -254,11 +246,11 @@ fn Search.report(self, candidates_left: Int) -> Report<Token> {
   }
 
   var ranked = copy @findings
-  findings.rank(edit ranked)
+  ranking.rank(edit ranked)
   prove every finding in ranked { @backs(finding) }
   Report {
     findings: ranked,
-    capped: findings.unblamed(@all_series, ranked),
+    capped: ranking.unblamed(@all_series, ranked),
     trials: @options.max_trials - @budget.trials_left,
     candidates_left,
     recipes_left_small: @all_series.count(
@@ -474,7 +466,7 @@ fn Search.follow_up<Token: Owned + Copy + Key, E>(
   }
 
   found = findings.judge(@all_series[id], metric, @options.cap, @ordinary) else return false
-  findings.record(edit @findings, @shorten(found, measure))
+  ranking.record(edit @findings, @shorten(found, measure))
   true
 }
 
@@ -486,7 +478,7 @@ fn Search.is_explained(self, id: Size, metric: Metric) -> Bool {
     is_relevant =
       finding.metric == metric or (finding.metric == :work and degree >= Metric.work.harmful_degree)
 
-    is_relevant and finding.explains(series.recipe, degree)
+    is_relevant and matching.explains(finding, series.recipe, degree)
   })
 }
 
