@@ -5,7 +5,7 @@
 
 import ./candidates { Candidates }
 import ./costs { Cap, Cost, Limit }
-import ./findings
+import ./judging
 import ./growth { Metric, Ordinary }
 import ./matching
 import ./measuring { Budget, Measurement, Series, enough_runs, screening_runs }
@@ -417,7 +417,7 @@ fn Search.queue(self, first_id: Size, metric: Metric) -> Queue {
 
 fn Search.rank(self, series: Series<Token>, metric: Metric) -> Rank {
   (
-    findings.promise(series, metric, @options.cap, @ordinary),
+    judging.promise(series, metric, @options.cap, @ordinary),
     growth.cost_per_token(series.measurements(), metric),
   )
 }
@@ -444,7 +444,7 @@ fn Search.set_lumps_back<Token: Owned + Copy + Key, E>(
 // Whether a series' work looks harmful, on too few runs to tell, and isn't a fault that's known.
 fn Search.may_be_misleading(self, id: Size) -> Bool {
   @all_series[id].run_count() < enough_runs
-    and findings.promise(@all_series[id], :work, @options.cap, @ordinary)
+    and judging.promise(@all_series[id], :work, @options.cap, @ordinary)
       >= Metric.work.harmful_degree
     and not @is_explained(id, :work)
 }
@@ -465,7 +465,7 @@ fn Search.follow_up<Token: Owned + Copy + Key, E>(
     if not @advance(id, measure) { break }
   }
 
-  found = findings.judge(@all_series[id], metric, @options.cap, @ordinary) else return false
+  found = judging.judge(@all_series[id], metric, @options.cap, @ordinary) else return false
   ranking.record(edit @findings, @shorten(found, measure))
   true
 }
@@ -474,7 +474,7 @@ fn Search.follow_up<Token: Owned + Copy + Key, E>(
 fn Search.is_explained(self, id: Size, metric: Metric) -> Bool {
   series = @all_series[id]
   @findings.any(finding => {
-    degree = findings.promise(series, finding.metric, @options.cap, @ordinary)
+    degree = judging.promise(series, finding.metric, @options.cap, @ordinary)
     is_relevant =
       finding.metric == metric or (finding.metric == :work and degree >= Metric.work.harmful_degree)
 
@@ -525,7 +525,7 @@ fn Search.first_shorter<Token: Owned + Copy + Key, E>(
     id = @series_id(recipe)
     while @advance(id, measure) {}
 
-    shorter = findings.judge(@all_series[id], finding.metric, @options.cap, @ordinary) else continue
+    shorter = judging.judge(@all_series[id], finding.metric, @options.cap, @ordinary) else continue
     if shorter.cost_per_token() >= least_cost { return shorter }
   }
 

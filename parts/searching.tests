@@ -300,7 +300,7 @@ test "harm in a recipe that was run to the end is reported, by it or by one with
   reported = blamed(report)
   for series in all_series {
     if Metric.all.all(
-      metric => findings.judge(series, metric, setup.options().cap, ordinary) is none
+      metric => judging.judge(series, metric, setup.options().cap, ordinary) is none
     ) {
       continue
     }
