@@ -1,6 +1,6 @@
 const lengths: List<Int> = [256, 512, 1024, 2048, 4096]
 
-fn finished(length: Int, work: Int) -> Measurement {
+pub fn finished(length: Int, work: Int) -> Measurement {
   Measurement { repeats: 1, length, work, depth: 0, is_lower_bound: false }
 }
 
@@ -60,31 +60,4 @@ test "a capped run gives a lower bound, and never flattens the curve" {
   expect estimate(squared + [capped(800, 160_001)], :work) == :about(2.0)
   expect estimate([finished(1, 2), capped(2, 8)], :work) == :at_least(2.0)
   expect estimate([capped(1, 50), capped(2, 50)], :work) == :unknown
-}
-
-test "the same lengths and costs are judged the same, however many repeats they took" (
-  steps: List<(u8, u16, u8, u16)>,
-  is_last_capped: Bool,
-) {
-  var runs = [finished(1, 0)].list(), recounted = [finished(1, 0)].list()
-  for index, (gap, work, depth, repeats) in steps {
-    last = runs[runs.size - 1]
-    run = Measurement {
-      ..finished(last.length + gap + 1, last.work + work),
-      depth,
-      is_lower_bound: is_last_capped and index == steps.size - 1,
-    }
-
-    runs.push(run)
-    recounted.push(Measurement { ..run, repeats })
-  }
-
-  for metric in Metric.all {
-    expect estimate(runs, metric) == estimate(recounted, metric)
-    expect promise(runs, metric) == promise(recounted, metric)
-    expect cost_per_token(runs, metric) == cost_per_token(recounted, metric)
-  }
-
-  expect has_stopped_deepening(runs) == has_stopped_deepening(recounted)
-  if runs.size >= 2 { expect may_be_lumps(runs) == may_be_lumps(recounted) }
 }

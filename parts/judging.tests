@@ -1,5 +1,6 @@
 import /routines
 import ./costs { Cost, Limit }
+import ./growth { finished }
 import ./measuring { Budget }
 
 type Room = Int where 1 <= it <= 5000
@@ -38,7 +39,7 @@ fn finding_for(
   cap: Cap,
   cost_at: fn(Int) -> Cost,
 ) -> Finding<u8>? {
-  judge(measured(recipe, max_length, cap, cost_at), metric, cap, Ordinary {})
+  Judge { cap }.finding_for(measured(recipe, max_length, cap, cost_at), metric)
 }
 
 test "work that's in proportion isn't blamed, wherever its lumps fall" (
@@ -176,7 +177,7 @@ test "a linear second pass isn't blamed, whichever runs it's made in" (
       Cost { work: length + if is_valid { eighths * length / 8 } else { 0 } }
     })
 
-    expect judge(series, :work, Cap {}, ordinary) is none
+    expect Judge { cap: Cap {}, ordinary }.finding_for(series, :work) is none
   }
 }
 
@@ -240,7 +241,7 @@ test "exponential work is blamed, however steep it is and wherever it meets the 
       Cost { work: length + multiplier * min(factor.checked_pow(steps) else 1_000_000, 1_000_000) }
     })
 
-    expect judge(series, :work, Cap {}, Ordinary {}) is not none or series.finished.size == 1
+    expect Judge { cap: Cap {} }.finding_for(series, :work) is not none or series.finished.size == 1
   }
 }
 
@@ -289,7 +290,7 @@ test "depth with no limit is blamed, wherever it meets the cap" (
     Cost { work: length, depth: levels * (length - frame) }
   })
 
-  expect judge(series, :depth, cap, Ordinary {}) is not none or series.finished.size == 1
+  expect Judge { cap }.finding_for(series, :depth) is not none or series.finished.size == 1
 }
 
 test "growth is blamed even if the longest input leaves it little room" {
@@ -533,7 +534,7 @@ test "work that's exponential in the numbered repeats is blamed, wherever it mee
       Cost { work: length + multiplier * min(factor.checked_pow(steps) else 1_000_000, 1_000_000) }
     })
 
-    expect judge(series, :work, Cap {}, Ordinary {}) is not none or series.finished.size == 1
+    expect Judge { cap: Cap {} }.finding_for(series, :work) is not none or series.finished.size == 1
   }
 }
 
@@ -648,4 +649,31 @@ test "depth isn't blamed when the numbers run out, but it is if it hits the cap 
   })
 
   expect (found is not none) == is_blamed
+}
+
+test "the same lengths and costs are judged the same, however many repeats they took" (
+  steps: List<(u8, u16, u8, u16)>,
+  is_last_capped: Bool,
+) {
+  var runs = [finished(1, 0)].list(), recounted = [finished(1, 0)].list()
+  for index, (gap, work, depth, repeats) in steps {
+    last = runs[runs.size - 1]
+    run = Measurement {
+      ..finished(last.length + gap + 1, last.work + work),
+      depth,
+      is_lower_bound: is_last_capped and index == steps.size - 1,
+    }
+
+    runs.push(run)
+    recounted.push(Measurement { ..run, repeats })
+  }
+
+  for metric in Metric.all {
+    expect growth.estimate(runs, metric) == growth.estimate(recounted, metric)
+    expect growth.promise(runs, metric) == growth.promise(recounted, metric)
+    expect growth.cost_per_token(runs, metric) == growth.cost_per_token(recounted, metric)
+  }
+
+  expect depth_has_stopped_rising(runs) == depth_has_stopped_rising(recounted)
+  if runs.size >= 2 { expect may_be_lumps(runs, 1) == may_be_lumps(recounted, 1) }
 }

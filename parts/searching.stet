@@ -5,8 +5,8 @@
 
 import ./candidates { Candidates }
 import ./costs { Cap, Cost, Limit }
-import ./judging
-import ./growth { Metric, Ordinary }
+import ./judging { Judge }
+import ./growth { Metric }
 import ./matching
 import ./measuring { Budget, Measurement, Series, enough_runs, screening_runs }
 import ./numerals
@@ -58,7 +58,7 @@ type Search<Token: Owned + Copy + Key> {
   budget: Budget,
   all_series: List<Series<Token>> = [],  // In the order of their first runs.
   ids: Map<Recipe<Token>, Size> = Map(),
-  ordinary: Ordinary = Ordinary {},  // This is learned from screening.
+  judge: Judge,  // It learns what's ordinary from screening.
   findings: List<Finding<Token>> = [],
 }
   claim @budget.cap == @options.cap
@@ -172,7 +172,12 @@ fn check_digits<Token: Owned + Copy + Key>(digits: [Token]) {
 }
 
 fn Search.new(options: Options, width: Limit?) -> Search<Token> {
-  Search { options, width: proof_only(width), budget: Budget.new(options.cap, options.max_trials) }
+  Search {
+    options,
+    width: proof_only(width),
+    budget: Budget.new(options.cap, options.max_trials),
+    judge: Judge { cap: options.cap },
+  }
 }
 
 // Gives each kind of candidate its turn, and returns how many were left untried.
@@ -214,7 +219,7 @@ fn Search.explore<Token: Owned + Copy + Key, E>(
   first_id = @all_series.size
   was_judged = @all_series.map(each => each.is_complete())
   @screen(edit candidates, measure)
-  for each in @all_series[first_id..] { @ordinary.learn(each.measurements()) }
+  for each in @all_series[first_id..] { @judge.ordinary.learn(each.measurements()) }
   @follow_up_steepest(first_id, measure)
   @follow_up_fragments(first_id, measure)
   @judge_the_rest(was_judged, measure)
@@ -416,10 +421,7 @@ fn Search.queue(self, first_id: Size, metric: Metric) -> Queue {
 }
 
 fn Search.rank(self, series: Series<Token>, metric: Metric) -> Rank {
-  (
-    judging.promise(series, metric, @options.cap, @ordinary),
-    growth.cost_per_token(series.measurements(), metric),
-  )
+  (@judge.promise(series, metric), growth.cost_per_token(series.measurements(), metric))
 }
 
 // One lump in the small runs can make hundreds of candidates look harmful, and they'd use up the
@@ -444,8 +446,7 @@ fn Search.set_lumps_back<Token: Owned + Copy + Key, E>(
 // Whether a series' work looks harmful, on too few runs to tell, and isn't a fault that's known.
 fn Search.may_be_misleading(self, id: Size) -> Bool {
   @all_series[id].run_count() < enough_runs
-    and judging.promise(@all_series[id], :work, @options.cap, @ordinary)
-      >= Metric.work.harmful_degree
+    and @judge.promise(@all_series[id], :work) >= Metric.work.harmful_degree
     and not @is_explained(id, :work)
 }
 
@@ -465,7 +466,7 @@ fn Search.follow_up<Token: Owned + Copy + Key, E>(
     if not @advance(id, measure) { break }
   }
 
-  found = judging.judge(@all_series[id], metric, @options.cap, @ordinary) else return false
+  found = @judge.finding_for(@all_series[id], metric) else return false
   ranking.record(edit @findings, @shorten(found, measure))
   true
 }
@@ -474,7 +475,7 @@ fn Search.follow_up<Token: Owned + Copy + Key, E>(
 fn Search.is_explained(self, id: Size, metric: Metric) -> Bool {
   series = @all_series[id]
   @findings.any(finding => {
-    degree = judging.promise(series, finding.metric, @options.cap, @ordinary)
+    degree = @judge.promise(series, finding.metric)
     is_relevant =
       finding.metric == metric or (finding.metric == :work and degree >= Metric.work.harmful_degree)
 
@@ -525,7 +526,7 @@ fn Search.first_shorter<Token: Owned + Copy + Key, E>(
     id = @series_id(recipe)
     while @advance(id, measure) {}
 
-    shorter = judging.judge(@all_series[id], finding.metric, @options.cap, @ordinary) else continue
+    shorter = @judge.finding_for(@all_series[id], finding.metric) else continue
     if shorter.cost_per_token() >= least_cost { return shorter }
   }
 

@@ -4,6 +4,7 @@
 import /helpers { blamed }
 import /routines { count_of }
 import ./cuts { all_cuts, all_numbered_cuts, all_renamed_cuts }
+import ./judging { Ordinary }
 
 type Word = open | close | name | comma
 type Sample = List<Word> where it.size <= 4
@@ -95,7 +96,7 @@ fn Setup.outcome(self, digits: [Word]) -> Outcome {
   Outcome {
     report,
     all_series: opened.all_series,
-    ordinary: opened.ordinary,
+    ordinary: opened.judge.ordinary,
     calls,
     before_renaming,
   }
@@ -297,14 +298,10 @@ test "harm in a recipe that was run to the end is reported, by it or by one with
 ) {
   set_time_limit(120s)
   Outcome { report, all_series, ordinary, .. } = setup.outcome(with_and_without_digits())
+  judge = Judge { cap: setup.options().cap, ordinary }
   reported = blamed(report)
   for series in all_series {
-    if Metric.all.all(
-      metric => judging.judge(series, metric, setup.options().cap, ordinary) is none
-    ) {
-      continue
-    }
-
+    if Metric.all.all(metric => judge.finding_for(series, metric) is none) { continue }
     words = repeated_words(series.recipe)
     expect reported.any(recipe => words.has_all(repeated_words(recipe)))
   }
