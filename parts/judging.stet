@@ -173,6 +173,13 @@ fn rises_far(runs: [Measurement]) -> Bool {
 
 // ---- Digits that are dear ----
 
+// A run's work, and how many digits its input has of the kind that may be dear.
+data DigitWork { digits: Int, work: Size }
+
+fn work_per_digit(smaller: DigitWork, larger: DigitWork) -> F64 {
+  F64(larger.work - smaller.work) / F64(larger.digits - smaller.digits)
+}
+
 // Later numbers are longer, so digits make up more and more of the input. If they cost more than
 // other tokens, linear work looks as if it grew. But its work for each added digit never rises.
 fn may_be_dear_digits<Token: Owned + Copy + Key>(
@@ -189,10 +196,15 @@ fn may_be_dear_digits<Token: Owned + Copy + Key>(
     recipe
   }
 
-  never_gets_dearer(runs.map(run => Measurement {
-    ..run,
-    length: Size(counted.digit_count(run.repeats)),
-  }))
+  points = up_to_the_cap(runs)
+    .map(run => DigitWork { digits: counted.digit_count(run.repeats), work: run.work })
+
+  for index in 2..points.size {
+    before = work_per_digit(points[index - 2], points[index - 1])
+    if work_per_digit(points[index - 1], points[index]) > before { return false }
+  }
+
+  points.size >= 3
 }
 
 // Filled numbers start as zeros, which other digits then replace. If those cost more, linear work
@@ -201,37 +213,22 @@ fn may_be_cheap_zeros<Token: Owned + Copy + Key>(
   recipe: Recipe<Token>,
   runs: [Measurement],
 ) -> Bool {
-  if recipe.width is none or runs[0].repeats == 0 or count_finished(runs) < enough_runs {
-    return false
-  }
+  finished = count_finished(runs)
+  if recipe.width is none or runs[0].repeats == 0 or finished < enough_runs { return false }
+  points = up_to_the_cap(runs).map(run => DigitWork {
+    digits: numerals.nonzero_digits(run.repeats, recipe.digits.size),
+    work: run.work,
+  })
 
-  ends_no_dearer(runs.map(run => Measurement {
-    ..run,
-    length: Size(numerals.nonzero_digits(run.repeats, recipe.digits.size)),
-  }))
+  // This is where the last doubling that finished began. The work is counted from the first run,
+  // so it can't be that one.
+  most = points[finished - 1].digits
+  halfway = max(points[..finished - 1].count(point => 2 * point.digits <= most) - 1, 1)
+  limit = work_per_digit(points[0], points[halfway])
+  points[halfway + 1..].all(point => work_per_digit(points[0], point) <= limit)
 }
 
 fn count_finished(runs: [Measurement]) -> Int { runs.count(run => not run.is_lower_bound) }
-
-// Whether the runs show that the work for each added token didn't rise at any step.
-fn never_gets_dearer(runs: [Measurement]) -> Bool {
-  usable = up_to_the_cap(runs)
-  for index in 2..usable.size {
-    before = marginal_cost(usable[index - 2], usable[index - 1], :work)
-    if marginal_cost(usable[index - 1], usable[index], :work) > before { return false }
-  }
-
-  usable.size >= 3
-}
-
-// Whether the work for each token, counted from the first run, didn't rise in the last doubling
-// that finished, or after it.
-fn ends_no_dearer(runs: [Measurement]) -> Bool {
-  usable = up_to_the_cap(runs)
-  halfway = growth.halfway_down(usable, usable.count(run => not run.is_lower_bound) - 1, 1)
-  limit = marginal_cost(usable[0], usable[halfway], :work)
-  usable[halfway + 1..].all(run => marginal_cost(usable[0], run, :work) <= limit)
-}
 
 // ---- One step up to an ordinary cost ----
 
