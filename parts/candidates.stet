@@ -3,8 +3,7 @@
 // and favors short fragments.
 
 import random
-import ./costs { Limit }
-import ./numerals
+import ./kinds { Kind, Shape }
 import ./recipes { Recipe }
 
 // What happens to the part of the sample that follows the fragments. A matcher often does its worst
@@ -17,21 +16,16 @@ table Ending | takes_token: Bool | rarity: Int {
   extended   | true              | 2  // One token is added to it.
 }
 
-type Numbering =
-  | unnumbered
-  | added  // The numbers go between the slices' tokens.
-  // The numbers take the place of this many tokens, which may be names. A routine that wants names
-  // of one length would reject the sample's own next to a number. With 0, the closer has no number.
-  | replacing(in_opener: Size, in_closer: Size)
+fn Ending.count_ways(self, alphabet_size: Size) -> Int {
+  if @takes_token { alphabet_size } else { 1 }
+}
 
 // The candidates that differ only in where their fragments are cut, in their ending's token, and in
 // where their numbers stand. They're indexed from 0 to `size`, and visited in steps of `stride`.
 type Family {
   sample: Size,
-  opener_length: Size,  // These lengths include any tokens that a number replaces.
-  closer_length: Size,  // This is 0 for a fragment that's only repeated.
+  shape: Shape,
   ending: Ending,
-  numbering: Numbering,
   size: Int,
   stride: Int,
   next_index: Int,
@@ -43,87 +37,55 @@ type Family {
 pub type Candidates<Token: Owned + Copy + Key> {
   samples: List<List<Token>>,
   alphabet: List<Token>,
-  digits: List<Token>,
-  width: Limit?,
+  pub readonly kind: Kind<Token>,
   families: List<Family>,
   pub readonly remaining: Int,
   turn: Size,
 }
 
-// A pair's two slices count together against `max_fragment`. With digits, this lists the numbered
-// candidates in place of the plain ones. With `replaces_names`, it lists those whose numbers stand
-// in for as many of the sample's tokens as the width has digits.
+// A pair's two slices count together against `max_fragment`.
 pub fn Candidates.new(
   samples: [List<Token>],
   max_fragment: Size,
-  digits: [Token] = [],
-  width: Limit? = none,
-  replaces_names: Bool = false,
+  take kind: Kind<Token>,
 ) -> Candidates<Token> {
-  require digits.size != 1 and numerals.first_repeated(digits) is none
-
-  name_length = if replaces_names { width } else { none }
   alphabet = Set.of(samples.flatten()).keys()
   var families = List<Family>()
   var rng = random.new(0)  // The seed is fixed, so that a search can be repeated.
   for index, sample in samples {
-    for length in 1..=min(max_fragment, sample.size) {
-      for in_closer in 0..length {
-        for numbering in numberings(not digits.is_empty(), name_length, in_closer > 0) {
-          opener_length = length - in_closer + numbering.replaced().0
-          closer_length = in_closer + numbering.replaced().1
-          spare = sample.size - opener_length - closer_length
-          if spare < 0 { continue }
-          cuts = count_places(spare, closer_length > 0)
-            * numbering.count_ways(opener_length, closer_length)
-
-          for ending in Ending.all {
-            // Names are replaced to keep a sample valid, which changing its ending would undo.
-            if numbering is :replacing(_, _) and ending is not :kept { continue }
-            size = cuts * if ending.takes_token { alphabet.size } else { 1 }
-            families.push(Family {
-              sample: index,
-              opener_length,
-              closer_length,
-              ending,
-              numbering,
-              size,
-              stride: scattering_stride(size),
-              next_index: rng.below(size),
-            })
-          }
-        }
+    for shape in kind.shapes(sample.size, max_fragment) {
+      cuts = count_cuts(shape, sample.size) * kind.count_ways(shape)
+      for ending in endings_for(kind) {
+        size = cuts * ending.count_ways(alphabet.size)
+        families.push(Family {
+          sample: index,
+          shape,
+          ending,
+          size,
+          stride: scattering_stride(size),
+          next_index: rng.below(size),
+        })
       }
     }
   }
 
   // With many samples the trials run out in the first round, so even that has to be a fair mix.
   rng.shuffle(edit families)
-  for edit family in families { family.rounds_to_wait = rng.below(family.rarity()) }
+  for edit family in families { family.rounds_to_wait = rng.below(family.rarity(kind)) }
 
   remaining = families.sum(family => family.size)
-  Candidates {
-    samples: copy samples,
-    alphabet,
-    digits: copy digits,
-    width,
-    families,
-    remaining,
-    turn: 0,
-  }
+  Candidates { samples: copy samples, alphabet, kind, families, remaining, turn: 0 }
 }
 
-// Whether any numbers in these candidates have this width.
-pub spec fn Candidates.keep_to(self, width: Limit?) -> Bool {
-  @digits.is_empty() or @width == width
+// Names are replaced to keep a sample valid, which changing its ending would undo.
+fn endings_for<Token: Owned + Copy + Key>(kind: Kind<Token>) -> List<Ending> {
+  if kind is :renamed(_, _) { [:kept] } else { Ending.all.list() }
 }
 
 // Returns the next recipe as it was cut, which may make the same inputs as an earlier one.
 pub fn Candidates.next(edit self) -> Recipe<Token>? {
-  claim @digits == old @digits and @width == old @width
-  claim if result is some(recipe) and recipe.is_numbered() {
-    recipe.digits == @digits and recipe.width == @width
-  }
+  claim @kind == old @kind
+  claim if result is some(recipe) { @kind.includes(recipe) }
 
   if @remaining == 0 { return none }
   loop {
@@ -139,83 +101,36 @@ pub fn Candidates.next(edit self) -> Recipe<Token>? {
       continue
     }
 
-    family.rounds_to_wait = family.rarity() - 1
+    family.rounds_to_wait = family.rarity(@kind) - 1
     index = family.next_index
     family.next_index = (index + family.stride) % family.size
     family.visited += 1
     @remaining -= 1
     sample = @samples[family.sample]
-    ways = family.numbering.count_ways(family.opener_length, family.closer_length)
+    ways = @kind.count_ways(family.shape)
     plain = cut(sample, @alphabet, family, index / ways)
-    return family.numbering.apply(plain, @digits, @width, index % ways)
+    return @kind.number(plain, family.shape, index % ways)
   }
 }
 
 // Finding the two slices that pair up is a matter of luck, so nests mostly keep their endings.
-fn Family.rarity(self) -> Int {
+fn Family.rarity<Token: Owned + Copy + Key>(self, kind: Kind<Token>) -> Int {
   keeping_endings = if @ending is :kept { 1 } else { 4 * @ending.rarity }
 
   // So is finding where a name is. A name takes a long fragment, which has many places for a number
   // to be tried in, so that isn't held back any further for its length.
-  if @numbering is not :unnumbered {
-    return keeping_endings * if @closer_length == 0 { 1 } else { 4 }
+  if kind is not :plain {
+    return keeping_endings * if @shape.is_nested() { 4 } else { 1 }
   }
 
-  if @closer_length == 0 { return @opener_length * @ending.rarity }
-  @opener_length * @closer_length * keeping_endings
+  if not @shape.is_nested() { return @shape.opener.length() * @ending.rarity }
+  @shape.opener.length() * @shape.closer.length() * keeping_endings
 }
 
-fn numberings(has_digits: Bool, name_length: Limit?, is_nested: Bool) -> List<Numbering> {
-  if not has_digits { return [:unnumbered] }
-  name = name_length else return [:added]
-  if is_nested { [:replacing(name, 0), :replacing(name, name)] } else { [:replacing(name, 0)] }
-}
-
-// The tokens that the numbers replace, in the opener and in the closer.
-fn Numbering.replaced(self) -> (Size, Size) {
-  if self is :replacing(in_opener, in_closer) { (in_opener, in_closer) } else { (0, 0) }
-}
-
-// Counts the places for the numbers. A closer that they're added to may also have none.
-fn Numbering.count_ways(self, opener_length: Size, closer_length: Size) -> Int {
-  match self {
-    :unnumbered => 1
-    :added => (opener_length + 1) * if closer_length == 0 { 1 } else { closer_length + 2 }
-    :replacing(in_opener, in_closer) => (opener_length - in_opener + 1)
-      * if in_closer == 0 { 1 } else { closer_length - in_closer + 1 }
-  }
-}
-
-// Numbers a cut in one of those ways.
-fn Numbering.apply<Token: Owned + Copy + Key>(
-  self,
-  take plain: Recipe<Token>,
-  digits: [Token],
-  width: Limit?,
-  way: Int,
-) -> Recipe<Token> {
-  if self is :unnumbered { return plain }
-  (in_opener, in_closer) = @replaced()
-  opener_places = plain.opener.size - in_opener + 1
-  (opener_at, closer_at) = (way % opener_places, way / opener_places)
-  Recipe {
-    ..plain,
-    opener: plain.opener[..opener_at] + plain.opener[opener_at + in_opener..],
-    closer: if in_closer == 0 {
-      plain.closer
-    } else {
-      plain.closer[..closer_at] + plain.closer[closer_at + in_closer..]
-    },
-    opener_number_at: Size(opener_at),
-    closer_number_at: Size.of(if in_closer == 0 { closer_at - 1 } else { closer_at }),
-    digits: copy digits,
-    width,
-  }
-}
-
-// Counts the ways to place one slice or two, with `spare` tokens of the sample outside them.
-fn count_places(spare: Int, is_nested: Bool) -> Int {
-  if is_nested { (spare + 1) * (spare + 2) / 2 } else { spare + 1 }
+// Counts the ways to place a shape's one slice or two in a sample.
+fn count_cuts(shape: Shape, sample_length: Size) -> Int {
+  spare = sample_length - shape.length()
+  if shape.is_nested() { (spare + 1) * (spare + 2) / 2 } else { spare + 1 }
 }
 
 // Steps of about the golden ratio spread out evenly, and steps that share no factor with the size
@@ -232,16 +147,17 @@ fn cut<Token: Owned + Copy + Key>(
   family: Family,
   index: Int,
 ) -> Recipe<Token> {
-  tokens = if family.ending.takes_token { alphabet.size } else { 1 }
+  shape = family.shape
+  tokens = family.ending.count_ways(alphabet.size)
   token = alphabet[index % tokens]
   place = index / tokens
 
   // A nest's places are numbered in rows. Row r has r tokens in its prefix and middle together.
-  row = if family.closer_length > 0 { ((8 * place + 1).isqrt() - 1) / 2 } else { place }
-  opener_start = if family.closer_length > 0 { place - row * (row + 1) / 2 } else { place }
-  opener_end = opener_start + family.opener_length
-  closer_start = row + family.opener_length
-  closer_end = closer_start + family.closer_length
+  row = if shape.is_nested() { ((8 * place + 1).isqrt() - 1) / 2 } else { place }
+  opener_start = if shape.is_nested() { place - row * (row + 1) / 2 } else { place }
+  opener_end = opener_start + shape.opener.length()
+  closer_start = row + shape.opener.length()
+  closer_end = closer_start + shape.closer.length()
 
   rest = sample[closer_end..]
   Recipe {

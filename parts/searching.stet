@@ -7,6 +7,7 @@ import ./candidates { Candidates }
 import ./costs { Cap, Cost, Limit }
 import ./judging { Judge }
 import ./growth { Metric }
+import ./kinds
 import ./matching
 import ./measuring { Budget, Measurement, Series, enough_runs, screening_runs }
 import ./numerals
@@ -192,17 +193,16 @@ fn Search.explore_all<Token: Owned + Copy + Key, E>(
   claim @follows(old self)
   claim before measuring.run<Token>(recipe, n, cap, _) { (old self).may_run(recipe, n, cap) }
 
-  var plain = Candidates.new(samples, @options.max_fragment)
-  @explore(edit plain, measure)
-  if digits.is_empty() { return plain.remaining }
+  var untried = 0
+  for kind in kinds.in_turn(digits, width) {
+    invariant @follows(old self)
 
-  var numbered = Candidates.new(samples, @options.max_fragment, digits, width)
-  @explore(edit numbered, measure)
-  if width is none { return plain.remaining + numbered.remaining }
+    var candidates = Candidates.new(samples, @options.max_fragment, kind)
+    @explore(edit candidates, measure)
+    untried += candidates.remaining
+  }
 
-  var renamed = Candidates.new(samples, @options.max_fragment, digits, width, replaces_names: true)
-  @explore(edit renamed, measure)
-  plain.remaining + numbered.remaining + renamed.remaining
+  untried
 }
 
 // Searches these candidates with the trials that are left, and with misses of their own. The series
@@ -212,7 +212,7 @@ fn Search.explore<Token: Owned + Copy + Key, E>(
   edit candidates: Candidates<Token>,
   measure: fn([Token], Cap) -> Cost fails E,
 ) fails E {
-  proved require candidates.keep_to(@width)
+  proved require candidates.kind.keeps_to(@width)
   claim @follows(old self)
   claim before measuring.run<Token>(recipe, n, cap, _) { (old self).may_run(recipe, n, cap) }
 
@@ -294,7 +294,7 @@ fn Search.screen<Token: Owned + Copy + Key, E>(
   edit candidates: Candidates<Token>,
   measure: fn([Token], Cap) -> Cost fails E,
 ) fails E {
-  proved require candidates.keep_to(@width)
+  proved require candidates.kind.keeps_to(@width)
   claim @follows(old self)
   claim before measuring.run<Token>(recipe, n, cap, _) { (old self).may_run(recipe, n, cap) }
 

@@ -80,16 +80,16 @@ fn Setup.outcome(self, digits: [Word]) -> Outcome {
   }, @options(), digits, width)
 
   var opened = Search<Word>.new(@options(), width)
-  var candidates = Candidates.new(@samples(), @max_fragment)
+  var candidates = Candidates.new(@samples(), @max_fragment, :plain)
   opened.explore(edit candidates, (input, _) => @behavior.cost(input))
   if not digits.is_empty() {
-    var numbered = Candidates.new(@samples(), @max_fragment, digits, width)
+    var numbered = Candidates.new(@samples(), @max_fragment, :numbered(copy digits, width))
     opened.explore(edit numbered, (input, _) => @behavior.cost(input))
   }
 
   before_renaming = copy opened.all_series
-  if width is not none {
-    var renamed = Candidates.new(@samples(), @max_fragment, digits, width, replaces_names: true)
+  if width is some(name) {
+    var renamed = Candidates.new(@samples(), @max_fragment, :renamed(copy digits, name))
     opened.explore(edit renamed, (input, _) => @behavior.cost(input))
   }
 
@@ -178,7 +178,7 @@ test "a report counts the cuts that weren't tried" (setup: Setup) {
 
   // Screening takes them in order, with up to three runs for each new recipe. A cut has two, unless
   // its finest form hits the cap in those runs.
-  var candidates = Candidates.new(setup.samples(), setup.max_fragment)
+  var candidates = Candidates.new(setup.samples(), setup.max_fragment, :plain)
   var screened = Set<Recipe<Word>>(), tried = 0, spent = 0
   while tried < setup.max_trials
       and 2 * spent < setup.max_trials
@@ -206,7 +206,7 @@ fn Setup.renamed_cuts_left(self, outcome: Outcome, digits: [Word]) -> Int {
   earlier = Map.of(outcome.before_renaming, series => (series.recipe, series.run_count()))
   run_counts = Map.of(outcome.all_series, series => (series.recipe, series.run_count()))
   trials_left = @max_trials - earlier.values().sum()
-  var candidates = Candidates.new(@samples(), @max_fragment, digits, width, replaces_names: true)
+  var candidates = Candidates.new(@samples(), @max_fragment, :renamed(copy digits, width))
   var screened = Set<Recipe<Word>>(), tried = 0, spent = 0
   while tried < @max_trials and 2 * spent < trials_left and candidates.next() is some(cut) {
     if not screened.has(cut) {
@@ -235,7 +235,8 @@ test "a report counts the numbered cuts that weren't tried" (setup: Setup) {
   expect cuts.count(cut => not run_counts.has(cut)) <= left
 
   // Screening takes them in order, with half of the trials that the plain search left.
-  var candidates = Candidates.new(setup.samples(), setup.max_fragment, digits, setup.width)
+  var candidates =
+    Candidates.new(setup.samples(), setup.max_fragment, :numbered(digits, setup.width))
   var screened = Set<Recipe<Word>>(), tried = 0, spent = 0
   while tried < setup.max_trials
       and 2 * spent < setup.max_trials - plain.trials
