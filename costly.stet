@@ -3,6 +3,7 @@
 
 pub module
 
+import ./parts/arguments
 import ./parts/costs
 import ./parts/describing
 import ./parts/growth
@@ -19,9 +20,9 @@ pub type Meter = costs.Meter
 pub type CapReached = costs.CapReached
 
 // What a search is given.
-pub type Options = searching.Options
-pub type MaxLength = searching.MaxLength
-pub type SampleError = searching.SampleError
+pub type Options = arguments.Options
+pub type MaxLength = arguments.MaxLength
+pub type SampleError = arguments.SampleError
 
 // What a search returns.
 pub type Report<Token: Owned + Copy + Key> = reports.Report<Token>
