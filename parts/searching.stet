@@ -11,6 +11,7 @@ import ./judging { Judge }
 import ./kinds
 import ./matching
 import ./measuring { Budget, Measurement, Series, enough_runs, screening_runs }
+import ./queues { Priority, Queue }
 import ./ranking
 import ./recipes { Recipe }
 import ./reports { Finding, Report }
@@ -86,17 +87,6 @@ spec fn Search.may_run(self, recipe: Recipe<Token>, n: Int, cap: Cap) -> Bool {
       }
     }
 }
-
-// The series that may be followed up for one metric, with the most promising last.
-type Queue {
-  metric: Metric,
-  ids: List<Size>,
-  ranks: List<Rank>,  // What each series had when it was given its place, by its id.
-  misses: Int = 0,
-}
-
-// A series' promise, and then its cost for each token.
-type Rank = (F64, F64)
 
 pub fn search<Token: Owned + Copy + Key, E>(
   samples: [List<Token>],
@@ -270,6 +260,9 @@ fn Search.give_small_runs<Token: Owned + Copy + Key, E>(
   id
 }
 
+// The series that are waiting to be followed up for one metric, and the misses that it has had.
+data Line { metric: Metric, queue: Queue, misses: Int = 0 }
+
 // The metrics take turns, so that one can't use up the other's trials.
 fn Search.follow_up_steepest<Token: Owned + Copy + Key, E>(
   edit self,
@@ -279,15 +272,19 @@ fn Search.follow_up_steepest<Token: Owned + Copy + Key, E>(
   claim @follows(old self)
   claim before measuring.run<Token>(recipe, n, cap, _) { (old self).may_run(recipe, n, cap) }
 
-  var queues = Metric.all.map(metric => @queue(first_id, metric))
+  var lines = Metric.all.map(metric => Line {
+    metric,
+    queue: Queue.new(@all_series.map(series => @priority(series, metric)), first_id),
+  })
+
   for _ in first_id..@all_series.size {
     invariant @follows(old self)
 
-    for edit queue in queues {
-      if queue.misses >= @options.max_misses { continue }
-      if queue.metric == :work { @set_lumps_back(edit queue, measure) }
-      id = queue.ids.pop() else panic("each queue starts with every new series")
-      if not @follow_up(id, queue.metric, measure) { queue.misses += 1 }
+    for edit line in lines {
+      if line.misses >= @options.max_misses { continue }
+      if line.metric == :work { @set_lumps_back(edit line.queue, measure) }
+      id = line.queue.pop() else panic("each queue starts with every new series")
+      if @follow_up(id, line.metric, measure) == :miss { line.misses += 1 }
     }
   }
 }
@@ -307,22 +304,25 @@ fn Search.follow_up_fragments<Token: Owned + Copy + Key, E>(
     invariant @follows(old self)
 
     if misses >= @options.max_misses / 2 { return }
-    if not @all_series[id].is_complete() and not @follow_up(id, :work, measure) { misses += 1 }
+    if @all_series[id].is_complete() { continue }
+    if @follow_up(id, :work, measure) == :miss { misses += 1 }
   }
 }
+
+data Choice { id: Size, cost_per_token: F64 }
 
 // Slices come before pairs, and then the shortest first. Of a fragment's recipes this picks the one
 // with the most work for each token, since the routine may reject the others before reading them.
 fn Search.one_for_each_fragment(self, first_id: Size) -> List<Size> {
-  var chosen = Map<Recipe<Token>, (Size, F64)>()
+  var chosen = Map<Recipe<Token>, Choice>()
   for id in first_id..@all_series.size {
     series = @all_series[id]
-    cost = growth.cost_per_token(series.measurements(), :work)
-    edit best = chosen.get_or_insert(series.recipe.without_frame(), (id, cost))
-    if cost > best.1 { best = (id, cost) }
+    choice = Choice { id, cost_per_token: growth.cost_per_token(series.measurements(), :work) }
+    edit best = chosen.get_or_insert(series.recipe.without_frame(), choice)
+    if choice.cost_per_token > best.cost_per_token { best = choice }
   }
 
-  chosen.values().map(best => best.0).sorted_by(id => {
+  chosen.values().map(best => best.id).sorted_by(id => {
     recipe = @all_series[id].recipe
     (not recipe.closer.is_empty(), recipe.fragment_length())
   })
@@ -351,16 +351,11 @@ fn Search.judge_the_rest<Token: Owned + Copy + Key, E>(
   }
 }
 
-fn Search.queue(self, first_id: Size, metric: Metric) -> Queue {
-  ranks = @all_series.map(series => @rank(series, metric))
-
-  // Of those that are equal, the one that was screened first has its turn first.
-  ids = ranks.sorted_indexes((a, b) => a > b).filter(id => id >= first_id)
-  Queue { metric, ids: ids.reversed().map(id => Size(id)), ranks }
-}
-
-fn Search.rank(self, series: Series<Token>, metric: Metric) -> Rank {
-  (@judge.promise(series, metric), growth.cost_per_token(series.measurements(), metric))
+fn Search.priority(self, series: Series<Token>, metric: Metric) -> Priority {
+  Priority {
+    promise: @judge.promise(series, metric),
+    cost_per_token: growth.cost_per_token(series.measurements(), metric),
+  }
 }
 
 // One lump in the small runs can make hundreds of candidates look harmful, and they'd use up the
@@ -373,12 +368,10 @@ fn Search.set_lumps_back<Token: Owned + Copy + Key, E>(
   claim @follows(old self)
   claim before measuring.run<Token>(recipe, n, cap, _) { (old self).may_run(recipe, n, cap) }
 
-  while queue.ids.last() is some(id) and @may_be_misleading(id) and @advance(id, measure) {
-    rank = @rank(@all_series[id], :work)
-    if rank.0 >= Metric.work.harmful_degree { continue }
-    queue.ranks[id] = rank
-    _ = queue.ids.pop()
-    queue.ids.insert(queue.ids.partition_point(other => queue.ranks[other] < rank), id)
+  while queue.peek() is some(id) and @may_be_misleading(id) and @advance(id, measure) {
+    priority = @priority(@all_series[id], :work)
+    if priority.promise >= Metric.work.harmful_degree { continue }
+    queue.set_back(priority)
   }
 }
 
@@ -389,28 +382,34 @@ fn Search.may_be_misleading(self, id: Size) -> Bool {
     and not @is_explained(id, :work)
 }
 
-// Measures a series in full, and records the harm that it shows. Returns false if there's none.
+type FollowUp =
+  | explained  // A finding explains the series, so it may not have been measured in full.
+  | recorded   // It was measured in full, and its harm is among the findings.
+  | miss       // It showed no harm, or the trials ran out before it could.
+
+// Measures a series until a finding explains it, or else in full, and records any harm that it
+// shows.
 fn Search.follow_up<Token: Owned + Copy + Key, E>(
   edit self,
   id: Size,
   metric: Metric,
   measure: fn([Token], Cap) -> Cost fails E,
-) -> Bool fails E {
+) -> FollowUp fails E {
   claim @follows(old self)
   claim before measuring.run<Token>(recipe, n, cap, _) { (old self).may_run(recipe, n, cap) }
 
   // One fault tends to show in hundreds of candidates, and their runs are the most expensive ones.
   loop {
-    if @is_explained(id, metric) { return true }
+    if @is_explained(id, metric) { return :explained }
     if not @advance(id, measure) { break }
   }
 
-  found = @judge.finding_for(@all_series[id], metric) else return false
+  found = @judge.finding_for(@all_series[id], metric) else return :miss
   ranking.record(edit @findings, @shorten(found, measure))
-  true
+  :recorded
 }
 
-// A finding about work also accounts for a recipe's depth, if that recipe's work looks harmful.
+// A finding about work also explains a recipe's depth, if that recipe's work looks harmful.
 fn Search.is_explained(self, id: Size, metric: Metric) -> Bool {
   series = @all_series[id]
   @findings.any(finding => {
