@@ -49,6 +49,8 @@ fn Search.set_lumps_back<Token: Owned + Copy + Key, E>(
   claim before measuring.run<Token>(recipe, n, cap, _) { (old self).may_run(recipe, n, cap) }
 
   while queue.peek() is some(id) and @may_be_misleading(id) and @advance(id, measure) {
+    invariant @follows(old self)
+
     priority = @priority(@all_series[id], :work)
     if priority.promise >= Metric.work.harmful_degree { continue }
     queue.set_back(priority)
