@@ -4,8 +4,9 @@
 
 import ./measuring { Measurement }
 
-// A cost is disproportionate from this degree on. Work of n log n stays below it. Depth is a danger
-// to the stack even when it's linear, but not when it's logarithmic or bounded.
+// A cost is disproportionate from this degree on. Work of n log n stays below it, given room to
+// grow. Depth is a danger to the stack even when it's linear, but not when it's logarithmic or
+// bounded.
 pub table Metric | harmful_degree: F64 {
   work           | 1.3
   depth          | 0.5

@@ -1,4 +1,5 @@
-// A recipe is a short description of a family of inputs that grow without limit.
+// A recipe is a short description of a family of inputs, which grow with its number of repeats.
+// Only a width limits that number.
 
 import ./costs { Limit }
 import ./numerals

@@ -47,8 +47,8 @@ pub fn search<Token: Owned + Copy + Key, E>(
   samples: [List<Token>],
   measure: fn([Token], Cap) -> Cost fails E,
   options: Options,
-  digits: [Token] = [],
-  width: Limit? = none,
+  digits: [Token],
+  width: Limit?,
 ) -> Report<Token> fails SampleError | E {
   arguments.check(samples, options, digits, width)
   var search = Search<Token>.new(options, width)

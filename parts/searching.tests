@@ -360,6 +360,8 @@ test "a cut that isn't counted as left out is run on inputs of its own" (sample:
       Cost { work: input.size }
     },
     Options { max_length: 64, max_misses: 1 },
+    digits: [],
+    width: none,
   )
 
   expect report.candidates_left == 0

@@ -123,15 +123,15 @@ fn outside<Token: Owned + Copy + Key>(part: [Token], span: Span) -> List<Token> 
 
 // All of a part, each half, each quarter, and so on down to each token.
 fn spans(part_size: Size) -> List<Span> {
-  var results = List<Span>(), width = part_size
-  while width > 0 {
-    decreases width
+  var results = List<Span>(), span_size = part_size
+  while span_size > 0 {
+    decreases span_size
 
-    for start in 0..part_size by width {
-      results.push(Span { start, size: min(width, part_size - start) })
+    for start in 0..part_size by span_size {
+      results.push(Span { start, size: min(span_size, part_size - start) })
     }
 
-    width = if width == 1 { 0 } else { width.ceil_div(2) }
+    span_size = if span_size == 1 { 0 } else { span_size.ceil_div(2) }
   }
 
   results
