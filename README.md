@@ -10,6 +10,7 @@ import local/costly { Cap, Cost, Meter }
 fn matches(input: [u8], edit meter: Meter) -> Bool {
   for end in reverse 1..=input.skip(0, "a") {
     meter.step()  // This fails at the cap, which stops the run.
+    // allow(may-not-terminate): each call has less of the input, and takes a step on the meter.
     if end == input.size or matches(input[end..], edit meter) { return true }
   }
 

@@ -179,6 +179,23 @@ test "a fault that doesn't need numbers is reported once, with no width" {
   expect costly.describe(report.findings[0], costly.quote).lines()[0] == `Recipe { opener: "b" }`
 }
 
+// README.md gives this as a case in which the rules are wrong.
+test "work of n log n is blamed if a width has few numbers, and not if it has more" {
+  set_time_limit(120s)
+  (width, is_blamed) = each((1, true), (2, false))
+  report = costly.search<u8>(
+    ["a,b"],
+    (input, cap) => {
+      names = Set.of(input.split(',').map(name => copy name)).size
+      Cost { work: min(input.size + names * names.to_radix(2, 1).size, cap.work) }
+    },
+    digits: capitals + decimal,
+    width: Limit(width),
+  )
+
+  expect report.findings.is_empty() != is_blamed
+}
+
 test "a width with no digits is refused before any call" {
   var lengths = List<Int>()
   expect search_dear_figures(edit lengths, Options {}, "", 4) fails SampleError.width_without_digits

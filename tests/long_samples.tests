@@ -1,6 +1,6 @@
-// The time that a search takes with a long sample.
+// What a long sample costs a search, in time and in faults that it misses.
 
-import costly { Cost, Options, Recipe }
+import costly { Cap, Cost, Options, Recipe }
 import /helpers { recipes_in }
 import /routines { Fault, count_of }
 
@@ -41,4 +41,29 @@ test "the search's own work keeps in proportion to its runs, however long the sa
   )
 
   expect not report.findings.is_empty()
+}
+
+// The routine only goes a level deeper for each bracket if they all match.
+fn balanced_brackets(input: [u8], cap: Cap) -> Cost {
+  var open = List<u8>(), deepest = 0
+  for byte in input {
+    if byte is '[' | '{' {
+      open.push(if byte == '[' { ']' } else { '}' })
+    }
+
+    if byte is ']' | '}' and open.pop() != byte { return Cost { work: input.size } }
+    deepest = max(deepest, open.size)
+  }
+
+  Cost { work: input.size, depth: if open.is_empty() { min(deepest, cap.depth) } else { 0 } }
+}
+
+// README.md gives this limit.
+test "nesting that has to be balanced is found from a short sample, and missed from a long one" {
+  set_time_limit(120s)
+  (items, is_found) = each((1, true), (200, false))
+  sample = concat([`{"a":[`, "1,".repeat(items), `1],"b":"`, "xx".repeat(items), `"}`])
+  report = costly.search([sample], balanced_brackets)
+  expect report.findings.any(found => found.metric == :depth) == is_found
+  expect report.candidates_left > 0
 }
