@@ -7,10 +7,10 @@ These hold for plain and numbered recipes, in a finding or in `capped`. A number
 2. A run that hit the cap is shown as a lower bound, and its recipe is never run at that size or a larger one again. Another recipe with the same fragment has its own runs, which start small.
 3. The size that I'm told is within budget was really run, finished under the cap, and is the largest that did.
 4. The search never calls my function more often, with a longer input or with a higher cap than I allowed, even to check a finding.
-5. Growth is judged against the whole input's length, so a longer fragment gains nothing. Linear work and logarithmic depth aren't blamed, even with a long sample, a routine that refuses some sizes, or work that comes in occasional lumps, as a doubling buffer's does. This holds within the limits that README.md gives.
+5. Growth is judged against the whole input's length, so a longer fragment gains nothing. Linear work and logarithmic depth aren't blamed, even with a long sample, a routine that refuses some sizes, or work that comes in occasional lumps, as a doubling buffer's does. This holds within the limits that README.md and LIMITS.md give.
 6. I'm not told that depth grows by a finding whose own runs show that it has stopped.
-7. Real growth is found: work that's quadratic or worse, work that grows like length^1.5, a sudden jump to the cap, and depth with no limit. Quadratic work that the search's own runs show isn't cleared just because my routine refuses a longer input. This holds within the limits that README.md gives.
-8. If the search had to leave something out, it tells me.
+7. Real growth is found: work that's quadratic or worse, work that grows like length^1.5, a sudden jump to the cap, and depth with no limit. Quadratic work that the search's own runs show isn't cleared just because my routine refuses a longer input. This holds within the limits that README.md and LIMITS.md give.
+8. If the search had to leave something out, it tells me. A fragment that's over `max_fragment` isn't a candidate, so it isn't counted.
 9. If any run hit the cap, the report shows it: its recipe is listed in `capped`, or a finding accounts for it.
 10. In one input no two openers have the same number, at any size, and each numbered closer has its opener's.
 11. Given a width, every number in every input has exactly that many digits. So a recipe ends at its width's last number, and expanding it further panics.
@@ -19,7 +19,6 @@ These hold for plain and numbered recipes, in a finding or in `capped`. A number
 ## Other rules
 
 ### Candidates
-- Samples with no tokens at all are refused, since an empty report would look like good news.
 - A changed ending is the rest of the sample dropped, less its last token, replaced by one token, or with one token added.
 - With digits, every slice, pair and ending is a candidate with a number in each place that it can have one, and each place makes a fragment of its own. A number that replaces a name needs a token of the slice's own beside it.
 
@@ -39,8 +38,6 @@ These hold for plain and numbered recipes, in a finding or in `capped`. A number
 - A recipe is only a finding if it was followed up to the cap, to `max_length` or to the last number that its width has.
 - Any recipe that was measured in full is judged for both work and depth, whatever it was measured for. If both are harmful it's reported once, for its work.
 - A recipe with exactly five finished runs doesn't count as rising steadily if its last step is a fifth to a third longer than the one before, and adds at most a third more work. That keeps a doubling buffer behind a long, free prefix from being blamed.
-- The work for each digit other than zero, which shows whether zeros are just cheap, is counted from the first run, and over the last doubling of those digits.
-- A recipe that hits the cap with a single repeat is a finding, with unknown growth and no size within budget.
 
 ### Shortening
 - A shorter recipe replaces a longer one if it's still harmful, and at least half as costly for each token. It's measured afresh. The largest omissions are tried first, and shortening stops when the trials run out.
@@ -49,5 +46,4 @@ These hold for plain and numbered recipes, in a finding or in `capped`. A number
 ### The report
 - Findings about work come before those about depth. Then the steepest come first, to the nearest half degree and up to degree 4, and then the costliest for each token.
 - A recipe's work for each token, which ranks and shortens it, comes from its largest run that wasn't refused.
-- Recipes with identical measurements share a finding, which lists the others as `alike`.
 - `recipes_left_small` counts the recipes that had a run but weren't run to the end, including those that are listed in `capped` or that a finding accounts for. One that ran out of numbers counts whether or not it was blamed.

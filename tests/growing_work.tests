@@ -71,7 +71,7 @@ fn dear_to_set_up(input: [u8], cap: Cap) -> Cost {
   Cost { work: min(700_000 + input.size + count_of(input, 'b').pow(2) / 100, cap.work) }
 }
 
-// README.md gives this limit.
+// LIMITS.md gives this limit.
 test "growth behind a fixed cost is only found once it has added a quarter" {
   expect is_clean(costly.search(["a b"], dear_to_set_up))
 

@@ -4,7 +4,7 @@ import costly { Cap, Cost, Options }
 import /helpers { decimal }
 import /routines { count_of }
 
-// README.md gives this as a case in which the rules are wrong.
+// LIMITS.md gives this as a case in which the rules are wrong.
 test "work that levels off late is blamed, until the limits let it show" {
   expect not costly.search<u8>(
     ["a b "],
@@ -40,7 +40,7 @@ test "work that levels off isn't blamed if inputs may be eight times as long" (
 
 type ShortWindow = Int where 1 <= it <= 100
 
-// README.md gives this length.
+// LIMITS.md gives this length.
 test "work that levels off isn't blamed, given room for the digits too" (
   window: ShortWindow,
   spare: u8,

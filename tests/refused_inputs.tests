@@ -45,7 +45,7 @@ test "linear work isn't blamed behind a limit on size" {
   expect is_clean(search_limited(2000, k => 3 * k))
 }
 
-// README.md gives these as cases in which the rules are wrong.
+// LIMITS.md gives these as cases in which the rules are wrong.
 test "depth behind a limit on size is only found if the longest input is within it" {
   (max_length, is_found) = each((4096, false), (4000, true))
   report = costly.search<u8>(

@@ -154,7 +154,7 @@ test "a recipe doesn't lose its turn because its fifth run was refused" {
   expect report.findings.any(found => found.metric == :work and repeats(found.recipe, '2'))
 }
 
-// README.md says that work which levels off needs room to do so, within the limit.
+// LIMITS.md says that work which levels off needs room to do so, within the limit.
 test "a routine whose cost is in proportion gets no findings behind a limit on size" (
   healthy: Healthy,
   limit: SizeLimit,
@@ -172,7 +172,7 @@ type Base = Int where 2 <= it <= 26
 // The sample has no capitals.
 fn capitals(base: Base) -> List<u8> { List.filled_by(base, digit => 'A' + u8(digit)) }
 
-// The search without digits takes most of `crowded`'s trials. The length is what README.md asks for
+// The search without digits takes most of `crowded`'s trials. The length is what LIMITS.md asks for
 // to show a nesting limit of 200, which takes eight binary digits to write.
 const crowded_with_digits = Options {
   ..crowded,
@@ -219,7 +219,7 @@ test "a fault that needs different names is found behind any healthy cost" (
 
 type Width = Int where 1 <= it <= 8
 
-// README.md says that work which levels off needs numbers enough, so the lookahead is cut to fit.
+// LIMITS.md says that work which levels off needs numbers enough, so the lookahead is cut to fit.
 test "a routine whose cost is in proportion gets no findings with a width" (
   healthy: Healthy,
   choosy: Choosy,
@@ -276,7 +276,7 @@ test "no finding about depth has runs that show its limit" (limit: HighLimit, op
     expect finding.measurements.count(run => run.depth == limit) < 2
   }
 
-  // README.md gives this length.
+  // LIMITS.md gives this length.
   if crowded.max_length >= 2 * (limit * crowded.max_fragment + sample.size + 1) {
     expect report.findings.is_empty()
   }

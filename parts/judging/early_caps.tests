@@ -15,7 +15,7 @@ type Factor = Int where 2 <= it <= 100  // Each step multiplies an exponential b
 type RepeatsAStep = Int where 1 <= it <= 4
 type Multiplier = Int where 1 <= it <= 100
 
-// One finished run and a lower bound fit any growth, as README.md says.
+// One finished run and a lower bound fit any growth, as LIMITS.md says.
 test "exponential work is blamed, however steep it is and wherever it meets the cap" (
   factor: Factor,
   multiplier: Multiplier,
